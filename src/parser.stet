@@ -1,0 +1,149 @@
+// Reads a layout file. README.md describes the syntax.
+import scan { ParseError, Scanner }
+import ./layout { Axis, Content, Group, Length, Limits, Node, Pane, max_pixels }
+
+const word_bytes = ascii_set_where(c => c is 'a'..='z' | 'A'..='Z' | '0'..='9' | '-' | '_' | '.')
+
+table Setting | word: Str    | lowest: Int | on_pane: Bool | on_group: Bool {
+  weight      | "weight"     | 1           | true          | true
+  width       | "width"      | 1           | true          | true
+  min_width   | "min-width"  | 1           | true          | true
+  max_width   | "max-width"  | 1           | true          | true
+  height      | "height"     | 1           | true          | true
+  min_height  | "min-height" | 1           | true          | true
+  max_height  | "max-height" | 1           | true          | true
+  priority    | "priority"   | 0           | true          | false
+  gap         | "gap"        | 0           | false         | true
+}
+
+type Settings = Map<Setting, Int>
+
+type Parser { input: Scanner, lines: scan.LineIndex, names: Set<Text> = Set() }
+
+pub fn parse(text: Str) -> Node fails ParseError {
+  var parser = Parser {
+    input: scan.new(text.trim_prefix("\u{feff}"), scan.Comments { line: "#" }),
+    lines: scan.LineIndex.new(text.trim_prefix("\u{feff}")),
+  }
+
+  root = parser.node() catch TooDeep(_) {
+    fail parser.input.error("rows and columns are nested too deeply")
+  }
+
+  if parser.input.skip_to_token() is not none {
+    fail parser.input.error("expected the end of the file, after the outermost row, column or pane")
+  }
+
+  root
+}
+
+// Returns the next word, which may be empty, and its offset.
+fn Parser.word(edit self) -> (Text, Size) {
+  _ = @input.skip_to_token()
+  start = @input.offset()
+  (@input.eat_while(word_bytes), start)
+}
+
+fn Parser.node(edit self) -> Node {
+  max_depth 200  // Every later step recurses on the tree, so this protects the stack.
+
+  (keyword, start) = @word()
+  if keyword == "pane" { return @pane(start) }
+  axis = Axis.all.first_where(each => each.group_word == keyword)
+    else fail @input.error_at(start, "expected row, column or pane")
+
+  settings = @settings(keyword, setting => setting.on_group)
+  if not @input.eat_token("\{") { fail @input.error("expected a setting such as gap=8, or \{") }
+  var children = List<Node>()
+  while not @input.eat_token("}") {
+    if @input.is_at_end() {
+      fail @input.error_at(start, "this {keyword} has no closing }")
+    }
+
+    children.push(@node())
+  }
+
+  if children.is_empty() { fail @input.error_at(start, "this {keyword} is empty") }
+  group = Group { axis, gap: settings.get(:gap) else 0, line: @lines.line_at(start), children }
+  @build_node(:group(group), settings, start)
+}
+
+fn Parser.pane(edit self, start: Size) -> Node {
+  (name, name_start) = @word()
+  if name.is_empty() or name is "row" | "column" | "pane" or @input.eat_token("=") {
+    fail @input.error_at(name_start, "expected the pane's name")
+  }
+
+  if @names.has(name) {
+    fail @input.error_at(name_start, "there's already a pane named {name}")
+  }
+
+  @names.add(name)
+  settings = @settings("pane", setting => setting.on_pane)
+  @build_node(:pane(Pane { name, priority: settings.get(:priority) }), settings, start)
+}
+
+// Reads each `name=number` that comes next.
+fn Parser.settings(edit self, owner: Str, is_allowed: fn(Setting) -> Bool) -> Settings {
+  var settings = Settings()
+  loop {
+    before = copy @input
+    (word, start) = @word()
+    if word is "" | "row" | "column" | "pane" {
+      @input = before
+      return settings
+    }
+
+    allowed = Setting.all.filter(each => is_allowed(each))
+    setting = allowed.first_where(each => each.word == word) else {
+      known = allowed.map(each => each.word).join(", ")
+      fail @input.error_at(start, "a {owner} has no setting {word} (it has {known})")
+    }
+
+    if settings.has(setting) { fail @input.error_at(start, "{word} is given twice") }
+    if not @input.eat_token("=") { fail @input.error("expected = after {word}") }
+    settings[setting] = @number(setting)
+  }
+}
+
+fn Parser.number(edit self, setting: Setting) -> Int {
+  (digits, start) = @word()
+  if digits.to_int() is some(number) and setting.lowest <= number <= max_pixels { return number }
+  fail @input.error_at(
+    start,
+    "{setting.word} must be a whole number from {setting.lowest} to {max_pixels}",
+  )
+}
+
+fn Parser.build_node(self, take content: Content, settings: Settings, start: Size) -> Node {
+  Node {
+    weight: settings.get(:weight) else 1,
+    width: @limits(settings, :width, :min_width, :max_width, start),
+    height: @limits(settings, :height, :min_height, :max_height, start),
+    content,
+  }
+}
+
+fn Parser.limits(
+  self,
+  settings: Settings,
+  exact: Setting,
+  low: Setting,
+  high: Setting,
+  start: Size,
+) -> Limits {
+  if settings.get(exact) is some(size) {
+    if settings.has(low) or settings.has(high) {
+      fail @input.error_at(start, "{exact.word} can't be used with {low.word} or {high.word}")
+    }
+
+    return Limits { min: size, max: size }
+  }
+
+  limits = Limits { min: settings.get(low) else 1, max: settings.get(high) }
+  if limits.max is some(largest) and largest < limits.min {
+    fail @input.error_at(start, "{low.word} is above {high.word}")
+  }
+
+  limits
+}

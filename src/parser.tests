@@ -1,0 +1,63 @@
+fn problem(text: Str) -> Text {
+  _ = parse(text) catch e { return "{e.line}:{e.column}: {e.message}" }
+  "accepted"
+}
+
+const sample = """
+  # A comment
+  row gap=8 max-height=900 \{
+    pane files weight=2 min-width=200 max-width=300 priority=0
+    column \{ pane bar height = 24 }  # Another
+  }
+  """
+
+test "every setting lands in its place" {
+  files = Node {
+    weight: 2,
+    width: Limits { min: 200, max: 300 },
+    content: :pane(Pane { name: "files", priority: 0 }),
+  }
+
+  bar = Node { height: Limits { min: 24, max: 24 }, content: :pane(Pane { name: "bar" }) }
+  column = Node { content: :group(Group { axis: :vertical, gap: 0, line: 4, children: [bar] }) }
+  expect parse(sample) == Node {
+    height: Limits { max: 900 },
+    content: :group(Group { axis: :horizontal, gap: 8, line: 2, children: [files, column] }),
+  }
+}
+
+test "a file from Windows is read" {
+  expect parse("\u{feff}row \{\r\n  pane a\r\n}\r\n") == parse("row \{ pane a }")
+}
+
+test "a mistake in the structure is reported at its place" {
+  expect problem("") == "1:1: expected row, column or pane"
+  expect problem(`row { }`) == "1:1: this row is empty"
+  expect problem("column \{\n  row \{ pane a") == "2:3: this row has no closing }"
+  expect problem("row pane a") == `1:5: expected a setting such as gap=8, or {`
+  expect problem("pane weight=2") == "1:6: expected the pane's name"
+  expect problem(`row { pane pane a }`) == "1:12: expected the pane's name"
+  expect problem(`row { pane a pane a }`) == "1:19: there's already a pane named a"
+  expect problem("pane a pane b")
+    == "1:8: expected the end of the file, after the outermost row, column or pane"
+  expect problem(`row { `.repeat(500)).ends_with("rows and columns are nested too deeply")
+}
+
+test "a mistake in a setting is reported at its place" {
+  expect problem("pane a gap=1").starts_with("1:8: a pane has no setting gap (it has weight, ")
+  expect problem(`row priority=1 { pane a }`).starts_with("1:5: a row has no setting priority")
+  expect problem("pane a weight 2") == "1:15: expected = after weight"
+  expect problem("pane a weight=1 weight=1") == "1:17: weight is given twice"
+  expect problem("pane a min-height=9 max-height=8") == "1:1: min-height is above max-height"
+  expect problem("pane a width=9 max-width=9")
+    == "1:1: width can't be used with min-width or max-width"
+  expect problem("pane a weight={each("0", "-1", "1.5", "2147483648", "9".repeat(30), "")}")
+    == "1:15: weight must be a whole number from 1 to 2147483647"
+}
+
+test "a damaged file is accepted or refused, with no panic" (position: u16, new_byte: u8?) {
+  var input = copy sample.bytes
+  index = Int(position) % input.size
+  if new_byte is some(byte) { input[index] = byte } else { input.truncate(index) }
+  _ = problem(input.utf8_lossy())
+}
