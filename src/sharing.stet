@@ -1,0 +1,130 @@
+// How one row or column shares its room among its children.
+//
+// Think of a level that rises as the room grows. Each child's size is its weight times the level,
+// held between its limits. So the sizes follow one set of formulas until the level reaches some
+// child's limit. Each such stretch is a phase.
+import big { Integer }
+import ./formula { Linear }
+import ./layout { Weight }
+
+// A child, with the limits that follow from all that's inside it.
+pub data Item { weight: Weight, min: Int, max: Int? }
+
+// What decides a child's size. The number is the limit in question.
+pub type State = free | fixed | at_min(Int) | at_max(Int) | stretched(Int)
+
+// A number of pixels for each unit of weight: size / weight.
+data Level { size: Int, weight: Weight }
+
+const ground = Level { size: 0, weight: 1 }
+
+// A child gets its base, and a part of the spare room that goes by this weight, which may be 0.
+data Share { base: Int, weight: Int, state: State }
+
+// A phase begins when the spare room comes to `level` for each unit of the shares' weights.
+data Phase { level: Level, shares: List<Share> }
+
+// The children's sizes are numerators over the room's divisor times `factor`.
+pub data Split { factor: Int, sizes: List<Linear>, states: List<State>, last_screen: Int }
+
+// Shares out room / divisor pixels. The result's formulas apply from the size `screen` up to its
+// `last_screen`, which is at most `limit`.
+pub fn split(items: [Item], room: Linear, divisor: Integer, screen: Int, limit: Int) -> Split {
+  levels = turning_levels(items)
+
+  // This searches for the last phase that has begun. Those before `low` have, and none from `high`.
+  var phase = phase_at(items, ground), last_screen = limit, low = 0, high = levels.size
+  while low < high {
+    middle = (low + high) / 2
+    candidate = phase_at(items, levels[middle])
+    lead = candidate.lead(room, divisor)
+    if lead.at(screen).sign() >= 0 {
+      phase = candidate
+      low = middle + 1
+    } else {
+      last_screen = lead.last_negative(last_screen)
+      high = middle
+    }
+  }
+
+  spare = phase.spare(room, divisor)
+  factor = phase.total_weight()
+  unit = divisor.mul_int(factor)
+  Split {
+    factor,
+    sizes: phase.shares.map(share => spare.times(share.weight).shifted(unit.mul_int(share.base))),
+    states: phase.shares.map(share => if spare.is_zero() {
+      share.state.unstretched()
+    } else {
+      share.state
+    }),
+    last_screen,
+  }
+}
+
+fn Item.is_fixed(self) -> Bool { @max == @min }
+
+// What a state comes to when there's no spare room to stretch into.
+fn State.unstretched(self) -> State {
+  if self is :stretched(max) { :at_max(max) } else { self }
+}
+
+fn Level.is_below(self, other: Level) -> Bool {
+  i128(@size) * other.weight < i128(other.size) * @weight
+}
+
+// The levels at which some child leaves its minimum or reaches its maximum, from the lowest up.
+fn turning_levels(items: [Item]) -> List<Level> {
+  var levels = List<Level>()
+  for item in items {
+    if item.is_fixed() { continue }
+    levels.push(Level { size: item.min, weight: item.weight })
+    if item.max is some(max) { levels.push(Level { size: max, weight: item.weight }) }
+  }
+
+  levels.sort_with((a, b) => a.is_below(b))
+  levels
+}
+
+fn Item.share_at(self, level: Level) -> Share {
+  if @is_fixed() { return Share { base: @min, weight: 0, state: :fixed } }
+  if level.is_below(Level { size: @min, weight: @weight }) {
+    return Share { base: @min, weight: 0, state: :at_min(@min) }
+  }
+
+  if @max is some(max) and not level.is_below(Level { size: max, weight: @weight }) {
+    return Share { base: max, weight: 0, state: :at_max(max) }
+  }
+
+  Share { base: 0, weight: @weight, state: :free }
+}
+
+fn phase_at(items: [Item], level: Level) -> Phase {
+  shares = items.map(item => item.share_at(level))
+  if shares.any(share => share.weight > 0) { return Phase { level, shares } }
+
+  // No child can grow here. If there's a higher level, its phase begins at once and replaces this
+  // one. Otherwise the room still has to be filled, so the children stretch past their maximums.
+  all_fixed = items.all(item => item.is_fixed())
+  Phase { level: ground, shares: items.map(item => item.stretched_share(level, all_fixed)) }
+}
+
+// A child with a fixed size only stretches if there's nothing else that could.
+fn Item.stretched_share(self, level: Level, all_fixed: Bool) -> Share {
+  held = @share_at(level)
+  if @is_fixed() and not all_fixed { return held }
+  Share { base: held.base, weight: @weight, state: :stretched(held.base) }
+}
+
+fn Phase.total_weight(self) -> Int { @shares.sum(share => share.weight) }
+
+// The room that's left after the bases, over the same divisor.
+fn Phase.spare(self, room: Linear, divisor: Integer) -> Linear {
+  room.shifted(divisor.mul_int(-@shares.sum(share => share.base)))
+}
+
+// This is negative at the screen sizes at which the phase hasn't yet begun.
+fn Phase.lead(self, room: Linear, divisor: Integer) -> Linear {
+  needed = divisor.mul_int(@total_weight()).mul_int(@level.size)
+  @spare(room, divisor).times(@level.weight).shifted(needed.neg())
+}
