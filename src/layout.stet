@@ -45,3 +45,51 @@ pub fn Node.label(self) -> Text {
     :group(group) => "the {group.axis.group_word} on line {group.line}"
   }
 }
+
+// The whole numbers from `first` to `last`, including both. It's empty if `last` is the lower.
+pub data Interval { first: Int, last: Int }
+
+pub fn Interval.has(self, size: Int) -> Bool { @first <= size <= @last }
+
+// The least room that a node needs along one axis, and the most that it can fill with no pane
+// above its maximum.
+pub data Extent { min: Int, max: Int? }
+
+pub fn Node.extent(self, axis: Axis) -> Extent {
+  declared = @limits(axis)
+  :group(group) = @content else return Extent { min: declared.min, max: declared.max }
+  inner = group.extent(axis)
+  least = max(declared.min, inner.min)
+
+  // Where a minimum and a maximum conflict, the minimum wins.
+  Extent { min: least, max: lower_max(declared.max, inner.max).map(most => max(most, least)) }
+}
+
+fn Group.extent(self, axis: Axis) -> Extent {
+  is_along = @axis == axis
+  gaps = @total_gap()
+  var total = if is_along { Extent { min: gaps, max: gaps } } else { Extent { min: 0, max: none } }
+  for child in @children {
+    extent = child.extent(axis)
+    total = if is_along { total.followed_by(extent) } else { total.beside(extent) }
+  }
+
+  total
+}
+
+pub fn Group.total_gap(self) -> Int { @gap * (@children.size - 1) }
+
+fn Extent.followed_by(self, other: Extent) -> Extent {
+  Extent {
+    min: @min + other.min,
+    max: if @max is some(a) and other.max is some(b) { a + b } else { none },
+  }
+}
+
+fn Extent.beside(self, other: Extent) -> Extent {
+  Extent { min: max(@min, other.min), max: lower_max(@max, other.max) }
+}
+
+fn lower_max(a: Int?, b: Int?) -> Int? {
+  if a is some(first) and b is some(second) { min(first, second) } else { a else b }
+}
