@@ -38,6 +38,14 @@ pub fn Node.limits(self, axis: Axis) -> Limits {
   }
 }
 
+// The panes, in the order of the file.
+pub fn Node.panes(self) -> List<Pane> {
+  match @content {
+    :pane(pane) => [pane]
+    :group(group) => group.children.flat_map(child => child.panes())
+  }
+}
+
 // What the output calls this node.
 pub fn Node.label(self) -> Text {
   match @content {

@@ -1,0 +1,29 @@
+import ./parser { parse }
+
+// Each arrangement's visible panes, and then its tabs as pane>host.
+fn steps(text: Str) -> List<Text> {
+  arrangements(parse(text)).map(each => {
+    visible = each.root.panes().map(pane => pane.name)
+    (visible + each.tabs.map(tab => "{tab.pane.name}>{tab.host}")).join(" ")
+  })
+}
+
+test "the lowest priority collapses first, and a pane with none never does" {
+  expect steps(`row { pane a priority=2147483647 pane b pane c priority=0 pane d }`)
+    == ["a b c d", "a b d c>b", "b d c>b a>b"]
+}
+
+test "on a tie the later pane collapses, and the last one stays" {
+  expect steps(`row { pane a priority=1 pane b priority=1 pane c priority=1 }`)
+    == ["a b c", "a b c>a", "a c>a b>a"]
+}
+
+test "a tab stays in its own group while it can, and then moves with its host" {
+  expect steps(`row { pane a column { pane b priority=2 row { pane c priority=1 } } }`)
+    == ["a b c", "a b c>b", "a c>a b>a"]
+}
+
+test "an empty group goes, along with its minimum and its gap" {
+  all = arrangements(parse(`row gap=9 { pane a column min-width=50 { pane b priority=1 } }`))
+  expect all.map(each => each.root.extent(:horizontal).min) == [60, 1]
+}
