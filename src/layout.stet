@@ -8,9 +8,10 @@ pub type Gap = Int where 0 <= it <= max_pixels
 pub type Weight = Int where 1 <= it <= max_pixels
 pub type Priority = Int where 0 <= it <= max_pixels
 
-pub table Axis | dimension: Str | variable: Str | group_word: Str {
-  horizontal   | "width"        | "W"           | "row"
-  vertical     | "height"       | "H"           | "column"
+pub table Axis | dimension: Str | variable: Str | group_word: Str | start_edge: Str
+    | end_edge: Str {
+  horizontal | "width"  | "W" | "row"    | "left" | "right"
+  vertical   | "height" | "H" | "column" | "top"  | "bottom"
 }
 
 // The smallest and largest size that the user declared along one axis.

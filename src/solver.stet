@@ -69,7 +69,8 @@ fn Pass.place_in_line(edit self, nodes: [Node], gap: Gap, slot: Slot) -> List<Pl
   var placements = List<Placement>(), start = slot.start.times(split.factor)
   for index, node in nodes {
     size = split.sizes[index]
-    placements.push(@place(node, Slot { start, size, divisor }, split.states[index]))
+    inner = Slot { start: copy start, size, divisor: copy divisor }
+    placements.push(@place(node, inner, split.states[index]))
     start = start.plus(size).shifted(divisor.mul_int(gap))
   }
 

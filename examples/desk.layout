@@ -1,0 +1,15 @@
+# An editor in the middle, files on the left, and people on the right.
+column {
+  row gap=8 {
+    pane files min-width=220 max-width=360 priority=2
+    column weight=4 gap=8 {
+      pane editor weight=3 min-width=720 min-height=480
+      pane terminal min-height=200 max-height=400 priority=3
+    }
+    column weight=2 gap=8 max-width=800 {
+      pane call min-width=480 min-height=270 max-height=450 priority=4
+      pane chat min-width=520 min-height=300 priority=1
+    }
+  }
+  pane status height=24
+}

@@ -1,0 +1,98 @@
+// Writes the table of ranges and formulas.
+import unicode
+import ./collapse { Arrangement }
+import ./layout { Axis, Interval, Node, max_pixels }
+import ./plan { Plan }
+import ./sharing { State }
+import ./solver { Placement, Range }
+
+// One node of the tree, in one range.
+data Entry { node: read Node, placement: read Placement }
+
+// Passes the table to `print` a range at a time, since it can be long.
+pub fn write_table<E>(plan: Plan, print: fn(Str) fails E) {
+  print(overview(plan))
+  for index, region in plan.regions {
+    sizes = "width {span_text(region.widths)}, height {span_text(region.heights)}"
+    print("\nRegion {index + 1}: {sizes}\n")
+    root = plan.arrangement(region).root
+    for axis in Axis.all {
+      ranges = plan.ranges(region, axis)
+      for position, range in ranges {
+        print(range_text(root, axis, range, ranges.get(position - 1)))
+      }
+    }
+  }
+}
+
+fn overview(plan: Plan) -> Text {
+  var rows: List<List<Text>> = [["region", "width", "height", "tabs"]]
+  for index, region in plan.regions {
+    tabs = tabs_text(plan.arrangement(region))
+    rows.push(["{index + 1}", span_text(region.widths), span_text(region.heights), tabs])
+  }
+
+  """
+    The smallest supported screen is {plan.smallest_screen().text()}.
+    W and H are the screen's width and height. Division rounds down.
+
+    {columns(rows, indent: "")}
+    """
+}
+
+fn tabs_text(arrangement: Arrangement) -> Text {
+  if arrangement.tabs.is_empty() { return "none" }
+  arrangement.tabs.map(tab => "{tab.pane.name} in {tab.host}").join(", ")
+}
+
+fn span_text(screens: Interval) -> Text {
+  if screens.first == screens.last { return "{screens.first}" }
+  if screens.last == max_pixels { return "{screens.first} and up" }
+  "{screens.first} to {screens.last}"
+}
+
+fn range_text(root: Node, axis: Axis, range: Range, previous: read Range?) -> Text {
+  current = entries(root, range.root)
+  earlier = previous.map(each => entries(root, each.root))
+  var text = "\n  {axis.dimension} {span_text(range.screens)}\n"
+  var rows: List<List<Text>> = [["pane", axis.start_edge, axis.end_edge]]
+  for index, entry in current {
+    was = if earlier is some(all) { all[index].placement.state } else { State.free }
+    if change_text(was, entry.placement.state) is some(change) {
+      text.add("    * {entry.node.label()} {change}\n")
+    }
+
+    if entry.node.content is :pane(pane) {
+      start = entry.placement.start.text(axis.variable)
+      rows.push([pane.name, start, entry.placement.end.text(axis.variable)])
+    }
+  }
+
+  text + columns(rows, indent: "    ")
+}
+
+// Every node, in the order of the file.
+fn entries(node: Node, placement: Placement) -> List<Entry> {
+  var all: List<Entry> = [Entry { node, placement }]
+  if node.content is :group(group) {
+    for index, child in group.children { all.append(entries(child, placement.children[index])) }
+  }
+
+  all
+}
+
+// Says why a node's formulas differ from the previous range's.
+fn change_text(was: State, now: State) -> Text? {
+  if was == now { return none }
+  match now {
+    :free | :fixed => if was is :at_min(min) { "grows from its minimum of {min}" } else { none }
+    :at_min(min) => "stays at its minimum of {min}"
+    :at_max(max) => "stays at its maximum of {max}"
+    :stretched(max) => "stretches from its maximum of {max}, to fill the space"
+  }
+}
+
+// Lines the cells up on the left. Each line ends with a newline.
+pub fn columns(rows: [List<Text>], indent: Str) -> Text {
+  unicode.format_table(rows, []).lines().map(line => "{indent}{line}\n").join("")
+}
