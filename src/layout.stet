@@ -39,6 +39,15 @@ pub fn Node.limits(self, axis: Axis) -> Limits {
   }
 }
 
+// Whether the user pinned this node to one size. Limits that merely meet or conflict don't count.
+pub fn Node.is_fixed(self, axis: Axis) -> Bool {
+  declared = @limits(axis)
+  if declared.max == declared.min { return true }
+  :group(group) = @content else return false
+  if group.axis == axis { return group.children.all(child => child.is_fixed(axis)) }
+  group.children.any(child => child.is_fixed(axis))
+}
+
 // The panes, in the order of the file.
 pub fn Node.panes(self) -> List<Pane> {
   match @content {

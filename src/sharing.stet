@@ -8,7 +8,7 @@ import ./formula { Linear }
 import ./layout { Weight }
 
 // A child, with the limits that follow from all that's inside it.
-pub data Item { weight: Weight, min: Int, max: Int? }
+pub data Item { weight: Weight, min: Int, max: Int?, is_fixed: Bool }
 
 // What decides a child's size. The number is the limit in question.
 pub type State = free | fixed | at_min(Int) | at_max(Int) | stretched(Int)
@@ -62,7 +62,7 @@ pub fn split(items: [Item], room: Linear, divisor: Integer, screen: Int, limit: 
   }
 }
 
-fn Item.is_fixed(self) -> Bool { @max == @min }
+fn Item.can_grow(self) -> Bool { @max != @min }
 
 // What a state comes to when there's no spare room to stretch into.
 fn State.unstretched(self) -> State {
@@ -77,7 +77,7 @@ fn Level.is_below(self, other: Level) -> Bool {
 fn turning_levels(items: [Item]) -> List<Level> {
   var levels = List<Level>()
   for item in items {
-    if item.is_fixed() { continue }
+    if not item.can_grow() { continue }
     levels.push(Level { size: item.min, weight: item.weight })
     if item.max is some(max) { levels.push(Level { size: max, weight: item.weight }) }
   }
@@ -87,7 +87,7 @@ fn turning_levels(items: [Item]) -> List<Level> {
 }
 
 fn Item.share_at(self, level: Level) -> Share {
-  if @is_fixed() { return Share { base: @min, weight: 0, state: :fixed } }
+  if not @can_grow() { return Share { base: @min, weight: 0, state: :fixed } }
   if level.is_below(Level { size: @min, weight: @weight }) {
     return Share { base: @min, weight: 0, state: :at_min(@min) }
   }
@@ -105,14 +105,14 @@ fn phase_at(items: [Item], level: Level) -> Phase {
 
   // No child can grow here. If there's a higher level, its phase begins at once and replaces this
   // one. Otherwise the room still has to be filled, so the children stretch past their maximums.
-  all_fixed = items.all(item => item.is_fixed())
+  all_fixed = items.all(item => item.is_fixed)
   Phase { level: ground, shares: items.map(item => item.stretched_share(level, all_fixed)) }
 }
 
 // A child with a fixed size only stretches if there's nothing else that could.
 fn Item.stretched_share(self, level: Level, all_fixed: Bool) -> Share {
   held = @share_at(level)
-  if @is_fixed() and not all_fixed { return held }
+  if @is_fixed and not all_fixed { return held }
   Share { base: held.base, weight: @weight, state: :stretched(held.base) }
 }
 

@@ -8,7 +8,9 @@ fn shared(items: [Item], screen: Int) -> (Text, Int) {
   (sizes.join(", "), result.last_screen)
 }
 
-fn item(weight: Weight, min: Int, max: Int?) -> Item { Item { weight, min, max } }
+fn item(weight: Weight, min: Int, max: Int?) -> Item {
+  Item { weight, min, max, is_fixed: max == min }
+}
 
 test "a child is held at its minimum, grows by its weight, and stops at its maximum" {
   items = [item(1, 200, 300), item(3, 100, none)]

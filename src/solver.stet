@@ -85,5 +85,5 @@ fn Pass.split(edit self, items: [Item], room: Linear, divisor: Integer) -> shari
 
 fn item_of(node: Node, axis: Axis) -> Item {
   extent = node.extent(axis)
-  Item { weight: node.weight, min: extent.min, max: extent.max }
+  Item { weight: node.weight, min: extent.min, max: extent.max, is_fixed: node.is_fixed(axis) }
 }

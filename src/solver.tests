@@ -47,3 +47,8 @@ test "divisors may outgrow 128 bits" {
 
   expect solved(text).size > 1
 }
+
+test "a fixed bar keeps its size beside a group whose limits conflict" {
+  expect solved(`row { column { pane a min-width=480 pane b max-width=450 } pane bar width=24 }`)
+    == ["504: 0 to W - 24, 0 to W - 24, W - 24 to W"]
+}
