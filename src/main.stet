@@ -2,7 +2,9 @@
 import cli
 import io
 import system
+import ./drawing
 import ./layout { max_pixels }
+import ./monitor { Monitor }
 import ./parser
 import ./plan { Plan }
 import ./report
@@ -12,11 +14,20 @@ data Options { command: Command }
 
 type Command =
   | table(file: cli.FileOrDash)  // print the ranges of screen sizes, and their formulas
+  // draw it on each monitor, such as laptop=1440x900
+  | draw(file: cli.FileOrDash, monitors: Monitors)
+
+type Monitors = List<Text> where it.size > 0
 
 Options is cli.Cli { command as "COMMAND" }
 
 // The ways that a run can fail. Each one holds the message for the user.
-type Failure = bad_layout(Text) | read_failed(Text) | write_failed(Text)
+type Failure =
+  | bad_layout(Text)
+  | too_small(Text)
+  | bad_monitor(Text)
+  | read_failed(Text)
+  | write_failed(Text)
 
 fn load(file: cli.FileOrDash) -> Plan {
   bytes = io.reader_or_stdin(file.path()).read_all() catch e { fail Failure.read_failed("{e}") }
@@ -34,11 +45,41 @@ fn load(file: cli.FileOrDash) -> Plan {
   compiled
 }
 
+fn parse_monitor(text: Str) -> Monitor {
+  monitor.parse(text) else fail Failure.bad_monitor(
+    "{text}: expected a monitor such as 1920x1080 or laptop=1440x900, with sizes from 1 to {max_pixels}"
+  )
+}
+
+fn print_table(compiled: Plan) {
+  io.with_stdout(add => report.write_table(compiled, text => add(text)))
+}
+
+// A monitor that's too small doesn't stop the others from being drawn.
+fn print_drawings(compiled: Plan, monitors: [Monitor]) {
+  var drawings = List<Text>(), too_small = List<Text>()
+  for each in monitors {
+    match compiled.desktop(each.screen) {
+      some(desktop) => drawings.push(drawing.draw(each.title(), desktop))
+      none => too_small.push(each.title())
+    }
+  }
+
+  io.with_stdout(add => add(drawings.join("\n")))
+  if not too_small.is_empty() {
+    needs = compiled.smallest_screen().text()
+    fail Failure.too_small("the layout needs {needs}, and doesn't fit {too_small.join(", ")}")
+  }
+}
+
 fn run(command: Command) {
-  match command {
-    :table(file) => {
-      compiled = load(file)
-      io.with_stdout(add => report.write_table(compiled, text => add(text)))
+  {
+    match command {
+      :table(file) => print_table(load(file))
+      :draw(file, words) => {
+        monitors = words.map(word => parse_monitor(word))
+        print_drawings(load(file), monitors)
+      }
     }
   } catch io.Error(e) {
     fail Failure.write_failed("the output is incomplete: {e.text()}")
@@ -54,8 +95,8 @@ fn main() -> u8 {
   options = cli.read<Options>("panes") catch e { return cli.report(e) }
   run(options.command) catch failure {
     return match failure {
-      :bad_layout(message) => report_error(1, message)
-      :read_failed(message) => report_error(2, message)
+      :bad_layout(message) | :too_small(message) => report_error(1, message)
+      :bad_monitor(message) | :read_failed(message) => report_error(2, message)
       :write_failed(message) => report_error(3, message)
     }
   }

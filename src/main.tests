@@ -49,3 +49,47 @@ test "a reader that goes away ends the tool with 141" with scenarios {
     expect process.wait_for_exit(1m) == 141
   })
 }
+
+test "each monitor's rectangles are listed" with scenarios {
+  with_tool(() => {
+    result = run_command("draw notes desk=1300x800 800x600")
+    expect result.exit_code == 0
+    expect result.stdout.starts_with("desk (1300x800) is in region 1\n")
+    expect result.stdout.contains("""
+      pane    x    y  width  height
+      editor  0    0  860    800
+      notes   870  0  430    800
+
+      800x600 is in region 2
+      """)
+    expect result.stdout.ends_with("editor  0  0  800    600     tabs: notes\n")
+  })
+}
+
+test "a pane that's over its maximum is pointed out" with scenarios {
+  with_tool(() => {
+    pane = "pane a max-width=100 max-height=50"
+    expect not run_command("draw - 100x50", input: pane).stdout.contains("over")
+    expect run_command("draw - 101x51", input: pane).stdout
+      .ends_with("over its maximum width; over its maximum height\n")
+  })
+}
+
+test "a monitor that's too small is reported, and the others are drawn" with scenarios {
+  with_tool(() => {
+    expect run_command("draw notes phone=599x900 600x1") == CommandResult {
+      exit_code: 1,
+      stdout: run_command("draw notes 600x1").stdout,
+      stderr: "panes: the layout needs 600x1, and doesn't fit phone (599x900)\n",
+    }
+  })
+}
+
+test "a missing or misspelled monitor exits with 2" with scenarios {
+  with_tool(() => {
+    expect run_command("draw notes").exit_code == 2
+    result = run_command("draw notes 800x600 wide")
+    expect result.exit_code == 2 and result.stdout == ""
+    expect result.stderr.starts_with("panes: wide: expected a monitor such as")
+  })
+}

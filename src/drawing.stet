@@ -1,0 +1,38 @@
+// Shows where the windows land on one monitor.
+import printf
+import ./layout { Limits }
+import ./plan { Desktop }
+import ./report
+import ./windows { Window }
+
+pub fn draw(title: Str, desktop: Desktop) -> Text {
+  heading = "{printf.replace_control_chars(title)} is in region {desktop.region + 1}\n"
+  heading + listing(desktop)
+}
+
+fn listing(desktop: Desktop) -> Text {
+  var rows: List<List<Text>> = [["pane", "x", "y", "width", "height"]]
+  for window in desktop.windows {
+    area = window.area
+    figures = [area.left, area.top, area.width(), area.height()].map(number => "{number}")
+    notes = remarks(desktop, window)
+    rows.push([window.name] + figures + if notes.is_empty() { [] } else { [notes.join("; ")] })
+  }
+
+  report.columns(rows, indent: "")
+}
+
+fn remarks(desktop: Desktop, window: Window) -> List<Text> {
+  var notes = List<Text>()
+  tabs = tab_names(desktop, window)
+  if not tabs.is_empty() { notes.push("tabs: {tabs.join(", ")}") }
+  if is_over(window.area.width(), window.width) { notes.push("over its maximum width") }
+  if is_over(window.area.height(), window.height) { notes.push("over its maximum height") }
+  notes
+}
+
+fn tab_names(desktop: Desktop, window: Window) -> List<Text> {
+  desktop.tabs.filter(tab => tab.host == window.name).map(tab => tab.pane.name)
+}
+
+fn is_over(size: Int, limits: Limits) -> Bool { limits.max is some(max) and size > max }
