@@ -1,13 +1,21 @@
 // Shows where the windows land on one monitor.
 import printf
 import ./layout { Limits }
+import ./picture { Figure }
 import ./plan { Desktop }
 import ./report
 import ./windows { Window }
 
 pub fn draw(title: Str, desktop: Desktop) -> Text {
   heading = "{printf.replace_control_chars(title)} is in region {desktop.region + 1}\n"
-  heading + listing(desktop)
+  figures = desktop.windows.map(window => figure(desktop, window))
+  heading + picture.render(desktop.screen, figures) + listing(desktop)
+}
+
+fn figure(desktop: Desktop, window: Window) -> Figure {
+  size = "{window.area.width()}x{window.area.height()}"
+  tabs = tab_names(desktop, window).map(name => "[{name}]")
+  Figure { area: window.area, title: window.name, details: [size] + tabs }
 }
 
 fn listing(desktop: Desktop) -> Text {

@@ -50,11 +50,12 @@ test "a reader that goes away ends the tool with 141" with scenarios {
   })
 }
 
-test "each monitor's rectangles are listed" with scenarios {
+test "each monitor's rectangles are drawn and listed" with scenarios {
   with_tool(() => {
     result = run_command("draw notes desk=1300x800 800x600")
     expect result.exit_code == 0
-    expect result.stdout.starts_with("desk (1300x800) is in region 1\n")
+    expect result.stdout.starts_with("desk (1300x800) is in region 1\n┌─")
+    expect result.stdout.contains(" 430x800 ") and result.stdout.contains(" [notes] ")
     expect result.stdout.contains("""
       pane    x    y  width  height
       editor  0    0  860    800
