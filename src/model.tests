@@ -1,0 +1,195 @@
+// A slow, plain model of README.md's rules, for one screen at a time, and random layouts to try it
+// on. It reads the parsed tree's fields, and calls nothing else of the program's.
+import random { Rng }
+import ./layout { Axis, Node }
+
+// The file of a small layout, whose limits are close enough together to interact.
+pub fn random_layout(seed: u32) -> Text {
+  var rng = random.new(seed), pane_count = 0
+  random_node(edit rng, edit pane_count, 0)
+}
+
+fn random_node(edit rng: Rng, edit pane_count: Int, depth: Int) -> Text {
+  is_pane = depth == 3 or (depth > 0 and rng.chance(0.6))
+  var settings = "weight={1 + rng.below(4)}"
+  for dimension in ["width", "height"] {
+    if rng.chance(if is_pane { 0.2 } else { 0.7 }) { continue }
+    low = 1 + rng.below(12)
+    high = low + rng.below(25)
+    settings.add(match rng.below(6) {
+      0 => " {dimension}={low}"
+      1 => " max-{dimension}={high}"
+      2 | 3 => " min-{dimension}={low}"
+      else => " min-{dimension}={low} max-{dimension}={high}"
+    })
+  }
+
+  if is_pane {
+    pane_count += 1
+    if rng.chance(0.7) { settings.add(" priority={rng.below(4)}") }
+    return "pane p{pane_count} {settings}\n"
+  }
+
+  var text = "{if rng.chance(0.5) { "row" } else { "column" }} gap={rng.below(4)} {settings} \{\n"
+  for _ in 0..=rng.below(3) { text.add(random_node(edit rng, edit pane_count, depth + 1)) }
+  text + "}\n"
+}
+
+// Each visible pane's name, and its left, right, top and bottom edges. None if the screen is too
+// small.
+pub fn expected_windows(root: Node, width: Int, height: Int) -> Map<Text, List<Int>>? {
+  var model = Model { hidden: Set() }
+  while model.least(root, :horizontal) > width or model.least(root, :vertical) > height {
+    visible = model.visible_panes(root)
+    lowest = try visible.filter_map(pane => pane.1).min()
+    if visible.size == 1 { return none }
+    model.hidden.add((try visible.last_where(pane => pane.1 == lowest)).0)
+  }
+
+  var edges = Map<Text, List<Int>>()
+  model.lay_out(root, :horizontal, whole(0), whole(width), edit edges)
+  model.lay_out(root, :vertical, whole(0), whole(height), edit edges)
+  edges
+}
+
+data Fraction { top: Int, bottom: Int }
+
+fn whole(n: Int) -> Fraction { Fraction { top: n, bottom: 1 } }
+
+fn fraction(top: Int, bottom: Int) -> Fraction {
+  common = top.gcd(bottom)
+  Fraction { top: top / common, bottom: bottom / common }
+}
+
+fn Fraction.plus(self, other: Fraction) -> Fraction {
+  fraction(@top * other.bottom + other.top * @bottom, @bottom * other.bottom)
+}
+
+fn Fraction.scaled(self, times: Int, over: Int) -> Fraction {
+  fraction(@top * times, @bottom * over)
+}
+
+const unlimited = 1_000_000
+
+type Model { hidden: Set<Text> }
+
+fn Model.visible_panes(self, node: Node) -> List<(Text, Int?)> {
+  match node.content {
+    :pane(pane) => if @hidden.has(pane.name) { [] } else { [(pane.name, pane.priority)] }
+    :group(group) => group.children.flat_map(child => @visible_panes(child))
+  }
+}
+
+fn Model.shown(self, nodes: [Node]) -> List<Node> {
+  nodes.filter(node => not @visible_panes(node).is_empty())
+}
+
+fn declared(node: Node, axis: Axis) -> (Int, Int) {
+  limits = if axis == :horizontal { node.width } else { node.height }
+  (limits.min, limits.max else unlimited)
+}
+
+fn Model.least(self, node: Node, axis: Axis) -> Int {
+  :group(group) = node.content else return declared(node, axis).0
+  sizes = @shown(group.children).map(child => @least(child, axis))
+  inner = if group.axis == axis {
+    sizes.sum() + group.gap * (sizes.size - 1)
+  } else {
+    sizes.max() else 0
+  }
+
+  max(declared(node, axis).0, inner)
+}
+
+fn Model.most(self, node: Node, axis: Axis) -> Int {
+  :group(group) = node.content else return declared(node, axis).1
+  sizes = @shown(group.children).map(child => @most(child, axis))
+  inner = if group.axis == axis {
+    sizes.sum() + group.gap * (sizes.size - 1)
+  } else {
+    sizes.min() else 0
+  }
+
+  max(min(declared(node, axis).1, inner), @least(node, axis))
+}
+
+fn Model.is_pinned(self, node: Node, axis: Axis) -> Bool {
+  if declared(node, axis).0 == declared(node, axis).1 { return true }
+  :group(group) = node.content else return false
+  children = @shown(group.children)
+  pinned = children.count(child => @is_pinned(child, axis))
+  if group.axis == axis { pinned == children.size } else { pinned > 0 }
+}
+
+fn Model.lay_out(
+  self,
+  node: Node,
+  axis: Axis,
+  start: Fraction,
+  size: Fraction,
+  edit edges: Map<Text, List<Int>>,
+) {
+  match node.content {
+    :pane(pane) => for edge in [start, start.plus(size)] {
+      edges.get_or_insert(pane.name, []).push(edge.top / edge.bottom)
+    }
+    :group(group) if group.axis != axis => for child in @shown(group.children) {
+      @lay_out(child, axis, start, size, edit edges)
+    }
+    :group(group) => {
+      children = @shown(group.children)
+      sizes = @share(children, axis, size.plus(whole(-group.gap * (children.size - 1))))
+      var at = start
+      for index, child in children {
+        @lay_out(child, axis, at, sizes[index], edit edges)
+        at = at.plus(sizes[index]).plus(whole(group.gap))
+      }
+    }
+  }
+}
+
+// This is how CSS resolves flexible lengths, which is unlike the program's way: share by weight,
+// freeze the children that break their limits in the direction of the total error, and repeat.
+fn Model.share(self, nodes: [Node], axis: Axis, room: Fraction) -> List<Fraction> {
+  surplus = room.plus(whole(-nodes.sum(node => @most(node, axis))))
+  if surplus.top >= 0 {
+    all_pinned = nodes.all(node => @is_pinned(node, axis))
+    weights =
+      nodes.map(node => if all_pinned or not @is_pinned(node, axis) { Int(node.weight) } else { 0 })
+    return List.filled_by(
+      nodes.size,
+      i => surplus.scaled(weights[i], weights.sum()).plus(whole(@most(nodes[i], axis))),
+    )
+  }
+
+  var sizes = List.filled(nodes.size, whole(0))
+  var open = List.filled_by(nodes.size, i => i)
+  var left = room
+  while not open.is_empty() {
+    total_weight = open.sum(i => Int(nodes[i].weight))
+    var error = whole(0), too_small = List<Int>(), too_large = List<Int>()
+    for i in open {
+      fair = left.scaled(nodes[i].weight, total_weight)
+      (low, high) = (@least(nodes[i], axis), @most(nodes[i], axis))
+      sizes[i] = fair
+      if fair.top < low * fair.bottom {
+        sizes[i] = whole(low)
+        too_small.push(i)
+      }
+
+      if fair.top > high * fair.bottom {
+        sizes[i] = whole(high)
+        too_large.push(i)
+      }
+
+      error = error.plus(sizes[i]).plus(fair.scaled(-1, 1))
+    }
+
+    if error.top == 0 { break }
+    frozen = if error.top > 0 { too_small } else { too_large }
+    for i in frozen { left = left.plus(sizes[i].scaled(-1, 1)) }
+    open.retain(i => not frozen.has(i))
+  }
+
+  sizes
+}
