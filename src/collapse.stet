@@ -1,5 +1,5 @@
 // Collapses panes into tabs, one at a time, from the least important up.
-import ./layout { Group, Node, Pane, max_pixels }
+import ./layout { Axis, Group, Node, Pane, largest, max_pixels, needed, panes_of }
 
 // A collapsed pane, and the name of the visible pane whose rectangle it shares.
 pub data Tab { pane: Pane, host: Text }
@@ -7,10 +7,48 @@ pub data Tab { pane: Pane, host: Text }
 // The tree of the panes that are visible, and the others in the order in which they collapsed.
 pub data Arrangement { root: Node, tabs: List<Tab> }
 
+// Only panes with a priority have collapsed, and no visible pane is less important than any of
+// them.
+pub spec fn Arrangement.respects_priorities(self) -> Bool {
+  every tab in @tabs {
+    tab.pane.priority is some(collapsed) and every pane in panes_of(@root) {
+      if pane.priority is some(visible) { collapsed <= visible }
+    }
+  }
+}
+
+spec fn shows(node: Node, name: Str) -> Bool {
+  any pane in panes_of(node) { pane.name == name }
+}
+
+// Each of the layout's panes is visible or is a tab, and each tab's host is visible.
+pub spec fn Arrangement.keeps_panes_of(self, whole: Node) -> Bool {
+  (every pane in panes_of(whole) {
+    shows(@root, pane.name) or any tab in @tabs { tab.pane.name == pane.name }
+  }) and every tab in @tabs { shows(@root, tab.host) }
+}
+
 // The first arrangement shows every pane, and each of the others has one more collapsed.
 pub fn arrangements(root: Node) -> List<Arrangement> {
+  claim result.size > 0 and result[0].root == root
+  claim every index, each in result { each.tabs.size == index }
+  claim every each in result { each.respects_priorities() }
+  claim every each in result { each.keeps_panes_of(root) }
+  claim every j in 0..result.size {
+    every i in 0..j { needs_no_more(result[j].root, result[i].root) }
+  }
+
   var all = List<Arrangement>(), current = Arrangement { root, tabs: [] }
   loop {
+    invariant if all.is_empty() { current.root == root } else { all[0].root == root }
+    invariant current.tabs.size == all.size and every index, each in all { each.tabs.size == index }
+    invariant current.respects_priorities() and every each in all { each.respects_priorities() }
+    invariant current.keeps_panes_of(root) and every each in all { each.keeps_panes_of(root) }
+    invariant every each in all { needs_no_more(current.root, each.root) }
+    invariant every j in 0..all.size {
+      every i in 0..j { needs_no_more(all[j].root, all[i].root) }
+    }
+
     all.push(current)
     current = current.next() else return all
   }
@@ -18,6 +56,15 @@ pub fn arrangements(root: Node) -> List<Arrangement> {
 
 // Returns none if no more can collapse. The last pane stays, to hold the tabs.
 fn Arrangement.next(self) -> Arrangement? {
+  claim if result is some(after) {
+    after.tabs.size == @tabs.size + 1 and needs_no_more(after.root, @root)
+  }
+
+  claim if result is some(after) and @respects_priorities() { after.respects_priorities() }
+  claim every whole: Node {
+    if result is some(after) and @keeps_panes_of(whole) { after.keeps_panes_of(whole) }
+  }
+
   // On a tie, the pane that's later in the file collapses first.
   pane = try @root.panes().reversed().min_by(each => importance(each))
   if pane.priority is none { return none }
@@ -29,12 +76,43 @@ fn Arrangement.next(self) -> Arrangement? {
 
 fn importance(pane: Pane) -> Int { pane.priority else (max_pixels + 1) }
 
+spec fn remaining_panes(node: Node?) -> [Pane] {
+  if node is some(rest) { panes_of(rest) } else { [] }
+}
+
+pub spec fn needs_no_more(node: Node, than: Node) -> Bool {
+  every axis: Axis { needed(node, axis) <= needed(than, axis) }
+}
+
 // Removes a pane, and any group that it leaves empty. Returns none if nothing is left.
 fn without(node: Node, name: Str) -> Node? {
+  claim remaining_panes(result) == panes_of(node).filter(pane => pane.name != name)
+  claim if result is some(rest) { needs_no_more(rest, node) }
+
   match node.content {
     :pane(pane) => if pane.name == name { none } else { node }
     :group(group) => {
-      children = group.children.filter_map(child => without(child, name))
+      var children = List<Node>()
+      for index, child in group.children {
+        invariant children.size <= index
+        invariant children.flat_map(each => panes_of(each))
+          == group.children[..index]
+            .flat_map(each => panes_of(each))
+            .filter(pane => pane.name != name)
+        invariant every axis: Axis {
+          children.sum(each => needed(each, axis))
+            <= group.children[..index].sum(each => needed(each, axis))
+        }
+
+        invariant every axis: Axis {
+          every kept in children {
+            needed(kept, axis) <= largest(group.children.map(each => needed(each, axis)))
+          }
+        }
+
+        if without(child, name) is some(rest) { children.push(rest) }
+      }
+
       if children.is_empty() { return none }
       Node { ..node, content: :group(Group { ..group, children }) }
     }
@@ -43,6 +121,8 @@ fn without(node: Node, name: Str) -> Node? {
 
 // The most important other pane in the innermost group that has both the named pane and another.
 fn host_for(node: Node, name: Str) -> Text? {
+  claim if result is some(host) { host != name and shows(node, host) }
+
   :group(group) = node.content else return none
   holder = try group.children.first_where(child => child.panes().any(pane => pane.name == name))
   if host_for(holder, name) is some(host) { return host }

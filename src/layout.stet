@@ -15,7 +15,7 @@ pub table Axis | dimension: Str | variable: Str | group_word: Str | start_edge: 
 }
 
 // The smallest and largest size that the user declared along one axis.
-pub data Limits { min: Length = 1, max: Length? = none }
+pub data Limits { min: Length = 1, max: Length? = none } where min <= (max else max_pixels)
 
 // A pane with a higher priority is more important. One with no priority never collapses.
 pub data Pane { name: Text, priority: Priority? = none }
@@ -48,8 +48,19 @@ pub fn Node.is_fixed(self, axis: Axis) -> Bool {
   group.children.any(child => child.is_fixed(axis))
 }
 
+pub spec fn panes_of(node: Node) -> [Pane] {
+  claim result.size > 0
+
+  match node.content {
+    :pane(pane) => [pane]
+    :group(group) => group.children.flat_map(child => panes_of(child))
+  }
+}
+
 // The panes, in the order of the file.
 pub fn Node.panes(self) -> List<Pane> {
+  claim result == panes_of(self)
+
   match @content {
     :pane(pane) => [pane]
     :group(group) => group.children.flat_map(child => child.panes())
@@ -73,7 +84,32 @@ pub fn Interval.has(self, size: Int) -> Bool { @first <= size <= @last }
 // above its maximum.
 pub data Extent { min: Int, max: Int? }
 
+// The least room for a node: its own minimum, and enough for its children and their gaps.
+pub spec fn needed(node: Node, axis: Axis) -> Int {
+  claim result >= node.limits(axis).min
+
+  :group(group) = node.content else return node.limits(axis).min
+  inner = if group.axis == axis {
+    group.children.sum(child => needed(child, axis)) + group.gap * (group.children.size - 1)
+  } else {
+    largest(group.children.map(child => needed(child, axis)))
+  }
+
+  max(node.limits(axis).min, inner)
+}
+
+pub spec fn largest(sizes: [Int]) -> Int {
+  claim result >= 0 and every size in sizes { size <= result }
+  claim result == 0 or any size in sizes { size == result }
+
+  last = sizes.last() else return 0
+  max(largest(sizes[..sizes.size - 1]), last)
+}
+
 pub fn Node.extent(self, axis: Axis) -> Extent {
+  claim result.min == needed(self, axis)
+  claim if result.max is some(most) { most >= result.min }
+
   declared = @limits(axis)
   :group(group) = @content else return Extent { min: declared.min, max: declared.max }
   inner = group.extent(axis)
@@ -84,10 +120,30 @@ pub fn Node.extent(self, axis: Axis) -> Extent {
 }
 
 fn Group.extent(self, axis: Axis) -> Extent {
+  claim if @axis == axis {
+    result.min == @children.sum(child => needed(child, axis)) + @gap * (@children.size - 1)
+  } else {
+    (every child in @children { needed(child, axis) <= result.min })
+      and any child in @children { needed(child, axis) == result.min }
+  }
+
   is_along = @axis == axis
   gaps = @total_gap()
   var total = if is_along { Extent { min: gaps, max: gaps } } else { Extent { min: 0, max: none } }
-  for child in @children {
+  for index, child in @children {
+    invariant if is_along {
+      total.min == @children[..index].sum(each => needed(each, axis)) + gaps
+    }
+
+    invariant if not is_along {
+      every i in 0..index { needed(@children[i], axis) <= total.min }
+    }
+
+    invariant if not is_along {
+      (index == 0 and total.min == 0)
+        or any i in 0..index { needed(@children[i], axis) == total.min }
+    }
+
     extent = child.extent(axis)
     total = if is_along { total.followed_by(extent) } else { total.beside(extent) }
   }

@@ -140,10 +140,10 @@ fn Parser.limits(
     return Limits { min: size, max: size }
   }
 
-  limits = Limits { min: settings.get(low) else 1, max: settings.get(high) }
-  if limits.max is some(largest) and largest < limits.min {
+  smallest = settings.get(low) else 1
+  if settings.get(high) is some(largest) and largest < smallest {
     fail @input.error_at(start, "{low.word} is above {high.word}")
   }
 
-  limits
+  Limits { min: smallest, max: settings.get(high) }
 }
