@@ -1,14 +1,46 @@
 // A compiled layout. A region's formulas are worked out when they're asked for, since a large
 // layout has far more of them than one monitor needs.
 import ./collapse { Arrangement, Tab }
-import ./layout { Axis, Node }
+import ./layout { Axis, Node, needed }
 import ./regions { Region, Screen }
 import ./solver { Range }
-import ./windows { Window }
+import ./windows { Frame, Window, are_tidy }
 
 pub type Plan { pub readonly arrangements: List<Arrangement>, pub readonly regions: List<Region> }
+  claim every region in @regions {
+    region.arrangement < @arrangements.size and every axis: Axis {
+      needed(@arrangements[region.arrangement].root, axis) <= region.screens(axis).first
+    }
+  }
+
+pub spec fn fits(arrangement: Arrangement, screen: Screen) -> Bool {
+  needed(arrangement.root, :horizontal) <= screen.width
+    and needed(arrangement.root, :vertical) <= screen.height
+}
 
 pub fn compile(root: Node) -> Plan {
+  claim result.arrangements.size > 0 and result.arrangements[0].root == root
+  claim every index, each in result.arrangements {
+    each.tabs.size == index and each.respects_priorities() and each.keeps_panes_of(root)
+  }
+
+  // A screen that some arrangement fits is in exactly one region, and any other is in none.
+  claim every screen: Screen {
+    if screen.is_possible() {
+      result.regions.count(region => region.has(screen))
+        == if any each in result.arrangements { fits(each, screen) } { 1 } else { 0 }
+    }
+  }
+
+  // No screen has more panes collapsed than it takes to make the rest fit.
+  claim every region in result.regions {
+    every screen: Screen {
+      if region.has(screen) {
+        every index in 0..region.arrangement { not fits(result.arrangements[index], screen) }
+      }
+    }
+  }
+
   arrangements = collapse.arrangements(root)
   needs = arrangements.map(each => regions.smallest_screen(each.root))
   Plan { arrangements, regions: regions.divide(needs) }
@@ -25,6 +57,17 @@ pub fn Plan.arrangement(self, region: Region) -> read Arrangement {
 
 // A region's ranges of width or of height. Neither depends on the other.
 pub fn Plan.ranges(self, region: Region, axis: Axis) -> List<Range> {
+  proved require @regions.has(region)
+
+  // Each of the region's sizes is in exactly one range.
+  claim every size: Int {
+    result.count(range => range.screens.has(size))
+      == if region.screens(axis).has(size) { 1 } else { 0 }
+  }
+
+  // Throughout each range, the formulas fill every group to the pixel, and meet every minimum.
+  claim every range in result { range.is_sound(@arrangements[region.arrangement].root, axis) }
+
   solver.solve(@arrangement(region).root, axis, region.screens(axis))
 }
 
@@ -33,6 +76,13 @@ pub data Desktop { screen: Screen, region: Size, windows: List<Window>, tabs: Li
 
 // Looks the screen up in the table, and evaluates its formulas. Returns none if it's too small.
 pub fn Plan.desktop(self, screen: Screen) -> Desktop? {
+  claim (result is none) == not any region in @regions { region.has(screen) }
+
+  // Every window is on the screen and has its minimum size, and no two overlap.
+  claim if result is some(desktop) {
+    are_tidy(desktop.windows, Frame { left: 0, top: 0, right: screen.width, bottom: screen.height })
+  }
+
   index = try @regions.find_where(region => region.has(screen))
   region = @regions[index]
   arrangement = @arrangement(region)
@@ -47,6 +97,9 @@ pub fn Plan.desktop(self, screen: Screen) -> Desktop? {
 }
 
 fn Plan.range_at(self, region: Region, axis: Axis, size: Int) -> Range {
+  proved require @regions.has(region)
+  claim result.screens.has(size) and result.is_sound(@arrangements[region.arrangement].root, axis)
+
   @ranges(region, axis).first_where(range => range.screens.has(size))
     else panic("a region's ranges cover it")
 }

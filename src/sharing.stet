@@ -3,18 +3,21 @@
 // Think of a level that rises as the room grows. Each child's size is its weight times the level,
 // held between its limits. So the sizes follow one set of formulas until the level reaches some
 // child's limit. Each such stretch is a phase.
+part proofs/sharing
+
 import big { Integer }
 import ./formula { Linear }
 import ./layout { Weight }
 
 // A child, with the limits that follow from all that's inside it.
 pub data Item { weight: Weight, min: Int, max: Int?, is_fixed: Bool }
+  where 1 <= min <= (max else min)
 
 // What decides a child's size. The number is the limit in question.
 pub type State = free | fixed | at_min(Int) | at_max(Int) | stretched(Int)
 
 // A number of pixels for each unit of weight: size / weight.
-data Level { size: Int, weight: Weight }
+data Level { size: Int, weight: Weight } where size >= 0
 
 const ground = Level { size: 0, weight: 1 }
 
@@ -30,15 +33,71 @@ pub data Split { factor: Int, sizes: List<Linear>, states: List<State>, last_scr
 // Shares out room / divisor pixels. The result's formulas apply from the size `screen` up to its
 // `last_screen`, which is at most `limit`.
 pub fn split(items: [Item], room: Linear, divisor: Integer, screen: Int, limit: Int) -> Split {
-  levels = turning_levels(items)
+  proved require items.size > 0 and divisor.value() > 0 and screen <= limit and room.never_falls()
+  proved require room.value(screen) >= items.sum(item => item.min) * divisor.value()
+  claim result.factor > 0 and result.sizes.size == items.size
+  claim screen <= result.last_screen <= limit
 
-  // This searches for the last phase that has begun. Those before `low` have, and none from `high`.
+  // The sizes add up to the room exactly, and each has its minimum from this screen size up.
+  claim every at: Int {
+    result.sizes.sum(size => size.value(at)) == room.value(at) * result.factor
+  }
+
+  claim every index, size in result.sizes {
+    size.never_falls()
+      and size.value(screen) >= items[index].min * (divisor.value() * result.factor)
+  }
+
+  (phase, last_screen) = current_phase(items, room, divisor, screen, limit)
+  spare = phase.spare(room, divisor)
+  factor = phase.total_weight()
+  unit = divisor.mul_int(factor)
+  var sizes = List<Linear>()
+  for index, share in phase.shares {
+    invariant sizes.size == index
+    invariant every at: Int {
+      sizes.sum(size => size.value(at))
+        == spare.value(at) * weights(phase.shares[..index])
+          + unit.value() * bases(phase.shares[..index])
+    }
+
+    invariant every i, size in sizes {
+      size.never_falls() and size.value(screen) >= items[i].min * unit.value()
+    }
+
+    proof share_covers_min(share, items[index], phase.level, spare.value(screen), unit.value())
+    sizes.push(spare.times(share.weight).shifted(unit.mul_int(share.base)))
+  }
+
+  states =
+    phase.shares.map(share => if spare.is_zero() { share.state.unstretched() } else { share.state })
+  Split { factor, sizes, states, last_screen }
+}
+
+// The last phase that has begun at this screen size, and the last size before another does.
+fn current_phase(
+  items: [Item],
+  room: Linear,
+  divisor: Integer,
+  screen: Int,
+  limit: Int,
+) -> (Phase, Int) {
+  proved require items.size > 0 and divisor.value() > 0 and screen <= limit and room.never_falls()
+  proved require room.value(screen) >= items.sum(item => item.min) * divisor.value()
+  claim result.0.suits(items) and result.0.has_begun(room.value(screen), divisor.value())
+  claim screen <= result.1 <= limit
+
+  // In this binary search, the phases before `low` have begun, and those from `high` on haven't.
+  levels = turning_levels(items)
   var phase = phase_at(items, ground), last_screen = limit, low = 0, high = levels.size
   while low < high {
+    invariant phase.suits(items) and phase.has_begun(room.value(screen), divisor.value())
+    invariant screen <= last_screen <= limit
+
     middle = (low + high) / 2
     candidate = phase_at(items, levels[middle])
     lead = candidate.lead(room, divisor)
-    if lead.at(screen).sign() >= 0 {
+    if not lead.is_negative_at(screen) {
       phase = candidate
       low = middle + 1
     } else {
@@ -47,19 +106,7 @@ pub fn split(items: [Item], room: Linear, divisor: Integer, screen: Int, limit: 
     }
   }
 
-  spare = phase.spare(room, divisor)
-  factor = phase.total_weight()
-  unit = divisor.mul_int(factor)
-  Split {
-    factor,
-    sizes: phase.shares.map(share => spare.times(share.weight).shifted(unit.mul_int(share.base))),
-    states: phase.shares.map(share => if spare.is_zero() {
-      share.state.unstretched()
-    } else {
-      share.state
-    }),
-    last_screen,
-  }
+  (phase, last_screen)
 }
 
 fn Item.can_grow(self) -> Bool { @max != @min }
@@ -87,6 +134,10 @@ fn turning_levels(items: [Item]) -> List<Level> {
 }
 
 fn Item.share_at(self, level: Level) -> Share {
+  claim result.suits(self, level)
+  claim if result.weight == 0 { result.base >= @min }
+  claim if level.size == 0 { result.base == @min and result.weight == 0 }
+
   if not @can_grow() { return Share { base: @min, weight: 0, state: :fixed } }
   if level.is_below(Level { size: @min, weight: @weight }) {
     return Share { base: @min, weight: 0, state: :at_min(@min) }
@@ -100,6 +151,12 @@ fn Item.share_at(self, level: Level) -> Share {
 }
 
 fn phase_at(items: [Item], level: Level) -> Phase {
+  proved require items.size > 0
+  claim result.suits(items)
+  claim if level.size == 0 {
+    result.level.size == 0 and bases(result.shares) == items.sum(item => item.min)
+  }
+
   shares = items.map(item => item.share_at(level))
   if shares.any(share => share.weight > 0) { return Phase { level, shares } }
 
@@ -116,15 +173,31 @@ fn Item.stretched_share(self, level: Level, all_fixed: Bool) -> Share {
   Share { base: held.base, weight: @weight, state: :stretched(held.base) }
 }
 
-fn Phase.total_weight(self) -> Int { @shares.sum(share => share.weight) }
+fn Phase.total_weight(self) -> Int {
+  claim result == weights(@shares)
+
+  @shares.sum(share => share.weight)
+}
 
 // The room that's left after the bases, over the same divisor.
 fn Phase.spare(self, room: Linear, divisor: Integer) -> Linear {
+  claim every at: Int {
+    result.value(at) == room.value(at) - divisor.value() * bases(@shares)
+  }
+
+  claim result.never_falls() == room.never_falls()
+
   room.shifted(divisor.mul_int(-@shares.sum(share => share.base)))
 }
 
 // This is negative at the screen sizes at which the phase hasn't yet begun.
 fn Phase.lead(self, room: Linear, divisor: Integer) -> Linear {
+  claim every at: Int {
+    (result.value(at) >= 0) == @has_begun(room.value(at), divisor.value())
+  }
+
+  claim if room.never_falls() { result.never_falls() }
+
   needed = divisor.mul_int(@total_weight()).mul_int(@level.size)
   @spare(room, divisor).times(@level.weight).shifted(needed.neg())
 }

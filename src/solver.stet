@@ -2,9 +2,11 @@
 //
 // Edges stay exact fractions all the way down the tree, and each is rounded down only once, when
 // its formula is evaluated. So neighbors agree on their common edge, and no pixel is left over.
+part proofs/solver
+
 import big { Integer }
-import ./formula { Formula, Linear }
-import ./layout { Axis, Gap, Interval, Node }
+import ./formula { Formula, Linear, rounded_down, value_never_falls }
+import ./layout { Axis, Gap, Interval, Node, needed }
 import ./sharing { Item, State }
 
 // Where a node is along one axis. `end` is the first pixel past it. The children match the node's.
@@ -12,6 +14,45 @@ pub data Placement { start: Formula, end: Formula, state: State, children: List<
 
 // The screen sizes for which one set of formulas applies.
 pub data Range { screens: Interval, root: Placement }
+
+// At this screen size, the node and all that's inside it have at least their declared minimums, and
+// each group is filled to the pixel.
+pub spec fn tiles(placement: Placement, node: Node, axis: Axis, screen: Int) -> Bool {
+  (start, end) = (placement.start.pixel(screen), placement.end.pixel(screen))
+  if end - start < node.limits(axis).min { return false }
+  :group(group) = node.content else return true
+  parts = placement.children
+  parts.size == group.children.size
+    and (every index, child in group.children { tiles(parts[index], child, axis, screen) })
+    and if group.axis == axis {
+      fill_in_line(parts, group.gap, start, end, screen)
+    } else {
+      every part in parts { part.spans(start, end, screen) }
+    }
+}
+
+pub spec fn Placement.spans(self, start: Int, end: Int, screen: Int) -> Bool {
+  @start.pixel(screen) == start and @end.pixel(screen) == end
+}
+
+// The parts run from `start` to `end`, with exactly `gap` pixels between each and the next.
+pub spec fn fill_in_line(parts: [Placement], gap: Int, start: Int, end: Int, screen: Int) -> Bool {
+  parts.size > 0
+    and parts[0].start.pixel(screen) == start
+    and parts[parts.size - 1].end.pixel(screen) == end
+    and every i in 1..parts.size {
+      parts[i].start.pixel(screen) == parts[i - 1].end.pixel(screen) + gap
+    }
+}
+
+// At every size in the range, the layout covers the whole screen, and tiles it.
+pub spec fn Range.is_sound(self, root: Node, axis: Axis) -> Bool {
+  every screen: Int {
+    if @screens.has(screen) {
+      @root.spans(0, screen, screen) and tiles(@root, root, axis, screen)
+    }
+  }
+}
 
 // The room that a node is given: its start and its size, both over one divisor.
 data Slot { start: Linear, size: Linear, divisor: Integer }
@@ -22,7 +63,14 @@ data Pass { axis: Axis, screens: Interval }
 
 // Splits `screens` into ranges, in order. The layout has to fit on the smallest of them.
 pub fn solve(root: Node, axis: Axis, screens: Interval) -> List<Range> {
-  require root.extent(axis).min <= screens.first
+  proved require needed(root, axis) <= screens.first
+
+  // Each size is in exactly one range.
+  claim every screen: Int {
+    result.count(range => range.screens.has(screen)) == if screens.has(screen) { 1 } else { 0 }
+  }
+
+  claim every range in result { range.is_sound(root, axis) }
 
   whole_screen = Slot {
     start: Linear.of(0, 0),
@@ -32,6 +80,14 @@ pub fn solve(root: Node, axis: Axis, screens: Interval) -> List<Range> {
 
   var ranges = List<Range>(), first = screens.first
   while first <= screens.last {
+    invariant first == screens.first or screens.first < first <= screens.last + 1
+    invariant every screen: Int {
+      ranges.count(range => range.screens.has(screen))
+        == if screens.first <= screen < first { 1 } else { 0 }
+    }
+
+    invariant every range in ranges { range.is_sound(root, axis) }
+
     var pass = Pass { axis, screens: Interval { first, last: screens.last } }
     placement = pass.place_alone(root, whole_screen)
     ranges.push(Range { screens: pass.screens, root: placement })
@@ -42,11 +98,17 @@ pub fn solve(root: Node, axis: Axis, screens: Interval) -> List<Range> {
 }
 
 fn Pass.place(edit self, node: Node, slot: Slot, state: State) -> Placement {
+  proved require @is_open() and slot.holds(needed(node, @axis), @screens.first)
+  claim @continues(old self)
+  claim result.fills(slot) and result.tiles_from(node, @axis, @screens.first)
+
   children = match node.content {
     :pane(_) => List<Placement>()
     :group(group) if group.axis == @axis => @place_in_line(group.children, group.gap, slot)
-    :group(group) => group.children.map(child => @place_alone(child, slot))
+    :group(group) => @place_side_by_side(group.children, slot)
   }
+
+  proof slot_has_pixels(slot, node.limits(@axis).min, @screens.first)
 
   Placement {
     start: Formula { numerator: slot.start, divisor: slot.divisor },
@@ -58,32 +120,115 @@ fn Pass.place(edit self, node: Node, slot: Slot, state: State) -> Placement {
 
 // Gives a node the whole slot. It shares with nothing, but it may be stretched past its maximum.
 fn Pass.place_alone(edit self, node: Node, slot: Slot) -> Placement {
+  proved require @is_open() and slot.holds(needed(node, @axis), @screens.first)
+  claim @continues(old self)
+  claim result.fills(slot) and result.tiles_from(node, @axis, @screens.first)
+
   split = @split([item_of(node, @axis)], slot.size, slot.divisor)
   @place(node, slot, if split.states[0] is :stretched(_) { split.states[0] } else { :free })
 }
 
-fn Pass.place_in_line(edit self, nodes: [Node], gap: Gap, slot: Slot) -> List<Placement> {
-  room = slot.size.shifted(slot.divisor.mul_int(-gap * (nodes.size - 1)))
-  split = @split(nodes.map(node => item_of(node, @axis)), room, slot.divisor)
-  divisor = slot.divisor.mul_int(split.factor)
-  var placements = List<Placement>(), start = slot.start.times(split.factor)
+fn Pass.place_side_by_side(edit self, nodes: [Node], slot: Slot) -> List<Placement> {
+  proved require @is_open()
+    and every node in nodes { slot.holds(needed(node, @axis), @screens.first) }
+  claim @continues(old self) and result.size == nodes.size
+  claim every i, each in result {
+    each.fills(slot) and each.tiles_from(nodes[i], @axis, @screens.first)
+  }
+
+  var placements = List<Placement>()
   for index, node in nodes {
-    size = split.sizes[index]
-    inner = Slot { start: copy start, size, divisor: copy divisor }
-    placements.push(@place(node, inner, split.states[index]))
-    start = start.plus(size).shifted(divisor.mul_int(gap))
+    invariant @continues(old self) and placements.size == index
+    invariant every i, each in placements {
+      each.fills(slot) and each.tiles_from(nodes[i], @axis, @screens.first)
+    }
+
+    placements.push(@place_alone(node, slot))
   }
 
   placements
 }
 
-fn Pass.split(edit self, items: [Item], room: Linear, divisor: Integer) -> sharing.Split {
+fn Pass.place_in_line(edit self, nodes: [Node], gap: Gap, slot: Slot) -> List<Placement> {
+  proved require @is_open() and nodes.size > 0
+  proved require slot.holds(
+    nodes.sum(node => needed(node, @axis)) + gap * (nodes.size - 1),
+    @screens.first,
+  )
+  claim @continues(old self) and result.size == nodes.size
+  claim every i, each in result { each.tiles_from(nodes[i], @axis, @screens.first) }
+  claim every screen: Int {
+    fill_in_line(result, gap, slot.start_pixel(screen), slot.end_pixel(screen), screen)
+  }
+
+  room = slot.size.shifted(slot.divisor.mul_int(-gap * (nodes.size - 1)))
+  split = @split(nodes.map(node => item_of(node, @axis)), room, slot.divisor)
+  divisor = slot.divisor.mul_int(split.factor)
+  var placements = List<Placement>(), start = slot.start.times(split.factor)
+  prove every screen: Int {
+    rounded_down(start.value(screen), divisor.value()) == slot.start_pixel(screen)
+  } by {
+    rounding_scales(slot.start.value(screen), split.factor, slot.divisor.value())
+  }
+
+  for index, node in nodes {
+    invariant @continues(old self) and placements.size == index
+    invariant every i, each in placements { each.tiles_from(nodes[i], @axis, @screens.first) }
+    invariant every screen: Int {
+      start.value(screen)
+        == slot.start.value(screen) * split.factor
+          + split.sizes[..index].sum(each => each.value(screen))
+          + divisor.value() * gap * index
+    }
+
+    invariant every screen: Int {
+      next = rounded_down(start.value(screen), divisor.value())
+      if index == 0 {
+        next == slot.start_pixel(screen)
+      } else {
+        fill_in_line(placements, gap, slot.start_pixel(screen), next - gap, screen)
+      }
+    }
+
+    size = split.sizes[index]
+    inner = Slot { start: copy start, size, divisor: copy divisor }
+    placements.push(@place(node, inner, split.states[index]))
+    proof whole_pixels_add(start, size, gap, divisor.value())
+    start = start.plus(size).shifted(divisor.mul_int(gap))
+  }
+
+  prove every screen: Int {
+    start.value(screen)
+      == (slot.start.value(screen) + slot.size.value(screen)) * split.factor + divisor.value() * gap
+  }
+
+  prove every screen: Int {
+    rounded_down(start.value(screen), divisor.value()) - gap == slot.end_pixel(screen)
+  } by {
+    rounding_shifts(
+      (slot.start.value(screen) + slot.size.value(screen)) * split.factor,
+      gap,
+      divisor.value(),
+    )
+    rounding_scales(
+      slot.start.value(screen) + slot.size.value(screen),
+      split.factor,
+      slot.divisor.value(),
+    )
+  }
+
+  placements
+}
+
+inline fn Pass.split(edit self, items: [Item], room: Linear, divisor: Integer) -> sharing.Split {
   split = sharing.split(items, room, divisor, @screens.first, @screens.last)
   @screens.last = split.last_screen
   split
 }
 
 fn item_of(node: Node, axis: Axis) -> Item {
+  claim result.min == needed(node, axis)
+
   extent = node.extent(axis)
   Item { weight: node.weight, min: extent.min, max: extent.max, is_fixed: node.is_fixed(axis) }
 }
