@@ -1,5 +1,5 @@
 // Collapses panes into tabs, one at a time, from the least important up.
-import ./layout { Axis, Group, Node, Pane, largest, max_pixels, needed, panes_of }
+import ./layout { Axis, Group, Limits, Node, Pane, declares, largest, max_pixels, needed, panes_of }
 
 // A collapsed pane, and the name of the visible pane whose rectangle it shares.
 pub data Tab { pane: Pane, host: Text }
@@ -28,12 +28,31 @@ pub spec fn Arrangement.keeps_panes_of(self, whole: Node) -> Bool {
   }) and every tab in @tabs { shows(@root, tab.host) }
 }
 
+// Each pane in this tree has the limits that it has in the whole one.
+pub spec fn keeps_limits(node: Node, whole: Node) -> Bool {
+  every name: Text {
+    every width: Limits {
+      every height: Limits {
+        if declares(node, name, width, height) { declares(whole, name, width, height) }
+      }
+    }
+  }
+}
+
+// Either no visible pane has a priority, or only one is left.
+pub spec fn Arrangement.is_fully_collapsed(self) -> Bool {
+  panes = panes_of(@root)
+  (every pane in panes { pane.priority is none })
+    or every pane in panes { pane.name == panes[0].name }
+}
+
 // The first arrangement shows every pane, and each of the others has one more collapsed.
 pub fn arrangements(root: Node) -> List<Arrangement> {
   claim result.size > 0 and result[0].root == root
   claim every index, each in result { each.tabs.size == index }
   claim every each in result { each.respects_priorities() }
-  claim every each in result { each.keeps_panes_of(root) }
+  claim every each in result { each.keeps_panes_of(root) and keeps_limits(each.root, root) }
+  claim result[result.size - 1].is_fully_collapsed()
   claim every j in 0..result.size {
     every i in 0..j { needs_no_more(result[j].root, result[i].root) }
   }
@@ -44,6 +63,8 @@ pub fn arrangements(root: Node) -> List<Arrangement> {
     invariant current.tabs.size == all.size and every index, each in all { each.tabs.size == index }
     invariant current.respects_priorities() and every each in all { each.respects_priorities() }
     invariant current.keeps_panes_of(root) and every each in all { each.keeps_panes_of(root) }
+    invariant keeps_limits(current.root, root)
+      and every each in all { keeps_limits(each.root, root) }
     invariant every each in all { needs_no_more(current.root, each.root) }
     invariant every j in 0..all.size {
       every i in 0..j { needs_no_more(all[j].root, all[i].root) }
@@ -60,6 +81,7 @@ fn Arrangement.next(self) -> Arrangement? {
     after.tabs.size == @tabs.size + 1 and needs_no_more(after.root, @root)
   }
 
+  claim if result is some(after) { keeps_limits(after.root, @root) } else { @is_fully_collapsed() }
   claim if result is some(after) and @respects_priorities() { after.respects_priorities() }
   claim every whole: Node {
     if result is some(after) and @keeps_panes_of(whole) { after.keeps_panes_of(whole) }
@@ -87,7 +109,7 @@ pub spec fn needs_no_more(node: Node, than: Node) -> Bool {
 // Removes a pane, and any group that it leaves empty. Returns none if nothing is left.
 fn without(node: Node, name: Str) -> Node? {
   claim remaining_panes(result) == panes_of(node).filter(pane => pane.name != name)
-  claim if result is some(rest) { needs_no_more(rest, node) }
+  claim if result is some(rest) { needs_no_more(rest, node) and keeps_limits(rest, node) }
 
   match node.content {
     :pane(pane) => if pane.name == name { none } else { node }
@@ -95,6 +117,7 @@ fn without(node: Node, name: Str) -> Node? {
       var children = List<Node>()
       for index, child in group.children {
         invariant children.size <= index
+        invariant every kept in children { keeps_limits(kept, node) }
         invariant children.flat_map(each => panes_of(each))
           == group.children[..index]
             .flat_map(each => panes_of(each))

@@ -57,6 +57,14 @@ pub spec fn panes_of(node: Node) -> [Pane] {
   }
 }
 
+// The tree has a pane with this name and these limits.
+pub spec fn declares(node: Node, name: Text, width: Limits, height: Limits) -> Bool {
+  match node.content {
+    :pane(pane) => pane.name == name and node.width == width and node.height == height
+    :group(group) => any child in group.children { declares(child, name, width, height) }
+  }
+}
+
 // The panes, in the order of the file.
 pub fn Node.panes(self) -> List<Pane> {
   claim result == panes_of(self)

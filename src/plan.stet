@@ -1,7 +1,7 @@
 // A compiled layout. A region's formulas are worked out when they're asked for, since a large
 // layout has far more of them than one monitor needs.
-import ./collapse { Arrangement, Tab }
-import ./layout { Axis, Node, needed }
+import ./collapse { Arrangement, Tab, keeps_limits }
+import ./layout { Axis, Node, declares, needed, panes_of }
 import ./regions { Region, Screen }
 import ./solver { Range }
 import ./windows { Frame, Window, are_tidy }
@@ -23,6 +23,9 @@ pub fn compile(root: Node) -> Plan {
   claim every index, each in result.arrangements {
     each.tabs.size == index and each.respects_priorities() and each.keeps_panes_of(root)
   }
+
+  claim every each in result.arrangements { keeps_limits(each.root, root) }
+  claim result.arrangements[result.arrangements.size - 1].is_fully_collapsed()
 
   // A screen that some arrangement fits is in exactly one region, and any other is in none.
   claim every screen: Screen {
@@ -74,9 +77,24 @@ pub fn Plan.ranges(self, region: Region, axis: Axis) -> List<Range> {
 // What one screen shows, and the position of its region in the table.
 pub data Desktop { screen: Screen, region: Size, windows: List<Window>, tabs: List<Tab> }
 
+pub spec fn Desktop.shows(self, arrangement: Arrangement) -> Bool {
+  @tabs == arrangement.tabs
+    and @windows.map(window => window.name) == panes_of(arrangement.root).map(pane => pane.name)
+    and every window in @windows {
+      declares(arrangement.root, window.name, window.width, window.height)
+    }
+}
+
 // Looks the screen up in the table, and evaluates its formulas. Returns none if it's too small.
 pub fn Plan.desktop(self, screen: Screen) -> Desktop? {
   claim (result is none) == not any region in @regions { region.has(screen) }
+
+  // It shows the arrangement of the screen's region, with the limits that were declared.
+  claim if result is some(desktop) {
+    desktop.region < @regions.size
+      and @regions[desktop.region].has(screen)
+      and desktop.shows(@arrangements[@regions[desktop.region].arrangement])
+  }
 
   // Every window is on the screen and has its minimum size, and no two overlap.
   claim if result is some(desktop) {

@@ -1,5 +1,5 @@
 // Evaluates a range's formulas for one screen.
-import ./layout { Limits, Node, panes_of }
+import ./layout { Limits, Node, declares, panes_of }
 import ./regions { Screen }
 import ./solver { Placement, parts_are_inside, tiles }
 
@@ -50,6 +50,7 @@ pub fn evaluate(node: Node, across: Placement, down: Placement, screen: Screen) 
   proved require tiles(across, node, :horizontal, screen.width)
   proved require tiles(down, node, :vertical, screen.height)
   claim are_tidy(result, frame_of(across, down, screen))
+  claim every window in result { declares(node, window.name, window.width, window.height) }
   claim result.map(window => window.name) == panes_of(node).map(pane => pane.name)
 
   match node.content {
@@ -70,6 +71,7 @@ pub fn evaluate(node: Node, across: Placement, down: Placement, screen: Screen) 
       proof parts_are_inside(down, node, :vertical, screen.height)
       for index, child in group.children {
         invariant are_tidy(all, frame)
+        invariant every window in all { declares(node, window.name, window.width, window.height) }
         invariant all.map(window => window.name)
           == group.children[..index].flat_map(each => panes_of(each)).map(pane => pane.name)
         invariant index > 0 or all.is_empty()
