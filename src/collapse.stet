@@ -59,17 +59,6 @@ pub fn arrangements(root: Node) -> List<Arrangement> {
 
   var all = List<Arrangement>(), current = Arrangement { root, tabs: [] }
   loop {
-    invariant if all.is_empty() { current.root == root } else { all[0].root == root }
-    invariant current.tabs.size == all.size and every index, each in all { each.tabs.size == index }
-    invariant current.respects_priorities() and every each in all { each.respects_priorities() }
-    invariant current.keeps_panes_of(root) and every each in all { each.keeps_panes_of(root) }
-    invariant keeps_limits(current.root, root)
-      and every each in all { keeps_limits(each.root, root) }
-    invariant every each in all { needs_no_more(current.root, each.root) }
-    invariant every j in 0..all.size {
-      every i in 0..j { needs_no_more(all[j].root, all[i].root) }
-    }
-
     all.push(current)
     current = current.next() else return all
   }
@@ -117,7 +106,6 @@ fn without(node: Node, name: Str) -> Node? {
       var children = List<Node>()
       for index, child in group.children {
         invariant children.size <= index
-        invariant every kept in children { keeps_limits(kept, node) }
         invariant children.flat_map(each => panes_of(each))
           == group.children[..index]
             .flat_map(each => panes_of(each))

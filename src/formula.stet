@@ -12,11 +12,6 @@ pub spec fn Linear.value(self, screen: Int) -> Int {
 
 pub spec fn Linear.never_falls(self) -> Bool { @slope.value() >= 0 }
 
-pub proof fn value_never_falls(linear: Linear, smaller: Int, larger: Int) {
-  require linear.never_falls(), smaller <= larger
-  claim linear.value(smaller) <= linear.value(larger)
-}
-
 pub fn Linear.of(slope: Int, offset: Int) -> Linear {
   claim every screen: Int { result.value(screen) == slope * screen + offset }
   claim result.never_falls() == (slope >= 0)

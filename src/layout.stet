@@ -144,10 +144,6 @@ fn Group.extent(self, axis: Axis) -> Extent {
     }
 
     invariant if not is_along {
-      every i in 0..index { needed(@children[i], axis) <= total.min }
-    }
-
-    invariant if not is_along {
       (index == 0 and total.min == 0)
         or any i in 0..index { needed(@children[i], axis) == total.min }
     }

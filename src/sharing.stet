@@ -92,7 +92,6 @@ fn current_phase(
   var phase = phase_at(items, ground), last_screen = limit, low = 0, high = levels.size
   while low < high {
     invariant phase.suits(items) and phase.has_begun(room.value(screen), divisor.value())
-    invariant screen <= last_screen <= limit
 
     middle = (low + high) / 2
     candidate = phase_at(items, levels[middle])

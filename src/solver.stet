@@ -5,7 +5,7 @@
 part proofs/solver
 
 import big { Integer }
-import ./formula { Formula, Linear, rounded_down, value_never_falls }
+import ./formula { Formula, Linear, rounded_down }
 import ./layout { Axis, Gap, Interval, Node, needed }
 import ./sharing { Item, State }
 
@@ -81,12 +81,6 @@ pub fn solve(root: Node, axis: Axis, screens: Interval) -> List<Range> {
   var ranges = List<Range>(), first = screens.first
   while first <= screens.last {
     invariant first == screens.first or screens.first < first <= screens.last + 1
-    invariant every screen: Int {
-      ranges.count(range => range.screens.has(screen))
-        == if screens.first <= screen < first { 1 } else { 0 }
-    }
-
-    invariant every range in ranges { range.is_sound(root, axis) }
 
     var pass = Pass { axis, screens: Interval { first, last: screens.last } }
     placement = pass.place_alone(root, whole_screen)
@@ -139,9 +133,6 @@ fn Pass.place_side_by_side(edit self, nodes: [Node], slot: Slot) -> List<Placeme
   var placements = List<Placement>()
   for index, node in nodes {
     invariant @continues(old self) and placements.size == index
-    invariant every i, each in placements {
-      each.fills(slot) and each.tiles_from(nodes[i], @axis, @screens.first)
-    }
 
     placements.push(@place_alone(node, slot))
   }

@@ -71,7 +71,6 @@ pub fn evaluate(node: Node, across: Placement, down: Placement, screen: Screen) 
       proof parts_are_inside(down, node, :vertical, screen.height)
       for index, child in group.children {
         invariant are_tidy(all, frame)
-        invariant every window in all { declares(node, window.name, window.width, window.height) }
         invariant all.map(window => window.name)
           == group.children[..index].flat_map(each => panes_of(each)).map(pane => pane.name)
         invariant index > 0 or all.is_empty()

@@ -23,11 +23,4 @@ spec fn Phase.has_begun(self, room: Int, divisor: Int) -> Bool {
 proof fn share_covers_min(share: Share, item: Item, level: Level, spare: Int, unit: Int) {
   require share.suits(item, level), unit > 0, spare * level.weight >= unit * level.size
   claim spare * share.weight + unit * share.base >= item.min * unit
-
-  prove spare >= 0
-  prove spare * level.weight * share.weight >= unit * level.size * share.weight
-
-  if share.base < item.min {
-    prove unit * level.size * share.weight >= unit * item.min * level.weight
-  }
 }

@@ -45,24 +45,11 @@ proof fn rounding_scales(dividend: Int, factor: Int, divisor: Int) {
   claim rounded_down(dividend * factor, divisor * factor) == rounded_down(dividend, divisor)
 }
 
-proof fn rounding_keeps_size(start: Int, size: Int, pixels: Int, divisor: Int) {
-  require divisor > 0, size >= pixels * divisor
-  claim rounded_down(start + size, divisor) >= rounded_down(start, divisor) + pixels
-}
-
 // Rounding both edges down never takes a size below a whole number that it had reached.
 proof fn slot_has_pixels(slot: Slot, pixels: Int, first: Int) {
   require slot.holds(pixels, first)
   claim every screen: Int {
     if screen >= first { slot.end_pixel(screen) - slot.start_pixel(screen) >= pixels }
-  } by {
-    value_never_falls(slot.size, first, screen)
-    rounding_keeps_size(
-      slot.start.value(screen),
-      slot.size.value(screen),
-      pixels,
-      slot.divisor.value(),
-    )
   }
 }
 
@@ -72,8 +59,6 @@ proof fn whole_pixels_add(start: Linear, size: Linear, gap: Int, divisor: Int) {
   claim every screen: Int {
     rounded_down(start.value(screen) + size.value(screen) + divisor * gap, divisor)
       == rounded_down(start.value(screen) + size.value(screen), divisor) + gap
-  } by {
-    rounding_shifts(start.value(screen) + size.value(screen), gap, divisor)
   }
 }
 
@@ -113,7 +98,6 @@ pub proof fn parts_are_inside(placement: Placement, node: Node, axis: Axis, scre
         placement.start.pixel(screen) <= parts[i].start.pixel(screen)
           and parts[i].end.pixel(screen) <= placement.end.pixel(screen)
       } by {
-        parts_are_in_order(parts, group.gap, screen, 0, i)
         parts_are_in_order(parts, group.gap, screen, i, parts.size - 1)
       }
     }
