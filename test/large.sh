@@ -1,0 +1,36 @@
+#!/bin/sh
+# Runs layouts far larger than any desktop's through the built program, $PROGRAM.
+set -eu
+
+# A row of 200 panes, each with its own limits and priority.
+awk 'BEGIN {
+  print "row gap=2 {"
+  for (i = 0; i < 200; i++)
+    printf "pane p%d weight=%d min-width=%d max-width=%d priority=%d\n",
+      i, 1 + i % 7, 10 + 3 * i, 100 + 11 * i, i * 37 % 200
+  print "}"
+}' > wide
+
+"$PROGRAM" table wide > table
+test "$(grep -c '^Region ' table)" = 200
+
+# Each window starts one gap after the last, and the final one ends at the screen's edge.
+for width in 3840 100000 2147483647; do
+  "$PROGRAM" draw wide "${width}x2160" > drawn
+  awk -v width="$width" '
+    /^p[0-9]/ { if ($2 != next_x + 0) bad = 1; next_x = $2 + $4 + 2 }
+    END { exit bad || next_x - 2 != width }
+  ' drawn
+done
+
+# The deepest nesting that's allowed, with the largest weights, on the largest screen.
+awk 'BEGIN {
+  for (i = 0; i < 199; i++)
+    printf "%s gap=1 weight=%d { pane p%d weight=%d min-width=%d max-height=%d\n",
+      i % 2 ? "row" : "column", 2147483647 - 2 * i, i, 1000003 + i, i + 2, 9000 + i
+  print "pane p199"
+  for (i = 0; i < 199; i++) print "}"
+}' > deep
+
+"$PROGRAM" draw deep 2147483647x2147483647 > drawn
+test "$(grep -c '^p[0-9]' drawn)" = 200
