@@ -19,3 +19,18 @@
 5. No pane gets lost: it's either visible, or a tab of a visible pane.
 6. Every supported screen size is in exactly one range of the table.
 7. The rectangles that are drawn for a monitor are the ones that the table's formulas give.
+
+## Other rules
+- A pane's maximum across its row or column holds that whole group back, even if its neighbors could
+  use more. If a neighbor's minimum is above that maximum, the group stays at that minimum.
+- A group counts as having a fixed size if it declares one, if all the children along it have one,
+  or if any child that spans it has one. Limits that merely meet or conflict don't count.
+- A group whose panes have all collapsed goes, along with its own limits and the gap beside it.
+- Of equally important panes, the earliest in the file gets a tab.
+- A collapse that lets no more screens fit has no region of its own, so two panes can collapse at
+  the same size.
+- A range also begins where something starts to stretch past its maximum, even if the formulas stay
+  the same. "and up" means up to 2147483647.
+- A monitor that's too small is named on standard error, and the others are still drawn. A monitor
+  that's misspelled stops the command before anything is drawn.
+- A pane can't be named `row`, `column` or `pane`, and no two panes can have the same name.
