@@ -3,6 +3,8 @@ import server/scenarios { CommandResult, run_command, start_command }
 
 const notes: Str = embed "../examples/notes.layout"
 const notes_table: Str = embed "../test/notes.table"
+const bar_drawing: Str = embed "../test/bar.drawing"
+const dock_table: Str = embed "../test/dock.table"
 
 fn with_tool(scene: fn()) {
   scenarios.run(main, autostart: false, files: [("notes", notes)], scene)
@@ -92,5 +94,32 @@ test "a missing or misspelled monitor exits with 2" with scenarios {
     result = run_command("draw notes 800x600 wide")
     expect result.exit_code == 2 and result.stdout == ""
     expect result.stderr.starts_with("panes: wide: expected a monitor such as")
+  })
+}
+
+test "a collapsed terminal is a tab of the editor, and not of a 30-pixel bar" with scenarios {
+  with_tool(() => {
+    layout = `
+      column {
+        pane bar height=30
+        pane editor min-height=600
+        pane terminal min-height=300 priority=1
+      }
+      `
+    expect run_command("draw - laptop=1440x900", input: layout)
+      == CommandResult { stdout: bar_drawing }
+  })
+}
+
+test "a collapsed chat is a tab of the editor, and not of a 64-pixel dock" with scenarios {
+  with_tool(() => {
+    layout = `
+      row {
+        pane dock width=64
+        pane editor min-width=900
+        pane chat min-width=500 priority=1
+      }
+      `
+    expect run_command("table -", input: layout) == CommandResult { stdout: dock_table }
   })
 }
