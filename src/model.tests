@@ -38,6 +38,36 @@ fn random_node(edit rng: Rng, edit pane_count: Int, depth: Int) -> Text {
 // Each visible pane's name, and its left, right, top and bottom edges. None if the screen is too
 // small.
 pub fn expected_windows(root: Node, width: Int, height: Int) -> Map<Text, List<Int>>? {
+  model = try collapsed_to_fit(root, width, height)
+  model.edges(root, width, height)
+}
+
+// Each collapsed pane's name and its host's, in the order of collapse, in a region whose largest
+// screen is this one.
+pub fn expected_tabs(root: Node, width: Int, height: Int) -> List<(Text, Text)>? {
+  model = try collapsed_to_fit(root, width, height)
+  edges = model.edges(root, width, height)
+  model.hidden.keys().map(name => (copy name, model.host(root, name, edges)))
+}
+
+// The smallest width and height that the named pane declares.
+pub fn minimum_of(root: Node, name: Str) -> (Int, Int) {
+  pane = outward_from(root, name)[0]
+  (pane.width.min, pane.height.min)
+}
+
+// The named pane, and then each group around it. It's empty if there's no such pane in this node.
+fn outward_from(node: Node, name: Str) -> List<Node> {
+  match node.content {
+    :pane(pane) => if pane.name == name { [node] } else { [] }
+    :group(group) => {
+      inner = group.children.flat_map(child => outward_from(child, name))
+      if inner.is_empty() { [] } else { inner + [node] }
+    }
+  }
+}
+
+fn collapsed_to_fit(root: Node, width: Int, height: Int) -> Model? {
   var model = Model { hidden: Set() }
   while model.least(root, :horizontal) > width or model.least(root, :vertical) > height {
     visible = model.visible_panes(root)
@@ -46,10 +76,7 @@ pub fn expected_windows(root: Node, width: Int, height: Int) -> Map<Text, List<I
     model.hidden.add((try visible.last_where(pane => pane.1 == lowest)).0)
   }
 
-  var edges = Map<Text, List<Int>>()
-  model.lay_out(root, :horizontal, whole(0), whole(width), edit edges)
-  model.lay_out(root, :vertical, whole(0), whole(height), edit edges)
-  edges
+  model
 }
 
 data Fraction { top: Int, bottom: Int }
@@ -69,7 +96,7 @@ fn Fraction.scaled(self, times: Int, over: Int) -> Fraction {
   fraction(@top * times, @bottom * over)
 }
 
-const unlimited = 1_000_000
+const unlimited = 10_000_000_000  // This is more than any screen has.
 
 type Model { hidden: Set<Text> }
 
@@ -119,6 +146,30 @@ fn Model.is_pinned(self, node: Node, axis: Axis) -> Bool {
   children = @shown(group.children)
   pinned = children.count(child => @is_pinned(child, axis))
   if group.axis == axis { pinned == children.size } else { pinned > 0 }
+}
+
+fn Model.host(self, root: Node, tab: Str, edges: Map<Text, List<Int>>) -> Text {
+  (width, height) = minimum_of(root, tab)
+  var room = Map<Text, Int>()
+  for name, sides in edges {
+    room[name] = min(sides[1] - sides[0], width) * min(sides[3] - sides[2], height)
+  }
+
+  most = room.values().max()
+  for group in outward_from(root, tab) {
+    tied = @visible_panes(group).filter(pane => room[pane.0] == most)
+    highest = tied.map(pane => pane.1 else unlimited).max()
+    if tied.first_where(pane => (pane.1 else unlimited) == highest) is some(host) { return host.0 }
+  }
+
+  panic("no pane is visible")
+}
+
+fn Model.edges(self, root: Node, width: Int, height: Int) -> Map<Text, List<Int>> {
+  var edges = Map<Text, List<Int>>()
+  @lay_out(root, :horizontal, whole(0), whole(width), edit edges)
+  @lay_out(root, :vertical, whole(0), whole(height), edit edges)
+  edges
 }
 
 fn Model.lay_out(

@@ -1,9 +1,17 @@
 // These tests read the printed table as a person would, and work its formulas out from their text.
-import ./model { expected_windows, random_layout }
+import ./drawing
+import ./model { expected_tabs, expected_windows, minimum_of, random_layout }
 import ./parser { parse }
+import ./regions { Screen }
 
 data PrintedRange { dimension: Text, sizes: Interval, notes: List<Text>, rows: List<List<Text>> }
-data PrintedRegion { widths: Interval, heights: Interval, ranges: List<PrintedRange> }
+
+data PrintedRegion {
+  widths: Interval,
+  heights: Interval,
+  tabs: List<(Text, Text)>,  // Each collapsed pane's name, and its host's.
+  ranges: List<PrintedRange>,
+}
 
 fn number(text: Str) -> Int { text.to_int() else panic("not a number: {text}") }
 
@@ -18,11 +26,37 @@ fn read_sizes(text: Str) -> Interval {
 fn read_table(root: Node) -> List<PrintedRegion> {
   var text = ""
   write_table(plan.compile(root), piece => text.add(piece))
-  text.split_text("\nRegion ").list()[1..].map(section => {
-    blocks = section.split_text("\n\n").list()
+  sections = text.split_text("\nRegion ").list()
+  overview_rows = sections[0].lines().last_items(sections.size - 1).map(line => cells(line))
+  List.filled_by(overview_rows.size, index => {
+    blocks = sections[index + 1].split_text("\n\n").list()
     sizes = blocks[0].split_text(": width ").list()[1].split_text(", height ").list()
-    ranges = blocks[1..].map(block => read_range(block))
-    PrintedRegion { widths: read_sizes(sizes[0]), heights: read_sizes(sizes[1]), ranges }
+    PrintedRegion {
+      widths: read_sizes(sizes[0]),
+      heights: read_sizes(sizes[1]),
+      tabs: read_tabs(overview_rows[index][3]),
+      ranges: blocks[1..].map(block => read_range(block)),
+    }
+  })
+}
+
+fn cells(line: Str) -> List<Text> {
+  line.split_text("  ").filter(cell => not cell.is_blank()).map(cell => "{cell.trim()}")
+}
+
+fn read_tabs(text: Str) -> List<(Text, Text)> {
+  if text == "none" { return [] }
+  text.split_text(", ").map(tab => {
+    [name, "in", host] = tab.words().list() else panic("not a tab: {tab}")
+    ("{name}", "{host}")
+  })
+}
+
+// The tabs that a drawing lists, as its panes' names and their hosts'.
+fn read_drawn_tabs(text: Str) -> List<(Text, Text)> {
+  text.lines().flat_map(line => {
+    (start, some(remarks)) = line.cut_text("  tabs: ") else return List<(Text, Text)>()
+    remarks.cut(';').0.split_text(", ").map(name => ("{name}", "{start.cut(' ').0}"))
   })
 }
 
@@ -30,10 +64,7 @@ fn read_range(block: Str) -> PrintedRange {
   lines = block.lines().map(line => line.trim())
   (dimension, some(sizes)) = lines[0].cut(' ') else panic("no sizes")
   notes = lines.filter(line => line.starts_with("*")).map(line => "{line}")
-  rows = lines[notes.size + 2..].map(line => {
-    line.split_text("  ").filter(cell => not cell.is_blank()).map(cell => "{cell.trim()}")
-  })
-
+  rows = lines[notes.size + 2..].map(line => cells(line))
   PrintedRange { dimension, sizes: read_sizes(sizes), notes, rows }
 }
 
@@ -102,6 +133,42 @@ test "a pane is only over its maximum where the table calls it stretched" (seed:
             - entry.placement.start.at(range.screens.last)
           expect size <= largest or entry.placement.state is :stretched(_)
         }
+      }
+    }
+  }
+}
+
+test "a tab has its minimum on its region's largest screen, if any pane has room" (seed: u32) {
+  root = parse(random_layout(seed))
+  table = read_table(root)
+  for region in table {
+    edges = look_up(table, region.widths.last, region.heights.last) else panic("it's in the table")
+    for (name, host) in region.tabs {
+      (width, height) = minimum_of(root, name)
+      roomy = edges.keys().filter(pane => {
+        edges[pane][1] - edges[pane][0] >= width and edges[pane][3] - edges[pane][2] >= height
+      })
+
+      expect roomy.is_empty() or roomy.has(host)
+    }
+  }
+}
+
+test "the table's tabs and their hosts are the model's" (seed: u32) {
+  root = parse(random_layout(seed))
+  for region in read_table(root) {
+    expect region.tabs == expected_tabs(root, region.widths.last, region.heights.last)
+  }
+}
+
+test "the drawing has the table's tabs, at each corner of a region" (seed: u32) {
+  root = parse(random_layout(seed))
+  compiled = plan.compile(root)
+  for region in read_table(root) {
+    for width in [region.widths.first, region.widths.last] {
+      for height in [region.heights.first, region.heights.last] {
+        desktop = compiled.desktop(Screen { width, height }) else panic("it's in the table")
+        expect read_drawn_tabs(drawing.draw("", desktop)).sorted() == region.tabs.sorted()
       }
     }
   }
