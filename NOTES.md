@@ -16,9 +16,12 @@
 2. No two of my windows overlap.
 3. No pane that I can see is smaller than its minimum.
 4. A pane never collapses while a less important one is visible, or while everything fits.
-5. No pane gets lost: it's either visible, or a tab of a visible pane.
+5. No pane gets lost: it's either visible, or a tab of exactly one visible pane, the same one in the
+   table and the drawing.
 6. Every supported screen size is in exactly one range of the table.
 7. The rectangles that are drawn for a monitor are the ones that the table's formulas give.
+8. If any visible pane has room for a tab's minimum on its region's largest screen, the tab is in
+   such a pane.
 
 ## Other rules
 - A pane's maximum across its row or column holds that whole group back, even if its neighbors could
@@ -26,7 +29,7 @@
 - A group counts as having a fixed size if it declares one, if all the children along it have one,
   or if any child that spans it has one. Limits that merely meet or conflict don't count.
 - A group whose panes have all collapsed goes, along with its own limits and the gap beside it.
-- Of equally important panes, the earliest in the file gets a tab.
+- Tabs are listed in the order in which they collapsed.
 - A collapse that lets no more screens fit has no region of its own, so two panes can collapse at
   the same size.
 - A range also begins where something starts to stretch past its maximum, even if the formulas stay

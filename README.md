@@ -116,8 +116,17 @@ Numbers and screen sizes go up to 2147483647, and a pane can be inside up to 199
   theirs, they share what's left by weight. Those with a fixed size only stretch if all of them have one.
 - **Panes collapse** one at a time, lowest priority first, until the rest fit in both width and
   height. On a tie, the later one in the file goes first. The last pane always stays.
-- **A collapsed pane** becomes a tab of the most important visible pane in its own row or column, or
-  if none is left there, in the next one out.
+- **A collapsed pane** becomes a tab of the visible pane that offers it the most room, anywhere in
+  the layout. The room is the lesser of that pane's width and the tab's minimum width, times the
+  lesser of its height and the tab's minimum height. Sizes are taken in pixels, on the region's
+  largest screen. A tie goes to the innermost row or column around the tab, then to the most
+  important pane, and then to the earliest in the file.
+- **Each tab is placed by itself,** so a collapsing pane's tabs needn't follow it. A tab has one host
+  throughout a region, but two regions that show the same panes may differ.
+- **A tab can still get less than its minimum.** There may be no visible pane with room for it, and a
+  host that has room on the region's largest screen may not on a smaller one.
+- **A pane needs a minimum to be kept out of a bar.** Only its own minimums count, and not those of
+  its row or column. With the default of 1, every pane has room for it, however thin.
 
 ## What's proved, and what's tested
 
@@ -140,4 +149,5 @@ is only tested, as is the rest:
   how ties collapse, and that collapsing leaves the remaining rows, columns and gaps as declared.
   These are compared with a plain model, on random layouts.
 - The printed table, whose formulas are worked out from their text and compared with that model.
-- Reading layouts and monitors, which pane gets a tab, and the drawings, by examples.
+- Which pane gets a tab, in the table and in the drawing, against the model too.
+- Reading layouts and monitors, and the drawings, by examples.

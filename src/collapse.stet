@@ -1,31 +1,28 @@
 // Collapses panes into tabs, one at a time, from the least important up.
-import ./layout { Axis, Group, Limits, Node, Pane, declares, largest, max_pixels, needed, panes_of }
-
-// A collapsed pane, and the name of the visible pane whose rectangle it shares.
-pub data Tab { pane: Pane, host: Text }
+import ./layout { Axis, Group, Limits, Node, Pane, declares, largest, needed, panes_of }
 
 // The tree of the panes that are visible, and the others in the order in which they collapsed.
-pub data Arrangement { root: Node, tabs: List<Tab> }
+pub data Arrangement { root: Node, collapsed: List<Pane> }
 
 // Only panes with a priority have collapsed, and no visible pane is less important than any of
 // them.
 pub spec fn Arrangement.respects_priorities(self) -> Bool {
-  every tab in @tabs {
-    tab.pane.priority is some(collapsed) and every pane in panes_of(@root) {
+  every tab in @collapsed {
+    tab.priority is some(collapsed) and every pane in panes_of(@root) {
       if pane.priority is some(visible) { collapsed <= visible }
     }
   }
 }
 
-spec fn shows(node: Node, name: Str) -> Bool {
+pub spec fn shows(node: Node, name: Str) -> Bool {
   any pane in panes_of(node) { pane.name == name }
 }
 
-// Each of the layout's panes is visible or is a tab, and each tab's host is visible.
+// Each of the layout's panes is visible or has collapsed.
 pub spec fn Arrangement.keeps_panes_of(self, whole: Node) -> Bool {
-  (every pane in panes_of(whole) {
-    shows(@root, pane.name) or any tab in @tabs { tab.pane.name == pane.name }
-  }) and every tab in @tabs { shows(@root, tab.host) }
+  every pane in panes_of(whole) {
+    shows(@root, pane.name) or any tab in @collapsed { tab.name == pane.name }
+  }
 }
 
 // Each pane in this tree has the limits that it has in the whole one.
@@ -49,7 +46,7 @@ pub spec fn Arrangement.is_fully_collapsed(self) -> Bool {
 // The first arrangement shows every pane, and each of the others has one more collapsed.
 pub fn arrangements(root: Node) -> List<Arrangement> {
   claim result.size > 0 and result[0].root == root
-  claim every index, each in result { each.tabs.size == index }
+  claim every index, each in result { each.collapsed.size == index }
   claim every each in result { each.respects_priorities() }
   claim every each in result { each.keeps_panes_of(root) and keeps_limits(each.root, root) }
   claim result[result.size - 1].is_fully_collapsed()
@@ -57,7 +54,7 @@ pub fn arrangements(root: Node) -> List<Arrangement> {
     every i in 0..j { needs_no_more(result[j].root, result[i].root) }
   }
 
-  var all = List<Arrangement>(), current = Arrangement { root, tabs: [] }
+  var all = List<Arrangement>(), current = Arrangement { root, collapsed: [] }
   loop {
     all.push(current)
     current = current.next() else return all
@@ -67,7 +64,7 @@ pub fn arrangements(root: Node) -> List<Arrangement> {
 // Returns none if no more can collapse. The last pane stays, to hold the tabs.
 fn Arrangement.next(self) -> Arrangement? {
   claim if result is some(after) {
-    after.tabs.size == @tabs.size + 1 and needs_no_more(after.root, @root)
+    after.collapsed.size == @collapsed.size + 1 and needs_no_more(after.root, @root)
   }
 
   claim if result is some(after) { keeps_limits(after.root, @root) } else { @is_fully_collapsed() }
@@ -77,15 +74,11 @@ fn Arrangement.next(self) -> Arrangement? {
   }
 
   // On a tie, the pane that's later in the file collapses first.
-  pane = try @root.panes().reversed().min_by(each => importance(each))
+  pane = try @root.panes().reversed().min_by(each => each.importance())
   if pane.priority is none { return none }
   root = try without(@root, pane.name)
-  host = host_for(@root, pane.name) else panic("another pane is left")
-  tabs = @tabs.map(tab => if tab.host == pane.name { Tab { ..tab, host } } else { tab })
-  Arrangement { root, tabs: tabs + [Tab { pane, host }] }
+  Arrangement { root, collapsed: copy @collapsed + [pane] }
 }
-
-fn importance(pane: Pane) -> Int { pane.priority else (max_pixels + 1) }
 
 spec fn remaining_panes(node: Node?) -> [Pane] {
   if node is some(rest) { panes_of(rest) } else { [] }
@@ -128,15 +121,4 @@ fn without(node: Node, name: Str) -> Node? {
       Node { ..node, content: :group(Group { ..group, children }) }
     }
   }
-}
-
-// The most important other pane in the innermost group that has both the named pane and another.
-fn host_for(node: Node, name: Str) -> Text? {
-  claim if result is some(host) { host != name and shows(node, host) }
-
-  :group(group) = node.content else return none
-  holder = try group.children.first_where(child => child.panes().any(pane => pane.name == name))
-  if host_for(holder, name) is some(host) { return host }
-  others = node.panes().filter(pane => pane.name != name)
-  others.max_by(pane => importance(pane))?.name
 }

@@ -1,26 +1,21 @@
 import ./parser { parse }
 
-// Each arrangement's visible panes, and then its tabs as pane>host.
+// Each arrangement's visible panes, and then its collapsed ones in brackets.
 fn steps(text: Str) -> List<Text> {
   arrangements(parse(text)).map(each => {
     visible = each.root.panes().map(pane => pane.name)
-    (visible + each.tabs.map(tab => "{tab.pane.name}>{tab.host}")).join(" ")
+    (visible + each.collapsed.map(pane => "[{pane.name}]")).join(" ")
   })
 }
 
 test "the lowest priority collapses first, and a pane with none never does" {
   expect steps(`row { pane a priority=2147483647 pane b pane c priority=0 pane d }`)
-    == ["a b c d", "a b d c>b", "b d c>b a>b"]
+    == ["a b c d", "a b d [c]", "b d [c] [a]"]
 }
 
 test "on a tie the later pane collapses, and the last one stays" {
   expect steps(`row { pane a priority=1 pane b priority=1 pane c priority=1 }`)
-    == ["a b c", "a b c>a", "a c>a b>a"]
-}
-
-test "a tab stays in its own group while it can, and then moves with its host" {
-  expect steps(`row { pane a column { pane b priority=2 row { pane c priority=1 } } }`)
-    == ["a b c", "a b c>b", "a c>a b>a"]
+    == ["a b c", "a b [c]", "a [c] [b]"]
 }
 
 test "an empty group goes, along with its minimum and its gap" {

@@ -20,6 +20,8 @@ pub data Limits { min: Length = 1, max: Length? = none } where min <= (max else 
 // A pane with a higher priority is more important. One with no priority never collapses.
 pub data Pane { name: Text, priority: Priority? = none }
 
+pub fn Pane.importance(self) -> Int { @priority else (max_pixels + 1) }
+
 // A row or a column. Its children follow each other along `axis`, and span it the other way.
 pub data Group { axis: Axis, gap: Gap, line: Int, children: List<Node> } where children.size > 0
 

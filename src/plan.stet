@@ -1,9 +1,10 @@
 // A compiled layout. A region's formulas are worked out when they're asked for, since a large
 // layout has far more of them than one monitor needs.
-import ./collapse { Arrangement, Tab, keeps_limits }
+import ./collapse { Arrangement, keeps_limits, shows }
 import ./layout { Axis, Node, declares, needed, panes_of }
 import ./regions { Region, Screen }
 import ./solver { Range }
+import ./tabs { Tab }
 import ./windows { Frame, Window, are_tidy }
 
 pub type Plan { pub readonly arrangements: List<Arrangement>, pub readonly regions: List<Region> }
@@ -21,7 +22,7 @@ pub spec fn fits(arrangement: Arrangement, screen: Screen) -> Bool {
 pub fn compile(root: Node) -> Plan {
   claim result.arrangements.size > 0 and result.arrangements[0].root == root
   claim every index, each in result.arrangements {
-    each.tabs.size == index and each.respects_priorities() and each.keeps_panes_of(root)
+    each.collapsed.size == index and each.respects_priorities() and each.keeps_panes_of(root)
   }
 
   claim every each in result.arrangements { keeps_limits(each.root, root) }
@@ -74,11 +75,35 @@ pub fn Plan.ranges(self, region: Region, axis: Axis) -> List<Range> {
   solver.solve(@arrangement(region).root, axis, region.screens(axis))
 }
 
+// A region's tabs, in the order of collapse. Their hosts are chosen on its largest screen.
+pub fn Plan.tabs(self, region: Region) -> List<Tab> {
+  proved require @regions.has(region)
+
+  // Each collapsed pane is a tab of a visible one.
+  claim result.map(tab => tab.pane) == @arrangements[region.arrangement].collapsed
+  claim every tab in result { shows(@arrangements[region.arrangement].root, tab.host) }
+
+  tabs.place(@arrangements[0].root, @arrangement(region).collapsed, @largest_windows(region))
+}
+
+// The windows on a region's largest screen. This solves for that size alone, since finding all of
+// the region's ranges can take far longer.
+fn Plan.largest_windows(self, region: Region) -> List<Window> {
+  proved require @regions.has(region)
+
+  root = @arrangement(region).root
+  screen = Screen { width: region.widths.last, height: region.heights.last }
+  across = solver.solve_at(root, :horizontal, screen.width)
+  down = solver.solve_at(root, :vertical, screen.height)
+  windows.evaluate(root, across, down, screen)
+}
+
 // What one screen shows, and the position of its region in the table.
 pub data Desktop { screen: Screen, region: Size, windows: List<Window>, tabs: List<Tab> }
 
 pub spec fn Desktop.shows(self, arrangement: Arrangement) -> Bool {
-  @tabs == arrangement.tabs
+  @tabs.map(tab => tab.pane) == arrangement.collapsed
+    and (every tab in @tabs { shows(arrangement.root, tab.host) })
     and @windows.map(window => window.name) == panes_of(arrangement.root).map(pane => pane.name)
     and every window in @windows {
       declares(arrangement.root, window.name, window.width, window.height)
@@ -110,7 +135,7 @@ pub fn Plan.desktop(self, screen: Screen) -> Desktop? {
     screen,
     region: index,
     windows: windows.evaluate(arrangement.root, across.root, down.root, screen),
-    tabs: arrangement.tabs,
+    tabs: @tabs(region),
   }
 }
 

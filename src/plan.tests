@@ -27,10 +27,16 @@ test "the windows are where the model puts them" (
 
 test "every pane is either visible, or a tab of a visible pane" (seed: u32) {
   root = parse(random_layout(seed))
-  for arrangement in compile(root).arrangements {
-    visible = arrangement.root.panes().map(pane => pane.name)
-    expect (visible + arrangement.tabs.map(tab => tab.pane.name)).sorted()
-      == root.panes().map(pane => pane.name).sorted()
-    expect arrangement.tabs.all(tab => visible.has(tab.host))
+  names = root.panes().map(pane => pane.name).sorted()
+  plan = compile(root)
+  for each in plan.arrangements {
+    expect (each.root.panes() + each.collapsed).map(pane => pane.name).sorted() == names
+  }
+
+  for region in plan.regions {
+    visible = plan.arrangement(region).root.panes().map(pane => pane.name)
+    placed = plan.tabs(region)
+    expect (visible + placed.map(tab => tab.pane.name)).sorted() == names
+    expect placed.all(tab => visible.has(tab.host))
   }
 }

@@ -1,10 +1,10 @@
 // Writes the table of ranges and formulas.
 import unicode
-import ./collapse { Arrangement }
 import ./layout { Axis, Interval, Node, max_pixels }
 import ./plan { Plan }
 import ./sharing { State }
 import ./solver { Placement, Range }
+import ./tabs { Tab }
 
 // One node of the tree, in one range.
 data Entry { node: read Node, placement: read Placement }
@@ -28,7 +28,7 @@ pub fn write_table<E>(plan: Plan, print: fn(Str) fails E) {
 fn overview(plan: Plan) -> Text {
   var rows: List<List<Text>> = [["region", "width", "height", "tabs"]]
   for index, region in plan.regions {
-    tabs = tabs_text(plan.arrangement(region))
+    tabs = tabs_text(plan.tabs(region))
     rows.push(["{index + 1}", span_text(region.widths), span_text(region.heights), tabs])
   }
 
@@ -40,9 +40,9 @@ fn overview(plan: Plan) -> Text {
     """
 }
 
-fn tabs_text(arrangement: Arrangement) -> Text {
-  if arrangement.tabs.is_empty() { return "none" }
-  arrangement.tabs.map(tab => "{tab.pane.name} in {tab.host}").join(", ")
+fn tabs_text(tabs: [Tab]) -> Text {
+  if tabs.is_empty() { return "none" }
+  tabs.map(tab => "{tab.pane.name} in {tab.host}").join(", ")
 }
 
 fn span_text(screens: Interval) -> Text {

@@ -91,6 +91,16 @@ pub fn solve(root: Node, axis: Axis, screens: Interval) -> List<Range> {
   ranges
 }
 
+// The formulas that apply at one screen size, which the layout has to fit.
+pub fn solve_at(root: Node, axis: Axis, screen: Int) -> Placement {
+  proved require needed(root, axis) <= screen
+  claim result.spans(0, screen, screen) and tiles(result, root, axis, screen)
+
+  solve(root, axis, Interval { first: screen, last: screen })
+      .first_where(range => range.screens.has(screen))?.root
+    else panic("each size is in a range")
+}
+
 fn Pass.place(edit self, node: Node, slot: Slot, state: State) -> Placement {
   proved require @is_open() and slot.holds(needed(node, @axis), @screens.first)
   claim @continues(old self)
