@@ -14,6 +14,8 @@ pub type Plan { pub readonly arrangements: List<Arrangement>, pub readonly regio
     }
   }
 
+  claim every region in @regions { not region.is_empty() }
+
 pub spec fn fits(arrangement: Arrangement, screen: Screen) -> Bool {
   needed(arrangement.root, :horizontal) <= screen.width
     and needed(arrangement.root, :vertical) <= screen.height
@@ -79,9 +81,16 @@ pub fn Plan.ranges(self, region: Region, axis: Axis) -> List<Range> {
 pub fn Plan.tabs(self, region: Region) -> List<Tab> {
   proved require @regions.has(region)
 
-  // Each collapsed pane is a tab of a visible one.
+  // Each collapsed pane is a tab of a visible one, and has the limits that were declared.
   claim result.map(tab => tab.pane) == @arrangements[region.arrangement].collapsed
   claim every tab in result { shows(@arrangements[region.arrangement].root, tab.host) }
+  claim every tab in result {
+    declares(@arrangements[0].root, tab.pane.name, tab.width, tab.height)
+  }
+
+  claim every tab in result {
+    tab.has_most_room(@largest_windows(region)) and tab.fits_if_it_can(@largest_windows(region))
+  }
 
   tabs.place(@arrangements[0].root, @arrangement(region).collapsed, @largest_windows(region))
 }
@@ -90,6 +99,13 @@ pub fn Plan.tabs(self, region: Region) -> List<Tab> {
 // the region's ranges can take far longer.
 fn Plan.largest_windows(self, region: Region) -> List<Window> {
   proved require @regions.has(region)
+  claim are_for_panes_of(result, @arrangements[region.arrangement].root)
+  claim are_tidy(result, Frame {
+    left: 0,
+    top: 0,
+    right: region.widths.last,
+    bottom: region.heights.last,
+  })
 
   root = @arrangement(region).root
   screen = Screen { width: region.widths.last, height: region.heights.last }
@@ -104,10 +120,13 @@ pub data Desktop { screen: Screen, region: Size, windows: List<Window>, tabs: Li
 pub spec fn Desktop.shows(self, arrangement: Arrangement) -> Bool {
   @tabs.map(tab => tab.pane) == arrangement.collapsed
     and (every tab in @tabs { shows(arrangement.root, tab.host) })
-    and @windows.map(window => window.name) == panes_of(arrangement.root).map(pane => pane.name)
-    and every window in @windows {
-      declares(arrangement.root, window.name, window.width, window.height)
-    }
+    and are_for_panes_of(@windows, arrangement.root)
+}
+
+// There's a window for each of the tree's panes, in order, with that pane's limits.
+spec fn are_for_panes_of(all: [Window], root: Node) -> Bool {
+  all.map(window => window.name) == panes_of(root).map(pane => pane.name)
+    and every window in all { declares(root, window.name, window.width, window.height) }
 }
 
 // Looks the screen up in the table, and evaluates its formulas. Returns none if it's too small.
@@ -120,6 +139,9 @@ pub fn Plan.desktop(self, screen: Screen) -> Desktop? {
       and @regions[desktop.region].has(screen)
       and desktop.shows(@arrangements[@regions[desktop.region].arrangement])
   }
+
+  // Its tabs are the region's, which the table prints.
+  claim if result is some(desktop) { desktop.tabs == @tabs(@regions[desktop.region]) }
 
   // Every window is on the screen and has its minimum size, and no two overlap.
   claim if result is some(desktop) {

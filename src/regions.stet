@@ -56,7 +56,7 @@ pub fn divide(needs: [Screen]) -> List<Region> {
     }
   }
 
-  claim every region in result { region.is_for_first_fit(needs) }
+  claim every region in result { region.is_for_first_fit(needs) and not region.is_empty() }
 
   var regions = List<Region>(), previous = Screen { width: max_pixels + 1, height: max_pixels + 1 }
   for arrangement, need in needs {
@@ -73,7 +73,7 @@ pub fn divide(needs: [Screen]) -> List<Region> {
       }
     }
 
-    invariant every region in regions { region.is_for_first_fit(needs) }
+    invariant every region in regions { region.is_for_first_fit(needs) and not region.is_empty() }
 
     // The sizes that fit this arrangement and not the previous one make an L. One arm is too narrow
     // for the previous one, and the other is wide enough but too short.
@@ -97,6 +97,6 @@ pub fn divide(needs: [Screen]) -> List<Region> {
   regions
 }
 
-fn Region.is_empty(self) -> Bool {
+pub fn Region.is_empty(self) -> Bool {
   @widths.last < @widths.first or @heights.last < @heights.first
 }

@@ -5,6 +5,30 @@ import ./windows { Rectangle, Window }
 // A collapsed pane with its own limits, and the name of the visible pane whose rectangle it shares.
 pub data Tab { pane: Pane, width: Limits, height: Limits, host: Text }
 
+spec fn Tab.room_in(self, area: Rectangle) -> Int {
+  min(area.right - area.left, @width.min) * min(area.bottom - area.top, @height.min)
+}
+
+spec fn Tab.fits_in(self, area: Rectangle) -> Bool {
+  area.right - area.left >= @width.min and area.bottom - area.top >= @height.min
+}
+
+// The host is one of the windows, and none of them offers more room.
+pub spec fn Tab.has_most_room(self, all: [Window]) -> Bool {
+  any host in all {
+    host.name == @host and every other in all { @room_in(other.area) <= @room_in(host.area) }
+  }
+}
+
+// If any of the windows has room for the tab's minimum, then its host has.
+pub spec fn Tab.fits_if_it_can(self, all: [Window]) -> Bool {
+  if any window in all { @fits_in(window.area) } {
+    any host in all { host.name == @host and @fits_in(host.area) }
+  } else {
+    true
+  }
+}
+
 // A pane's place in the whole layout. `path` says which child to take in each group, from the root
 // down, so the more that two paths start with in common, the further in is the group that has both.
 data Site { pane: Pane, width: Limits, height: Limits, path: List<Int> }
@@ -14,6 +38,11 @@ data Candidate { area: Rectangle, site: read Site }
 // Gives each collapsed pane to the window that offers it the most room. A tie goes to the innermost
 // group around the tab, then to the most important pane, and then to the first of `windows`.
 pub fn place(whole: Node, collapsed: [Pane], windows: [Window]) -> List<Tab> {
+  proved require every window in windows { window.has_its_minimum() }
+  claim result.map(tab => tab.pane) == collapsed
+  claim every tab in result { declares(whole, tab.pane.name, tab.width, tab.height) }
+  claim every tab in result { tab.has_most_room(windows) and tab.fits_if_it_can(windows) }
+
   sites = Map.of(sites_in(whole, []), site => (copy site.pane.name, site))
   candidates = windows.map(window => Candidate { area: window.area, site: sites[window.name] })
   collapsed.map(pane => {
@@ -36,6 +65,8 @@ fn Site.room_in(self, area: Rectangle) -> Int {
 }
 
 fn sites_in(node: Node, path: [Int]) -> List<Site> {
+  claim every site in result { declares(node, site.pane.name, site.width, site.height) }
+
   match node.content {
     :pane(pane) => [Site { pane, width: node.width, height: node.height, path: copy path }]
     :group(group) => {
