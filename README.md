@@ -138,7 +138,10 @@ Proved, for every layout and every screen size:
   and no two overlap.
 - Only panes with a priority collapse, and never while a less important one is visible. No more
   collapse than it takes, in that order, for the rest to fit.
-- Every pane is visible or is a tab, and every tab belongs to a visible pane.
+- Every pane is visible or is a tab, and never both. Each tab has one host in a region, which is
+  visible, and the desktop worked out for a monitor has its region's tabs.
+- Among the windows worked out for a region's largest screen, none offers a tab more room than its
+  host does. If any of them has room for the tab's minimum, the host has.
 - A size is in exactly one region if the layout fits it when fully collapsed, and otherwise in none.
   Within its region it's in exactly one range of widths, and one of heights.
 
@@ -149,5 +152,7 @@ is only tested, as is the rest:
   how ties collapse, and that collapsing leaves the remaining rows, columns and gaps as declared.
   These are compared with a plain model, on random layouts.
 - The printed table, whose formulas are worked out from their text and compared with that model.
-- Which pane gets a tab, in the table and in the drawing, against the model too.
-- Reading layouts and monitors, and the drawings, by examples.
+- That the windows which a host is chosen from are the ones that the table's formulas give, and how
+  ties between hosts go. The table's hosts are compared with the model's, and the drawing's with the
+  table's.
+- Reading layouts and monitors, that no two panes have the same name, and the pictures, by examples.

@@ -25,6 +25,12 @@ pub spec fn Arrangement.keeps_panes_of(self, whole: Node) -> Bool {
   }
 }
 
+// No pane has collapsed twice, or is visible as well.
+pub spec fn Arrangement.repeats_no_pane(self) -> Bool {
+  @collapsed.all_distinct(tab => tab.name)
+    and every tab in @collapsed { not shows(@root, tab.name) }
+}
+
 // Each pane in this tree has the limits that it has in the whole one.
 pub spec fn keeps_limits(node: Node, whole: Node) -> Bool {
   every name: Text {
@@ -47,7 +53,7 @@ pub spec fn Arrangement.is_fully_collapsed(self) -> Bool {
 pub fn arrangements(root: Node) -> List<Arrangement> {
   claim result.size > 0 and result[0].root == root
   claim every index, each in result { each.collapsed.size == index }
-  claim every each in result { each.respects_priorities() }
+  claim every each in result { each.respects_priorities() and each.repeats_no_pane() }
   claim every each in result { each.keeps_panes_of(root) and keeps_limits(each.root, root) }
   claim result[result.size - 1].is_fully_collapsed()
   claim every j in 0..result.size {
@@ -69,6 +75,7 @@ fn Arrangement.next(self) -> Arrangement? {
 
   claim if result is some(after) { keeps_limits(after.root, @root) } else { @is_fully_collapsed() }
   claim if result is some(after) and @respects_priorities() { after.respects_priorities() }
+  claim if result is some(after) and @repeats_no_pane() { after.repeats_no_pane() }
   claim every whole: Node {
     if result is some(after) and @keeps_panes_of(whole) { after.keeps_panes_of(whole) }
   }

@@ -27,7 +27,10 @@ pub fn compile(root: Node) -> Plan {
     each.collapsed.size == index and each.respects_priorities() and each.keeps_panes_of(root)
   }
 
-  claim every each in result.arrangements { keeps_limits(each.root, root) }
+  claim every each in result.arrangements {
+    each.repeats_no_pane() and keeps_limits(each.root, root)
+  }
+
   claim result.arrangements[result.arrangements.size - 1].is_fully_collapsed()
 
   // A screen that some arrangement fits is in exactly one region, and any other is in none.
