@@ -34,3 +34,18 @@ awk 'BEGIN {
 
 "$PROGRAM" draw deep 2147483647x2147483647 > drawn
 test "$(grep -c '^p[0-9]' drawn)" = 200
+
+# The same depth, with a bar at each level. No tab lands in one, and at last the editor has all.
+awk 'BEGIN {
+  for (i = 0; i < 199; i++)
+    printf "column { pane bar%d height=3 pane p%d min-height=9 priority=%d\n", i, i, i * 37 % 199
+  print "pane editor min-height=9"
+  for (i = 0; i < 199; i++) print "}"
+}' > bars
+
+"$PROGRAM" table bars > table
+test "$(grep -c '^Region ' table)" = 200
+test "$(grep -c ' in bar' table)" = 0
+test "$(grep '^200 ' table | grep -o ' in editor' | wc -l)" -eq 199
+"$PROGRAM" draw bars 1440x606 > drawn
+test "$(grep '^editor .* tabs: ' drawn | grep -o ' p[0-9]' | wc -l)" -eq 199
