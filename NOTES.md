@@ -1,15 +1,7 @@
 # Notes
 
 ## Open questions about the spec
-- **May a pane collapse even though that frees none of the missing space?** The spec says that the
-  least important collapses first, with no exception, so yes. On a screen that's too short, a minor
-  pane in another column collapses before the one that's in the way.
-- **What if every pane has reached its largest size and there's space left?** The spec demands an
-  exact fill, and doesn't demand that a largest size is never passed. So the panes stretch, and the
-  output says so. The other choices were undeclared gaps, or refusing large monitors.
-- **Does a tab take space?** The spec doesn't say. Here a collapsed pane shares its host's
-  rectangle, and any tab bar is inside that rectangle.
-- **Do several monitors make one desktop?** Here each monitor gets the whole layout by itself.
+None.
 
 ## Rules that must always hold
 1. My panes and the gaps that I declared fill their container to the exact pixel.

@@ -90,7 +90,8 @@ pane    x  y  width  height
 editor  0  0  1000   200     tabs: notes
 ```
 
-The picture is roughly to scale and leaves out the gaps. The figures are exact.
+The picture is roughly to scale and leaves out the gaps. The figures are exact. Each monitor gets the
+whole layout by itself.
 
 ## Layout files
 
@@ -115,12 +116,14 @@ Numbers and screen sizes go up to 2147483647, and a pane can be inside up to 199
 - **A maximum gives way** to a minimum, and to filling the space. When all the children have reached
   theirs, they share what's left by weight. Those with a fixed size only stretch if all of them have one.
 - **Panes collapse** one at a time, lowest priority first, until the rest fit in both width and
-  height. On a tie, the later one in the file goes first. The last pane always stays.
+  height. On a tie, the later one in the file goes first. The last pane always stays. There's one
+  order for the whole layout, so a minor pane may collapse though it frees none of the missing space.
 - **A collapsed pane** becomes a tab of the visible pane that offers it the most room, anywhere in
   the layout. The room is the lesser of that pane's width and the tab's minimum width, times the
   lesser of its height and the tab's minimum height. Sizes are taken in pixels, on the region's
   largest screen. A tie goes to the innermost row or column around the tab, then to the most
   important pane, and then to the earliest in the file.
+- **A tab takes no space.** It shares its host's rectangle, and any tab bar is inside that.
 - **Each tab is placed by itself,** so a collapsing pane's tabs needn't follow it. A tab has one host
   throughout a region, but two regions that show the same panes may differ.
 - **A tab can still get less than its minimum.** There may be no visible pane with room for it, and a
