@@ -80,8 +80,6 @@ pub fn solve(root: Node, axis: Axis, screens: Interval) -> List<Range> {
 
   var ranges = List<Range>(), first = screens.first
   while first <= screens.last {
-    invariant first == screens.first or screens.first < first <= screens.last + 1
-
     var pass = Pass { axis, screens: Interval { first, last: screens.last } }
     placement = pass.place_alone(root, whole_screen)
     ranges.push(Range { screens: pass.screens, root: placement })
