@@ -94,9 +94,8 @@ pub fn solve_at(root: Node, axis: Axis, screen: Int) -> Placement {
   proved require needed(root, axis) <= screen
   claim result.spans(0, screen, screen) and tiles(result, root, axis, screen)
 
-  solve(root, axis, Interval { first: screen, last: screen })
-      .first_where(range => range.screens.has(screen))?.root
-    else panic("each size is in a range")
+  ranges = solve(root, axis, Interval { first: screen, last: screen })
+  ranges.first_where(range => range.screens.has(screen))?.root else panic("each size is in a range")
 }
 
 fn Pass.place(edit self, node: Node, slot: Slot, state: State) -> Placement {
