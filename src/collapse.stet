@@ -1,4 +1,6 @@
 // Collapses panes into tabs, one at a time, from the least important up.
+part proofs/collapse
+
 import ./layout { Axis, Group, Limits, Node, Pane, declares, largest, needed, panes_of }
 
 // The tree of the panes that are visible, and the others in the order in which they collapsed.
@@ -42,6 +44,24 @@ pub spec fn keeps_limits(node: Node, whole: Node) -> Bool {
   }
 }
 
+// What's left of a node without these panes. A group goes with the last of its children. All else
+// keeps its place, its axis, its gap, its weight and its limits.
+pub spec fn remainder(node: Node, gone: [Pane]) -> Node? {
+  match node.content {
+    :pane(pane) => if any tab in gone { tab.name == pane.name } { none } else { node }
+    :group(group) => {
+      children = group.children.filter_map(child => remainder(child, gone))
+      if children.is_empty() { return none }
+      Node { ..node, content: :group(Group { ..group, children }) }
+    }
+  }
+}
+
+// The visible tree is the declared one, less the collapsed panes.
+pub spec fn Arrangement.is_what_remains_of(self, whole: Node) -> Bool {
+  remainder(whole, @collapsed) == @root
+}
+
 // Either no visible pane has a priority, or only one is left.
 pub spec fn Arrangement.is_fully_collapsed(self) -> Bool {
   panes = panes_of(@root)
@@ -55,11 +75,13 @@ pub fn arrangements(root: Node) -> List<Arrangement> {
   claim every index, each in result { each.collapsed.size == index }
   claim every each in result { each.respects_priorities() and each.repeats_no_pane() }
   claim every each in result { each.keeps_panes_of(root) and keeps_limits(each.root, root) }
+  claim every each in result { each.is_what_remains_of(root) }
   claim result[result.size - 1].is_fully_collapsed()
   claim every j in 0..result.size {
     every i in 0..j { needs_no_more(result[j].root, result[i].root) }
   }
 
+  proof nothing_gone(root)
   var all = List<Arrangement>(), current = Arrangement { root, collapsed: [] }
   loop {
     all.push(current)
@@ -80,10 +102,20 @@ fn Arrangement.next(self) -> Arrangement? {
     if result is some(after) and @keeps_panes_of(whole) { after.keeps_panes_of(whole) }
   }
 
+  claim every whole: Node {
+    if result is some(after) and @is_what_remains_of(whole) { after.is_what_remains_of(whole) }
+  }
+
   // On a tie, the pane that's later in the file collapses first.
   pane = try @root.panes().reversed().min_by(each => each.importance())
   if pane.priority is none { return none }
-  root = try without(@root, pane.name)
+  root = try without(@root, pane)
+  prove every whole: Node {
+    if @is_what_remains_of(whole) { remainder(whole, @collapsed + [pane]) == root }
+  } by {
+    one_more_gone(whole, @collapsed, pane)
+  }
+
   Arrangement { root, collapsed: copy @collapsed + [pane] }
 }
 
@@ -96,20 +128,22 @@ pub spec fn needs_no_more(node: Node, than: Node) -> Bool {
 }
 
 // Removes a pane, and any group that it leaves empty. Returns none if nothing is left.
-fn without(node: Node, name: Str) -> Node? {
-  claim remaining_panes(result) == panes_of(node).filter(pane => pane.name != name)
+fn without(node: Node, gone: Pane) -> Node? {
+  claim result == remainder(node, [gone])
+  claim remaining_panes(result) == panes_of(node).filter(pane => pane.name != gone.name)
   claim if result is some(rest) { needs_no_more(rest, node) and keeps_limits(rest, node) }
 
   match node.content {
-    :pane(pane) => if pane.name == name { none } else { node }
+    :pane(pane) => if pane.name == gone.name { none } else { node }
     :group(group) => {
       var children = List<Node>()
       for index, child in group.children {
         invariant children.size <= index
+        invariant children == group.children[..index].filter_map(each => remainder(each, [gone]))
         invariant children.flat_map(each => panes_of(each))
           == group.children[..index]
             .flat_map(each => panes_of(each))
-            .filter(pane => pane.name != name)
+            .filter(pane => pane.name != gone.name)
         invariant every axis: Axis {
           children.sum(each => needed(each, axis))
             <= group.children[..index].sum(each => needed(each, axis))
@@ -121,7 +155,7 @@ fn without(node: Node, name: Str) -> Node? {
           }
         }
 
-        if without(child, name) is some(rest) { children.push(rest) }
+        if without(child, gone) is some(rest) { children.push(rest) }
       }
 
       if children.is_empty() { return none }

@@ -31,6 +31,8 @@ pub fn compile(root: Node) -> Plan {
     each.repeats_no_pane() and keeps_limits(each.root, root)
   }
 
+  // Collapsing leaves the other panes, and the rows and columns around them, as they were declared.
+  claim every each in result.arrangements { each.is_what_remains_of(root) }
   claim result.arrangements[result.arrangements.size - 1].is_fully_collapsed()
 
   // A screen that some arrangement fits is in exactly one region, and any other is in none.
