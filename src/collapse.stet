@@ -62,6 +62,15 @@ pub spec fn Arrangement.is_what_remains_of(self, whole: Node) -> Bool {
   remainder(whole, @collapsed) == @root
 }
 
+// One more of the visible panes has collapsed, and none that's later in the file has its priority.
+pub spec fn Arrangement.comes_after(self, before: Arrangement) -> Bool {
+  panes = panes_of(before.root)
+  any index, pane in panes {
+    @collapsed == before.collapsed + [pane]
+      and every later in index + 1..panes.size { panes[later].priority != pane.priority }
+  }
+}
+
 // Either no visible pane has a priority, or only one is left.
 pub spec fn Arrangement.is_fully_collapsed(self) -> Bool {
   panes = panes_of(@root)
@@ -76,6 +85,7 @@ pub fn arrangements(root: Node) -> List<Arrangement> {
   claim every each in result { each.respects_priorities() and each.repeats_no_pane() }
   claim every each in result { each.keeps_panes_of(root) and keeps_limits(each.root, root) }
   claim every each in result { each.is_what_remains_of(root) }
+  claim every i in 1..result.size { result[i].comes_after(result[i - 1]) }
   claim result[result.size - 1].is_fully_collapsed()
   claim every j in 0..result.size {
     every i in 0..j { needs_no_more(result[j].root, result[i].root) }
@@ -96,6 +106,7 @@ fn Arrangement.next(self) -> Arrangement? {
   }
 
   claim if result is some(after) { keeps_limits(after.root, @root) } else { @is_fully_collapsed() }
+  claim if result is some(after) { after.comes_after(self) }
   claim if result is some(after) and @respects_priorities() { after.respects_priorities() }
   claim if result is some(after) and @repeats_no_pane() { after.repeats_no_pane() }
   claim every whole: Node {

@@ -31,6 +31,11 @@ pub fn compile(root: Node) -> Plan {
     each.repeats_no_pane() and keeps_limits(each.root, root)
   }
 
+  // Panes collapse one at a time, and on a tie the later one in the file goes first.
+  claim every i in 1..result.arrangements.size {
+    result.arrangements[i].comes_after(result.arrangements[i - 1])
+  }
+
   // Collapsing leaves the other panes, and the rows and columns around them, as they were declared.
   claim every each in result.arrangements { each.is_what_remains_of(root) }
   claim result.arrangements[result.arrangements.size - 1].is_fully_collapsed()
