@@ -15,6 +15,12 @@ pub type Plan { pub readonly arrangements: List<Arrangement>, pub readonly regio
   }
 
   claim every region in @regions { not region.is_empty() }
+  claim @arrangements.size > 0 and every screen: Screen {
+    if screen.is_possible() {
+      (any region in @regions { region.has(screen) })
+        == fits(@arrangements[@arrangements.size - 1], screen)
+    }
+  }
 
 pub spec fn fits(arrangement: Arrangement, screen: Screen) -> Bool {
   needed(arrangement.root, :horizontal) <= screen.width
@@ -62,8 +68,18 @@ pub fn compile(root: Node) -> Plan {
   Plan { arrangements, regions: regions.divide(needs) }
 }
 
-// A screen is supported if it's at least this wide and this high.
+// A screen is in the table if it's at least this wide and this high, and not otherwise.
+pub spec fn Plan.starts_at(self, smallest: Screen) -> Bool {
+  every screen: Screen {
+    if screen.is_possible() {
+      (any region in @regions { region.has(screen) }) == screen.holds(smallest)
+    }
+  }
+}
+
 pub fn Plan.smallest_screen(self) -> Screen {
+  claim @starts_at(result)
+
   regions.smallest_screen(@arrangements[@arrangements.size - 1].root)
 }
 

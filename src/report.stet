@@ -26,6 +26,9 @@ pub fn write_table<E>(plan: Plan, print: fn(Str) fails E) {
 }
 
 fn overview(plan: Plan) -> Text {
+  spec smallest = plan.smallest_screen()
+  claim result.starts_with("The smallest supported screen is {smallest.width}x{smallest.height}.\n")
+
   var rows: List<List<Text>> = [["region", "width", "height", "tabs"]]
   for index, region in plan.regions {
     tabs = tabs_text(plan.tabs(region))

@@ -23,9 +23,14 @@ fn read_sizes(text: Str) -> Interval {
   }
 }
 
-fn read_table(root: Node) -> List<PrintedRegion> {
+fn table_text(root: Node) -> Text {
   var text = ""
   write_table(plan.compile(root), piece => text.add(piece))
+  text
+}
+
+fn read_table(root: Node) -> List<PrintedRegion> {
+  text = table_text(root)
   sections = text.split_text("\nRegion ").list()
   overview_rows = sections[0].lines().last_items(sections.size - 1).map(line => cells(line))
   List.filled_by(overview_rows.size, index => {
@@ -110,6 +115,16 @@ test "the printed formulas agree with the model, on both sides of every boundary
       }
     }
   }
+}
+
+test "the printed smallest screen fits, and one pixel less doesn't" (seed: u32) {
+  root = parse(random_layout(seed))
+  text = table_text(root)
+  size = text.cut('.').0.strip_prefix("The smallest supported screen is ") else panic("no size")
+  [width, height] = size.split('x').map(digits => number(digits)) else panic("not a size: {size}")
+  expect expected_windows(root, width, height) is not none
+  expect expected_windows(root, width - 1, max_pixels) is none
+  expect expected_windows(root, max_pixels, height - 1) is none
 }
 
 test "every range after the first says which limit starts it" (seed: u32) {

@@ -6,7 +6,7 @@ part proofs/solver
 
 import big { Integer }
 import ./formula { Formula, Linear, rounded_down }
-import ./layout { Axis, Gap, Interval, Node, needed }
+import ./layout { Axis, Gap, Group, Interval, Node, needed }
 import ./sharing { Item, State }
 
 // Where a node is along one axis. `end` is the first pixel past it. The children match the node's.
@@ -43,6 +43,21 @@ pub spec fn fill_in_line(parts: [Placement], gap: Int, start: Int, end: Int, scr
     and every i in 1..parts.size {
       parts[i].start.pixel(screen) == parts[i - 1].end.pixel(screen) + gap
     }
+}
+
+// `needed` asks for no more than it must: there's no way at all to tile a node in less room.
+pub proof fn nothing_smaller_fits(placement: Placement, node: Node, axis: Axis, screen: Int) {
+  require tiles(placement, node, axis, screen)
+  claim placement.pixels(screen) >= needed(node, axis)
+
+  if node.content is :group(group) {
+    parts = placement.children
+    prove every i, child in group.children { parts[i].pixels(screen) >= needed(child, axis) } by {
+      nothing_smaller_fits(parts[i], child, axis, screen)
+    }
+
+    if group.axis == axis { lengths_add_up(parts, group, screen, parts.size) }
+  }
 }
 
 // At every size in the range, the layout covers the whole screen, and tiles it.

@@ -62,6 +62,22 @@ proof fn whole_pixels_add(start: Linear, size: Linear, gap: Int, divisor: Int) {
   }
 }
 
+spec fn Placement.pixels(self, screen: Int) -> Int { @end.pixel(screen) - @start.pixel(screen) }
+
+proof fn lengths_add_up(parts: [Placement], group: Group, screen: Int, count: Int) {
+  require 1 <= count <= parts.size, parts.size == group.children.size
+  require every i, child in group.children { parts[i].pixels(screen) >= needed(child, group.axis) }
+  require every i in 1..parts.size {
+    parts[i].start.pixel(screen) == parts[i - 1].end.pixel(screen) + group.gap
+  }
+
+  decreases count
+  claim parts[count - 1].end.pixel(screen) - parts[0].start.pixel(screen)
+    >= group.children[..count].sum(child => needed(child, group.axis)) + group.gap * (count - 1)
+
+  if count > 1 { lengths_add_up(parts, group, screen, count - 1) }
+}
+
 proof fn parts_are_in_order(parts: [Placement], gap: Int, screen: Int, first: Int, last: Int) {
   require gap >= 0, 0 <= first <= last < parts.size
   require every part in parts { part.start.pixel(screen) <= part.end.pixel(screen) }
