@@ -3,9 +3,9 @@
 import ./collapse { Arrangement, keeps_limits, shows }
 import ./layout { Axis, Node, declares, needed, panes_of }
 import ./regions { Region, Screen }
-import ./solver { Range }
+import ./solver { Range, Span }
 import ./tabs { Tab }
-import ./windows { Frame, Window, are_tidy }
+import ./windows { Frame, Window, are_tidy, fill, spans_of }
 
 pub type Plan { pub readonly arrangements: List<Arrangement>, pub readonly regions: List<Region> }
   claim every region in @regions {
@@ -155,6 +155,13 @@ spec fn are_for_panes_of(all: [Window], root: Node) -> Bool {
     and every window in all { declares(root, window.name, window.width, window.height) }
 }
 
+// Along this axis, the windows are where the formulas put them, in the range that has this size.
+pub spec fn follow_table(all: [Window], ranges: [Range], axis: Axis, size: Int) -> Bool {
+  any range in ranges {
+    range.screens.has(size) and spans_of(all, axis) == range.root.pane_spans(size)
+  }
+}
+
 // Looks the screen up in the table, and evaluates its formulas. Returns none if it's too small.
 pub fn Plan.desktop(self, screen: Screen) -> Desktop? {
   claim (result is none) == not any region in @regions { region.has(screen) }
@@ -174,6 +181,26 @@ pub fn Plan.desktop(self, screen: Screen) -> Desktop? {
     are_tidy(desktop.windows, Frame { left: 0, top: 0, right: screen.width, bottom: screen.height })
   }
 
+  // The windows and the declared gaps fill the screen, and each row and column, to the pixel.
+  claim if result is some(desktop) {
+    root = @arrangements[@regions[desktop.region].arrangement].root
+    every axis: Axis {
+      fill(spans_of(desktop.windows, axis), root, axis, Span { start: 0, end: screen.size(axis) })
+    }
+  }
+
+  // Each edge of each window is what the table's formula gives, in the range that has this screen.
+  claim if result is some(desktop) {
+    every axis: Axis {
+      follow_table(
+        desktop.windows,
+        @ranges(@regions[desktop.region], axis),
+        axis,
+        screen.size(axis),
+      )
+    }
+  }
+
   index = try @regions.find_where(region => region.has(screen))
   region = @regions[index]
   arrangement = @arrangement(region)
@@ -189,6 +216,7 @@ pub fn Plan.desktop(self, screen: Screen) -> Desktop? {
 
 fn Plan.range_at(self, region: Region, axis: Axis, size: Int) -> Range {
   proved require @regions.has(region)
+  claim @ranges(region, axis).has(result)
   claim result.screens.has(size) and result.is_sound(@arrangements[region.arrangement].root, axis)
 
   @ranges(region, axis).first_where(range => range.screens.has(size))

@@ -9,6 +9,13 @@ pub spec fn Screen.holds(self, need: Screen) -> Bool {
   @width >= need.width and @height >= need.height
 }
 
+pub spec fn Screen.size(self, axis: Axis) -> Int {
+  match axis {
+    :horizontal => @width
+    :vertical => @height
+  }
+}
+
 pub spec fn Screen.is_possible(self) -> Bool { @width <= max_pixels and @height <= max_pixels }
 
 // The smallest screen that this tree fits on.

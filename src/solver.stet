@@ -15,12 +15,25 @@ pub data Placement { start: Formula, end: Formula, state: State, children: List<
 // The screen sizes for which one set of formulas applies.
 pub data Range { screens: Interval, root: Placement }
 
+// The pixels from `start` up to, but not including, `end`.
+pub spec data Span { start: Int, end: Int }
+
+pub spec fn Placement.span(self, screen: Int) -> Span {
+  Span { start: @start.pixel(screen), end: @end.pixel(screen) }
+}
+
+// What each pane's formulas come to at this screen size, in the order of the file.
+pub spec fn Placement.pane_spans(self, screen: Int) -> [Span] {
+  if @children.is_empty() { return [@span(screen)] }
+  @children.flat_map(child => child.pane_spans(screen))
+}
+
 // At this screen size, the node and all that's inside it have at least their declared minimums, and
 // each group is filled to the pixel.
 pub spec fn tiles(placement: Placement, node: Node, axis: Axis, screen: Int) -> Bool {
   (start, end) = (placement.start.pixel(screen), placement.end.pixel(screen))
   if end - start < node.limits(axis).min { return false }
-  :group(group) = node.content else return true
+  :group(group) = node.content else return placement.children.is_empty()
   parts = placement.children
   parts.size == group.children.size
     and (every index, child in group.children { tiles(parts[index], child, axis, screen) })
