@@ -42,7 +42,19 @@ pub fn Node.limits(self, axis: Axis) -> Limits {
 }
 
 // Whether the user pinned this node to one size. Limits that merely meet or conflict don't count.
+pub spec fn is_pinned(node: Node, axis: Axis) -> Bool {
+  node.limits(axis).max == node.limits(axis).min
+    or (node.content is :group(group)
+      and if group.axis == axis {
+        every child in group.children { is_pinned(child, axis) }
+      } else {
+        any child in group.children { is_pinned(child, axis) }
+      })
+}
+
 pub fn Node.is_fixed(self, axis: Axis) -> Bool {
+  claim result == is_pinned(self, axis)
+
   declared = @limits(axis)
   if declared.max == declared.min { return true }
   :group(group) = @content else return false
@@ -116,8 +128,37 @@ pub spec fn largest(sizes: [Int]) -> Int {
   max(largest(sizes[..sizes.size - 1]), last)
 }
 
+// The most room that a node can use: its own maximum, or less if what's inside it can't use that
+// much, but never less than it needs. None means that there's no limit.
+pub spec fn usable(node: Node, axis: Axis) -> Int? {
+  claim if result is some(most) { most >= needed(node, axis) }
+
+  own = node.limits(axis).max
+  :group(group) = node.content else return own
+  inner = group.children.filter_map(child => usable(child, axis))
+  max(try lesser(own, usable_inside(group, inner, axis)), needed(node, axis))
+}
+
+// `limits` has the most that each child can use, leaving out the children that have no limit.
+spec fn usable_inside(group: Group, limits: [Int], axis: Axis) -> Int? {
+  if group.axis != axis { return smallest(limits) }
+  if limits.size < group.children.size { return none }
+  limits.sum() + group.gap * (group.children.size - 1)
+}
+
+spec fn smallest(sizes: [Int]) -> Int? {
+  last = try sizes.last()
+  lesser(smallest(sizes[..sizes.size - 1]), last)
+}
+
+spec fn lesser(a: Int?, b: Int?) -> Int? {
+  some(first) = a else return b
+  some(second) = b else return a
+  if first <= second { a } else { b }
+}
+
 pub fn Node.extent(self, axis: Axis) -> Extent {
-  claim result.min == needed(self, axis)
+  claim result.min == needed(self, axis) and result.max == usable(self, axis)
   claim if result.max is some(most) { most >= result.min }
 
   declared = @limits(axis)
@@ -137,6 +178,8 @@ fn Group.extent(self, axis: Axis) -> Extent {
       and any child in @children { needed(child, axis) == result.min }
   }
 
+  claim result.max == usable_inside(self, @children.filter_map(child => usable(child, axis)), axis)
+
   is_along = @axis == axis
   gaps = @total_gap()
   var total = if is_along { Extent { min: gaps, max: gaps } } else { Extent { min: 0, max: none } }
@@ -149,6 +192,17 @@ fn Group.extent(self, axis: Axis) -> Extent {
       (index == 0 and total.min == 0)
         or any i in 0..index { needed(@children[i], axis) == total.min }
     }
+
+    spec limits = @children[..index].filter_map(each => usable(each, axis))
+
+    invariant total.max
+      == if not is_along {
+        smallest(limits)
+      } else if limits.size < index {
+        none
+      } else {
+        some(limits.sum() + gaps)
+      }
 
     extent = child.extent(axis)
     total = if is_along { total.followed_by(extent) } else { total.beside(extent) }
