@@ -51,14 +51,20 @@ pub fn Linear.is_negative_at(self, screen: Int) -> Bool {
   @at(screen).compare(Integer.from_int(0)) < 0
 }
 
-pub fn Linear.is_zero(self) -> Bool { @slope.is_zero() and @offset.is_zero() }
+pub fn Linear.is_zero(self) -> Bool {
+  claim if result {
+    every screen: Int { @value(screen) == 0 }
+  }
+
+  @slope.is_zero() and @offset.is_zero()
+}
 
 // Returns the last screen size up to `limit` at which this is still negative.
 pub fn Linear.last_negative(self, limit: Int) -> Int {
   proved require @never_falls()
   claim result <= limit
   claim every screen: Int {
-    if screen <= limit and @value(screen) < 0 { screen <= result }
+    if screen <= limit { (@value(screen) < 0) == (screen <= result) }
   }
 
   if @is_negative_at(limit) { return limit }

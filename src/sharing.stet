@@ -3,9 +3,10 @@
 // Think of a level that rises as the room grows. Each child's size is its weight times the level,
 // held between its limits. So the sizes follow one set of formulas until the level reaches some
 // child's limit. Each such stretch is a phase.
-part proofs/sharing
+part proofs/sharing, proofs/levels
 
 import big { Integer }
+import ./fairness { Portion }
 import ./formula { Linear }
 import ./layout { Weight }
 
@@ -30,12 +31,39 @@ data Phase { level: Level, shares: List<Share> }
 // The children's sizes are numerators over the room's divisor times `factor`.
 pub data Split { factor: Int, sizes: List<Linear>, states: List<State>, last_screen: Int }
 
+spec fn Item.portion(self, size: Int, unit: Int, state: State) -> Portion {
+  Portion { weight: @weight, min: @min, max: @max, is_fixed: @is_fixed, size, unit, state }
+}
+
+// What one of the children gets at this screen size.
+pub spec fn Split.portion(self, items: [Item], index: Int, divisor: Int, screen: Int) -> Portion {
+  require 0 <= index < items.size, @sizes.size == items.size, @states.size == items.size
+
+  items[index].portion(@sizes[index].value(screen), divisor * @factor, @states[index])
+}
+
+pub spec fn Split.is_right(self, items: [Item], divisor: Int, screen: Int) -> Bool {
+  @sizes.size == items.size and @states.size == items.size and every i in 0..items.size {
+    every j in 0..items.size {
+      @portion(items, i, divisor, screen).is_right_beside(@portion(items, j, divisor, screen))
+    }
+  }
+}
+
+pub spec fn Split.meets_limit(self, items: [Item], divisor: Int, screen: Int) -> Bool {
+  @sizes.size == items.size and @states.size == items.size and any i in 0..items.size {
+    any j in 0..items.size {
+      @portion(items, i, divisor, screen).meets_limit_beside(@portion(items, j, divisor, screen))
+    }
+  }
+}
+
 // Shares out room / divisor pixels. The result's formulas apply from the size `screen` up to its
 // `last_screen`, which is at most `limit`.
 pub fn split(items: [Item], room: Linear, divisor: Integer, screen: Int, limit: Int) -> Split {
   proved require items.size > 0 and divisor.value() > 0 and screen <= limit and room.never_falls()
   proved require room.value(screen) >= items.sum(item => item.min) * divisor.value()
-  claim result.factor > 0 and result.sizes.size == items.size
+  claim result.factor > 0 and result.sizes.size == items.size and result.states.size == items.size
   claim screen <= result.last_screen <= limit
 
   // The sizes add up to the room exactly, and each has its minimum from this screen size up.
@@ -46,6 +74,12 @@ pub fn split(items: [Item], room: Linear, divisor: Integer, screen: Int, limit: 
   claim every index, size in result.sizes {
     size.never_falls()
       and size.value(screen) >= items[index].min * (divisor.value() * result.factor)
+  }
+
+  // The sizes follow the rules as far as `last_screen`, and a limit takes effect just after it.
+  claim every at in screen..=result.last_screen { result.is_right(items, divisor.value(), at) }
+  claim if result.last_screen < limit {
+    result.meets_limit(items, divisor.value(), result.last_screen + 1)
   }
 
   (phase, last_screen) = current_phase(items, room, divisor, screen, limit)
@@ -65,13 +99,37 @@ pub fn split(items: [Item], room: Linear, divisor: Integer, screen: Int, limit: 
       size.never_falls() and size.value(screen) >= items[i].min * unit.value()
     }
 
+    invariant every i, size in sizes {
+      every at: Int {
+        size.value(at)
+          == spare.value(at) * phase.shares[i].weight + unit.value() * phase.shares[i].base
+      }
+    }
+
     proof share_covers_min(share, items[index], phase.level, spare.value(screen), unit.value())
     sizes.push(spare.times(share.weight).shifted(unit.mul_int(share.base)))
   }
 
   states =
     phase.shares.map(share => if spare.is_zero() { share.state.unstretched() } else { share.state })
-  Split { factor, sizes, states, last_screen }
+  answer = Split { factor, sizes, states, last_screen }
+  prove every at: Int { answer.matches(phase, room.value(at), divisor.value(), at) }
+  prove every at in screen..=last_screen { answer.is_right(items, divisor.value(), at) } by {
+    split_is_as_phase(answer, phase, items, room.value(at), divisor.value(), at)
+  }
+
+  proof if last_screen < limit {
+    split_is_as_phase(
+      answer,
+      phase,
+      items,
+      room.value(last_screen + 1),
+      divisor.value(),
+      last_screen + 1,
+    )
+  }
+
+  answer
 }
 
 // The last phase that has begun at this screen size, and the last size before another does.
@@ -86,23 +144,79 @@ fn current_phase(
   proved require room.value(screen) >= items.sum(item => item.min) * divisor.value()
   claim result.0.suits(items) and result.0.has_begun(room.value(screen), divisor.value())
   claim screen <= result.1 <= limit
+  claim every at in screen..=result.1 { result.0.is_right(items, room.value(at), divisor.value()) }
+  claim if result.1 < limit {
+    result.0.meets_limit(items, room.value(result.1 + 1), divisor.value())
+  }
 
   // In this binary search, the phases before `low` have begun, and those from `high` on haven't.
   levels = turning_levels(items)
   var phase = phase_at(items, ground), last_screen = limit, low = 0, high = levels.size
   while low < high {
     invariant phase.suits(items) and phase.has_begun(room.value(screen), divisor.value())
+    invariant 0 <= low <= high <= levels.size and screen <= last_screen <= limit
+    invariant phase.is_at(items, top_of(levels, low))
+    invariant if high < levels.size {
+      every at in screen..=last_screen {
+        not is_reached(items, levels[high].ratio(), room.value(at), divisor.value())
+      }
+    }
+
+    invariant if last_screen < limit {
+      high < levels.size
+        and is_reached(items, levels[high].ratio(), room.value(last_screen + 1), divisor.value())
+    }
 
     middle = (low + high) / 2
     candidate = phase_at(items, levels[middle])
+    prove every at: Int {
+      candidate.has_begun(room.value(at), divisor.value())
+        == is_reached(items, levels[middle].ratio(), room.value(at), divisor.value())
+    } by {
+      begins_when_reached(candidate, items, levels[middle].ratio(), room.value(at), divisor.value())
+    }
+
     lead = candidate.lead(room, divisor)
     if not lead.is_negative_at(screen) {
       phase = candidate
       low = middle + 1
     } else {
+      proof if last_screen < limit {
+        lower_is_reached(
+          items,
+          levels[middle].ratio(),
+          levels[high].ratio(),
+          room.value(last_screen + 1),
+          divisor.value(),
+        )
+      }
+
       last_screen = lead.last_negative(last_screen)
       high = middle
     }
+  }
+
+  spec level = top_of(levels, low)
+  spec next = turn_after(levels, low)
+  proof steady_between_turns(levels, items, low)
+  proof begins_when_reached(phase, items, level, room.value(screen), divisor.value())
+  prove every at in screen..=last_screen {
+    phase.is_right(items, room.value(at), divisor.value())
+  } by {
+    prove room.value(at) >= room.value(screen)
+    phase_is_right(phase, items, level, next, room.value(at), divisor.value())
+  }
+
+  proof if last_screen < limit {
+    phase_ends(
+      phase,
+      items,
+      level,
+      levels[low].ratio(),
+      room.value(screen),
+      room.value(last_screen + 1),
+      divisor.value(),
+    )
   }
 
   (phase, last_screen)
@@ -121,11 +235,27 @@ fn Level.is_below(self, other: Level) -> Bool {
 
 // The levels at which some child leaves its minimum or reaches its maximum, from the lowest up.
 fn turning_levels(items: [Item]) -> List<Level> {
+  claim are_turns_of(result, items)
+
   var levels = List<Level>()
-  for item in items {
+  for index, item in items {
+    invariant every level in levels {
+      any each in items { each.turns_at(level.ratio()) }
+    }
+
+    invariant every i in 0..index { items[i].has_turns_in(levels) }
+
     if not item.can_grow() { continue }
     levels.push(Level { size: item.min, weight: item.weight })
     if item.max is some(max) { levels.push(Level { size: max, weight: item.weight }) }
+  }
+
+  prove every a in levels {
+    every b in levels {
+      every c in levels { not a.is_below(c) or a.is_below(b) or b.is_below(c) }
+    }
+  } by {
+    ratios_are_ordered(a.ratio(), b.ratio(), c.ratio())
   }
 
   levels.sort_with((a, b) => a.is_below(b))
@@ -133,7 +263,7 @@ fn turning_levels(items: [Item]) -> List<Level> {
 }
 
 fn Item.share_at(self, level: Level) -> Share {
-  claim result.suits(self, level)
+  claim result.suits(self, level) and result.is_for(self, level.ratio())
   claim if result.weight == 0 { result.base >= @min }
   claim if level.size == 0 { result.base == @min and result.weight == 0 }
 
@@ -151,7 +281,7 @@ fn Item.share_at(self, level: Level) -> Share {
 
 fn phase_at(items: [Item], level: Level) -> Phase {
   proved require items.size > 0
-  claim result.suits(items)
+  claim result.suits(items) and result.is_at(items, level.ratio())
   claim if level.size == 0 {
     result.level.size == 0 and bases(result.shares) == items.sum(item => item.min)
   }

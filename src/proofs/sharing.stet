@@ -7,6 +7,7 @@ spec fn bases(shares: [Share]) -> Int { shares.sum(share => share.base) }
 // At this level or any higher one, the share comes to at least the item's minimum.
 spec fn Share.suits(self, item: Item, level: Level) -> Bool {
   @weight >= 0
+    and (@state is not :stretched(_) or @state == :stretched(@base))
     and (@base >= item.min or (@base == 0 and level.size * @weight >= item.min * level.weight))
 }
 
