@@ -1,6 +1,8 @@
 // README.md's rules for sizes, as terms for claims. They compare two children of one row or column
 // at a time, and say nothing of how the sizes are found.
+import ./layout { Axis, Node, is_pinned, needed, usable }
 import ./sharing { State }
+import ./solver { Placement }
 
 // A child on one screen, before any rounding. It has size / unit pixels, and all the children of a
 // group have the same unit.
@@ -58,4 +60,92 @@ pub spec fn Portion.is_right_beside(self, other: Portion) -> Bool {
 // A limit takes effect that the states leave out.
 pub spec fn Portion.meets_limit_beside(self, other: Portion) -> Bool {
   (@state is :free and @has_reached_max()) or @is_released_by(other)
+}
+
+pub spec fn portion_of(placement: Placement, node: Node, axis: Axis, screen: Int) -> Portion {
+  Portion {
+    weight: node.weight,
+    min: needed(node, axis),
+    max: usable(node, axis),
+    is_fixed: is_pinned(node, axis),
+    size: placement.end.numerator.value(screen) - placement.start.numerator.value(screen),
+    unit: placement.unit(),
+    state: placement.state,
+  }
+}
+
+// A node that spans its group or the screen has no choice of size. It's called stretched or free.
+pub spec fn is_right_alone(placement: Placement, node: Node, axis: Axis, screen: Int) -> Bool {
+  portion = portion_of(placement, node, axis, screen)
+  match portion.state {
+    :stretched(_) => portion.is_as_stated()
+    :free => if portion.max is some(most) { portion.size <= most * portion.unit } else { true }
+    else => false
+  }
+}
+
+// Such a node is still called free, and has just grown to its maximum.
+pub spec fn meets_limit_alone(placement: Placement, node: Node, axis: Axis, screen: Int) -> Bool {
+  placement.state is :free
+    and portion_of(placement, node, axis, screen).has_reached_max()
+    and not portion_of(placement, node, axis, screen - 1).has_reached_max()
+}
+
+// Before any rounding, the parts run from one edge of the whole to the other, with the gap between.
+pub spec fn line_up(parts: [Placement], gap: Int, whole: Placement, screen: Int) -> Bool {
+  parts.size > 0
+    and (every part in parts { part.unit() == parts[0].unit() })
+    and parts[0].start.coincides_with(whole.start, screen)
+    and parts[parts.size - 1].end.coincides_with(whole.end, screen)
+    and every i in 1..parts.size {
+      parts[i].start.numerator.value(screen)
+        == parts[i - 1].end.numerator.value(screen) + gap * parts[0].unit()
+    }
+}
+
+pub spec fn share_fairly(parts: [Placement], nodes: [Node], axis: Axis, screen: Int) -> Bool {
+  parts.size == nodes.size and every i, a in nodes {
+    every j, b in nodes {
+      portion_of(parts[i], a, axis, screen).is_right_beside(portion_of(parts[j], b, axis, screen))
+    }
+  }
+}
+
+pub spec fn meet_limit_in_line(parts: [Placement], nodes: [Node], axis: Axis, screen: Int) -> Bool {
+  parts.size == nodes.size and any i, a in nodes {
+    any j, b in nodes {
+      portion_of(parts[i], a, axis, screen)
+        .meets_limit_beside(portion_of(parts[j], b, axis, screen))
+    }
+  }
+}
+
+// At this screen size, all that's inside the node is where the rules put it, and is as stated.
+pub spec fn follows_rules(placement: Placement, node: Node, axis: Axis, screen: Int) -> Bool {
+  if placement.end.divisor.value() != placement.unit() { return false }
+  parts = placement.children
+  :group(group) = node.content else return parts.is_empty()
+  parts.size == group.children.size
+    and (every i, child in group.children { follows_rules(parts[i], child, axis, screen) })
+    and if group.axis == axis {
+      line_up(parts, group.gap, placement, screen)
+        and share_fairly(parts, group.children, axis, screen)
+    } else {
+      every i, child in group.children {
+        parts[i].coincides_with(placement, screen) and is_right_alone(parts[i], child, axis, screen)
+      }
+    }
+}
+
+// By these formulas, a limit takes effect somewhere inside the node at this screen size.
+pub spec fn meets_limit(placement: Placement, node: Node, axis: Axis, screen: Int) -> Bool {
+  :group(group) = node.content else return false
+  parts = placement.children
+  if parts.size != group.children.size { return false }
+  (any i, child in group.children { meets_limit(parts[i], child, axis, screen) })
+    or if group.axis == axis {
+      meet_limit_in_line(parts, group.children, axis, screen)
+    } else {
+      any i, child in group.children { meets_limit_alone(parts[i], child, axis, screen) }
+    }
 }

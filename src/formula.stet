@@ -87,6 +87,12 @@ pub spec fn Formula.pixel(self, screen: Int) -> Int {
   rounded_down(@numerator.value(screen), @divisor.value())
 }
 
+// The two come to the same at this screen size, even before they're rounded.
+pub spec fn Formula.coincides_with(self, other: Formula, screen: Int) -> Bool {
+  @numerator.value(screen) * other.divisor.value()
+    == other.numerator.value(screen) * @divisor.value()
+}
+
 pub fn Formula.at(self, screen: Int) -> Int {
   claim result == @pixel(screen)
 

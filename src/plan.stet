@@ -3,7 +3,7 @@
 import ./collapse { Arrangement, keeps_limits, shows }
 import ./layout { Axis, Node, declares, needed, panes_of }
 import ./regions { Region, Screen }
-import ./solver { Range, Span }
+import ./solver { Range, Span, are_in_order }
 import ./tabs { Tab }
 import ./windows { Frame, Window, are_tidy, fill, spans_of }
 
@@ -99,6 +99,16 @@ pub fn Plan.ranges(self, region: Region, axis: Axis) -> List<Range> {
 
   // Throughout each range, the formulas fill every group to the pixel, and meet every minimum.
   claim every range in result { range.is_sound(@arrangements[region.arrangement].root, axis) }
+
+  // Throughout each range, the sizes follow the weights and the limits, and each node's state is
+  // true.
+  claim every range in result { range.is_right(@arrangements[region.arrangement].root, axis) }
+
+  // A range ends just before the next size at which a limit takes effect, or with the region.
+  claim are_in_order(result)
+  claim every range in result {
+    range.ends_at_a_limit(@arrangements[region.arrangement].root, axis, region.screens(axis).last)
+  }
 
   solver.solve(@arrangement(region).root, axis, region.screens(axis))
 }
