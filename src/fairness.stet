@@ -1,8 +1,11 @@
 // README.md's rules for sizes, as terms for claims. They compare two children of one row or column
 // at a time, and say nothing of how the sizes are found.
+part proofs/fairness
+
+import ./formula { Formula }
 import ./layout { Axis, Node, is_pinned, needed, usable }
 import ./sharing { State }
-import ./solver { Placement }
+import ./solver { Placement, rounding_scales }
 
 // A child on one screen, before any rounding. It has size / unit pixels, and all the children of a
 // group have the same unit.
@@ -148,4 +151,12 @@ pub spec fn meets_limit(placement: Placement, node: Node, axis: Axis, screen: In
     } else {
       any i, child in group.children { meets_limit_alone(parts[i], child, axis, screen) }
     }
+}
+
+// The rules leave no choice: any formulas that follow them put every pane on the same pixels.
+pub proof fn rules_decide(a: Placement, b: Placement, root: Node, axis: Axis, screen: Int) {
+  require a.is_right_for(root, axis, screen), b.is_right_for(root, axis, screen)
+  claim a.pane_spans(screen) == b.pane_spans(screen)
+
+  same_room_same_panes(a, b, root, axis, screen)
 }

@@ -1,9 +1,10 @@
 // A compiled layout. A region's formulas are worked out when they're asked for, since a large
 // layout has far more of them than one monitor needs.
 import ./collapse { Arrangement, keeps_limits, shows }
+import ./fairness { rules_decide }
 import ./layout { Axis, Node, declares, needed, panes_of }
 import ./regions { Region, Screen }
-import ./solver { Range, Span, are_in_order }
+import ./solver { Placement, Range, Span, are_in_order }
 import ./tabs { Tab }
 import ./windows { Frame, Window, are_tidy, fill, spans_of }
 
@@ -128,6 +129,11 @@ pub fn Plan.tabs(self, region: Region) -> List<Tab> {
     tab.has_most_room(@largest_windows(region)) and tab.fits_if_it_can(@largest_windows(region))
   }
 
+  // The windows that the hosts are chosen from are the table's, on the region's largest screen.
+  claim every axis: Axis {
+    follow_table(@largest_windows(region), @ranges(region, axis), axis, region.screens(axis).last)
+  }
+
   tabs.place(@arrangements[0].root, @arrangement(region).collapsed, @largest_windows(region))
 }
 
@@ -143,10 +149,16 @@ fn Plan.largest_windows(self, region: Region) -> List<Window> {
     bottom: region.heights.last,
   })
 
+  claim every axis: Axis {
+    follow_table(result, @ranges(region, axis), axis, region.screens(axis).last)
+  }
+
   root = @arrangement(region).root
   screen = Screen { width: region.widths.last, height: region.heights.last }
   across = solver.solve_at(root, :horizontal, screen.width)
   down = solver.solve_at(root, :vertical, screen.height)
+  proof is_the_tables(across, @ranges(region, :horizontal), root, :horizontal, screen.width)
+  proof is_the_tables(down, @ranges(region, :vertical), root, :vertical, screen.height)
   windows.evaluate(root, across, down, screen)
 }
 
@@ -167,8 +179,19 @@ spec fn are_for_panes_of(all: [Window], root: Node) -> Bool {
 
 // Along this axis, the windows are where the formulas put them, in the range that has this size.
 pub spec fn follow_table(all: [Window], ranges: [Range], axis: Axis, size: Int) -> Bool {
-  any range in ranges {
-    range.screens.has(size) and spans_of(all, axis) == range.root.pane_spans(size)
+  every range in ranges {
+    if range.screens.has(size) { spans_of(all, axis) == range.root.pane_spans(size) }
+  }
+}
+
+// Formulas that follow the rules at one size give what the table gives there.
+proof fn is_the_tables(placement: Placement, ranges: [Range], root: Node, axis: Axis, size: Int) {
+  require placement.is_right_for(root, axis, size)
+  require every range in ranges { range.is_right(root, axis) }
+  claim every range in ranges {
+    if range.screens.has(size) { placement.pane_spans(size) == range.root.pane_spans(size) }
+  } by {
+    rules_decide(placement, range.root, root, axis, size)
   }
 }
 
@@ -216,6 +239,20 @@ pub fn Plan.desktop(self, screen: Screen) -> Desktop? {
   arrangement = @arrangement(region)
   across = @range_at(region, :horizontal, screen.width)
   down = @range_at(region, :vertical, screen.height)
+  proof is_the_tables(
+    across.root,
+    @ranges(region, :horizontal),
+    arrangement.root,
+    :horizontal,
+    screen.width,
+  )
+  proof is_the_tables(
+    down.root,
+    @ranges(region, :vertical),
+    arrangement.root,
+    :vertical,
+    screen.height,
+  )
   Desktop {
     screen,
     region: index,

@@ -40,7 +40,7 @@ proof fn rounding_shifts(dividend: Int, pixels: Int, divisor: Int) {
     == rounded_down(dividend, divisor) + pixels
 }
 
-proof fn rounding_scales(dividend: Int, factor: Int, divisor: Int) {
+pub proof fn rounding_scales(dividend: Int, factor: Int, divisor: Int) {
   require divisor > 0, factor > 0
   claim rounded_down(dividend * factor, divisor * factor) == rounded_down(dividend, divisor)
 }
