@@ -26,6 +26,8 @@ None.
   the same size.
 - A range also begins where something starts to stretch past its maximum, even if the formulas stay
   the same. "and up" means up to 2147483647.
+- A starred line stands until a later range of the region has another about the same pane or group.
+  Nothing is said to grow from its minimum until it does.
 - A monitor that's too small is named on standard error, and the others are still drawn. A monitor
   that's misspelled stops the command before anything is drawn.
 - A pane can't be named `row`, `column` or `pane`, and no two panes can have the same name.

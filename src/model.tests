@@ -50,6 +50,23 @@ pub fn expected_tabs(root: Node, width: Int, height: Int) -> List<(Text, Text)>?
   model.hidden.keys().map(name => (copy name, model.host(root, name, edges)))
 }
 
+// A visible pane, row or column along one axis, before any rounding.
+pub data Placed {
+  label: Text,
+  is_pane: Bool,
+  start: Fraction,
+  size: Fraction,
+  least: Int,
+  most: Int,
+  room: Fraction?,  // What its row or column has to share out, unless it spans that group.
+}
+
+// Every visible node, in the order of the file.
+pub fn expected_nodes(root: Node, axis: Axis, width: Int, height: Int) -> List<Placed>? {
+  model = try collapsed_to_fit(root, width, height)
+  model.lay_out(root, axis, whole(0), whole(if axis == :horizontal { width } else { height }), none)
+}
+
 // The smallest width and height that the named pane declares.
 pub fn minimum_of(root: Node, name: Str) -> (Int, Int) {
   pane = outward_from(root, name)[0]
@@ -79,9 +96,11 @@ fn collapsed_to_fit(root: Node, width: Int, height: Int) -> Model? {
   model
 }
 
-data Fraction { top: Int, bottom: Int }
+pub data Fraction { top: Int, bottom: Int }
 
-fn whole(n: Int) -> Fraction { Fraction { top: n, bottom: 1 } }
+pub fn Fraction.is_above(self, n: Int) -> Bool { @top > n * @bottom }
+
+pub fn whole(n: Int) -> Fraction { Fraction { top: n, bottom: 1 } }
 
 fn fraction(top: Int, bottom: Int) -> Fraction {
   common = top.gcd(bottom)
@@ -167,8 +186,14 @@ fn Model.host(self, root: Node, tab: Str, edges: Map<Text, List<Int>>) -> Text {
 
 fn Model.edges(self, root: Node, width: Int, height: Int) -> Map<Text, List<Int>> {
   var edges = Map<Text, List<Int>>()
-  @lay_out(root, :horizontal, whole(0), whole(width), edit edges)
-  @lay_out(root, :vertical, whole(0), whole(height), edit edges)
+  for (axis, size) in [(Axis.horizontal, width), (Axis.vertical, height)] {
+    for each in @lay_out(root, axis, whole(0), whole(size), none).filter(node => node.is_pane) {
+      for edge in [each.start, each.start.plus(each.size)] {
+        edges.get_or_insert(each.label, []).push(edge.top / edge.bottom)
+      }
+    }
+  }
+
   edges
 }
 
@@ -178,25 +203,36 @@ fn Model.lay_out(
   axis: Axis,
   start: Fraction,
   size: Fraction,
-  edit edges: Map<Text, List<Int>>,
-) {
+  room: Fraction?,
+) -> List<Placed> {
+  label = match node.content {
+    :pane(pane) => pane.name
+    :group(group) =>
+      "the {if group.axis == :horizontal { "row" } else { "column" }} on line {group.line}"
+  }
+
+  (least, most) = (@least(node, axis), @most(node, axis))
+  var all: List<Placed> = [
+    Placed { label, is_pane: node.content is :pane(_), start, size, least, most, room },
+  ]
   match node.content {
-    :pane(pane) => for edge in [start, start.plus(size)] {
-      edges.get_or_insert(pane.name, []).push(edge.top / edge.bottom)
-    }
+    :pane(_) => {}
     :group(group) if group.axis != axis => for child in @shown(group.children) {
-      @lay_out(child, axis, start, size, edit edges)
+      all.append(@lay_out(child, axis, start, size, none))
     }
     :group(group) => {
       children = @shown(group.children)
-      sizes = @share(children, axis, size.plus(whole(-group.gap * (children.size - 1))))
+      inner = size.plus(whole(-group.gap * (children.size - 1)))
+      sizes = @share(children, axis, inner)
       var at = start
       for index, child in children {
-        @lay_out(child, axis, at, sizes[index], edit edges)
+        all.append(@lay_out(child, axis, at, sizes[index], inner))
         at = at.plus(sizes[index]).plus(whole(group.gap))
       }
     }
   }
+
+  all
 }
 
 // This is how CSS resolves flexible lengths, which is unlike the program's way: share by weight,

@@ -17,10 +17,8 @@ pub fn write_table<E>(plan: Plan, print: fn(Str) fails E) {
     print("\nRegion {index + 1}: {sizes}\n")
     root = plan.arrangement(region).root
     for axis in Axis.all {
-      ranges = plan.ranges(region, axis)
-      for position, range in ranges {
-        print(range_text(root, axis, range, ranges.get(position - 1)))
-      }
+      var reported = List<State>()
+      for range in plan.ranges(region, axis) { print(range_text(root, axis, range, edit reported)) }
     }
   }
 }
@@ -54,14 +52,15 @@ fn span_text(screens: Interval) -> Text {
   "{screens.first} to {screens.last}"
 }
 
-fn range_text(root: Node, axis: Axis, range: Range, previous: read Range?) -> Text {
+// `reported` has each node's state as the region's earlier ranges have told it.
+fn range_text(root: Node, axis: Axis, range: Range, edit reported: List<State>) -> Text {
   current = entries(root, range.root)
-  earlier = previous.map(each => entries(root, each.root))
+  reported.grow_to(current.size, :free)
   var text = "\n  {axis.dimension} {span_text(range.screens)}\n"
   var rows: List<List<Text>> = [["pane", axis.start_edge, axis.end_edge]]
   for index, entry in current {
-    was = if earlier is some(all) { all[index].placement.state } else { State.free }
-    if change_text(was, entry.placement.state) is some(change) {
+    now = state_to_report(reported[index], entry.placement)
+    if change_text(replace(edit reported[index], now), now) is some(change) {
       text.add("    * {entry.node.label()} {change}\n")
     }
 
@@ -82,6 +81,15 @@ fn entries(node: Node, placement: Placement) -> List<Entry> {
   }
 
   all
+}
+
+// A node can be released from its minimum just as its group stops growing. It then stays there.
+fn state_to_report(was: State, placement: Placement) -> State {
+  if was is :at_min(least) and placement.state is :free and placement.always_has(least) {
+    return was
+  }
+
+  placement.state
 }
 
 // Says why a node's formulas differ from the previous range's.

@@ -1,6 +1,8 @@
 // These tests read the printed table as a person would, and work its formulas out from their text.
 import ./drawing
-import ./model { expected_tabs, expected_windows, minimum_of, random_layout }
+import ./model {
+  Placed, expected_nodes, expected_tabs, expected_windows, minimum_of, random_layout, whole,
+}
 import ./parser { parse }
 import ./regions { Screen }
 
@@ -134,6 +136,94 @@ test "every range after the first says which limit starts it" (seed: u32) {
       expect range.sizes.first == whole.first or not range.notes.is_empty()
     }
   }
+}
+
+// What the starred lines say of each node. A line stands until there's another about the same node.
+fn read_notes(range: PrintedRange, nodes: [Placed]) -> Map<Text, Text> {
+  notes = Map.of_pairs(nodes.filter_map(node => {
+    line = try range.notes.first_where(each => each.starts_with("* {node.label} "))
+    (copy node.label, "{line.trim_prefix("* {node.label} ")}")
+  }))
+
+  expect notes.size == range.notes.size
+  notes
+}
+
+// `first` and `last` are the node on a range's first and last screens, and `second` is on the size
+// after the first, if the region has one.
+fn check_note(note: Str, first: Placed, second: Placed?, last: Placed) {
+  if note == "stays at its minimum of {first.least}" {
+    expect first.size == whole(first.least) and last.size == first.size
+  } else if note == "stays at its maximum of {first.most}" {
+    expect first.size == whole(first.most) and last.size == first.size
+  } else if note == "stretches from its maximum of {first.most}, to fill the space" {
+    expect first.size == whole(first.most) or first.size.is_above(first.most)
+    if second is some(next) { expect next.size.is_above(first.most) }
+  } else {
+    expect note is "" or note == "grows from its minimum of {first.least}"
+    expect not last.size.is_above(first.most)
+    if note != "" and second is some(next) { expect next.size.is_above(first.least) }
+
+    // If it's held back while its neighbors grow, a line has to say why.
+    expect last.size != first.size or last.room == first.room or first.least == first.most
+  }
+}
+
+fn check_starred_lines(root: Node) {
+  for region in read_table(root) {
+    for axis in Axis.all {
+      sizes = if axis == :horizontal { region.widths } else { region.heights }
+      var standing = Map<Text, Text>()
+      for range in region.ranges.filter(each => each.dimension == axis.dimension) {
+        first = nodes_at(root, region, axis, range.sizes.first)
+        second = nodes_at(root, region, axis, min(range.sizes.first + 1, sizes.last))
+        last = nodes_at(root, region, axis, min(range.sizes.last, 10_000))
+        for label, note in read_notes(range, first) {
+          before = standing.put(label, note) else ""
+          expect note != before
+          if note.starts_with("grows") { expect before.starts_with("stays at its minimum") }
+        }
+
+        for i, node in first {
+          next = if range.sizes.first < sizes.last { some(second[i]) } else { none }
+          check_note(standing.get(node.label) else "", node, next, last[i])
+        }
+      }
+    }
+  }
+}
+
+fn nodes_at(root: Node, region: PrintedRegion, axis: Axis, size: Int) -> List<Placed> {
+  (width, height) = if axis == :horizontal {
+    (size, region.heights.first)
+  } else {
+    (region.widths.first, size)
+  }
+
+  expected_nodes(root, axis, width, height) else panic("it's in the table")
+}
+
+test "each starred line is true of the model's sizes, and none is missing" (seed: u32) {
+  check_starred_lines(parse(random_layout(seed)))
+}
+
+test "a pane that's released from its minimum isn't said to grow until it does" {
+  root =
+    parse("row \{\n row max-width=100 \{ pane a pane b min-width=50 }\n pane c max-width=150 }")
+  expect read_table(root)[0].ranges[2..4].map(range => (range.sizes.first, copy range.notes)) == [
+    (200, ["* the row on line 2 stays at its maximum of 100"]),
+    (
+      250,
+      [
+        "* the row on line 1 stretches from its maximum of 250, to fill the space",
+        "* the row on line 2 stretches from its maximum of 100, to fill the space",
+        "* b grows from its minimum of 50",
+        "* c stretches from its maximum of 150, to fill the space",
+      ],
+    ),
+  ]
+  check_starred_lines(root)
+  check_starred_lines(parse(random_layout(210_490)))
 }
 
 test "a pane is only over its maximum where the table calls it stretched" (seed: u32) {

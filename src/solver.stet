@@ -19,6 +19,11 @@ pub data Placement { start: Formula, end: Formula, state: State, children: List<
 // The screen sizes for which one set of formulas applies.
 pub data Range { screens: Interval, root: Placement }
 
+// Whether its formulas give it just this many pixels, whatever the screen's size.
+pub fn Placement.always_has(self, pixels: Int) -> Bool {
+  @start.numerator.shifted(@start.divisor.mul_int(pixels)) == @end.numerator
+}
+
 // Its edges are worked out in this many parts of a pixel.
 pub spec fn Placement.unit(self) -> Int { @start.divisor.value() }
 
