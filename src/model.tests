@@ -3,19 +3,26 @@
 import random { Rng }
 import ./layout { Axis, Node }
 
-// The file of a small layout, whose limits are close enough together to interact.
-pub fn random_layout(seed: u32) -> Text {
-  var rng = random.new(seed), pane_count = 0
-  random_node(edit rng, edit pane_count, 0)
+// How many values a random layout's weights, minimums and gaps are drawn from, and how far its
+// maximums may be above its minimums. With tight ones, several limits often take effect at once.
+pub table Spread | weights: Int | minimums: Int | slack: Int | gaps: Int {
+  usual          | 4            | 12            | 25         | 4
+  tight          | 2            | 3             | 5          | 2
 }
 
-fn random_node(edit rng: Rng, edit pane_count: Int, depth: Int) -> Text {
+// The file of a small layout, whose limits are close enough together to interact.
+pub fn random_layout(seed: u32, spread: Spread = :usual) -> Text {
+  var rng = random.new(seed), pane_count = 0
+  random_node(edit rng, edit pane_count, 0, spread)
+}
+
+fn random_node(edit rng: Rng, edit pane_count: Int, depth: Int, spread: Spread) -> Text {
   is_pane = depth == 3 or (depth > 0 and rng.chance(0.6))
-  var settings = "weight={1 + rng.below(4)}"
+  var settings = "weight={1 + rng.below(spread.weights)}"
   for dimension in ["width", "height"] {
     if rng.chance(if is_pane { 0.2 } else { 0.7 }) { continue }
-    low = 1 + rng.below(12)
-    high = low + rng.below(25)
+    low = 1 + rng.below(spread.minimums)
+    high = low + rng.below(spread.slack)
     settings.add(match rng.below(6) {
       0 => " {dimension}={low}"
       1 => " max-{dimension}={high}"
@@ -30,8 +37,12 @@ fn random_node(edit rng: Rng, edit pane_count: Int, depth: Int) -> Text {
     return "pane p{pane_count} {settings}\n"
   }
 
-  var text = "{if rng.chance(0.5) { "row" } else { "column" }} gap={rng.below(4)} {settings} \{\n"
-  for _ in 0..=rng.below(3) { text.add(random_node(edit rng, edit pane_count, depth + 1)) }
+  var text =
+    "{if rng.chance(0.5) { "row" } else { "column" }} gap={rng.below(spread.gaps)} {settings} \{\n"
+  for _ in 0..=rng.below(3) {
+    text.add(random_node(edit rng, edit pane_count, depth + 1, spread))
+  }
+
   text + "}\n"
 }
 

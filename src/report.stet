@@ -1,5 +1,6 @@
 // Writes the table of ranges and formulas.
 import unicode
+import ./fairness { Portion }
 import ./layout { Axis, Interval, Node, max_pixels }
 import ./plan { Plan }
 import ./sharing { State }
@@ -100,6 +101,21 @@ fn change_text(was: State, now: State) -> Text? {
     :at_min(min) => "stays at its minimum of {min}"
     :at_max(max) => "stays at its maximum of {max}"
     :stretched(max) => "stretches from its maximum of {max}, to fill the space"
+  }
+}
+
+// A starred line names one of the node's own limits, and says what's so of its size.
+pub proof fn starred_lines_are_true(was: State, now: Portion) {
+  require now.is_as_stated(), if was is :at_min(least) { least == now.min }
+  claim if change_text(was, now.state) is some(line) {
+    (line == "stays at its minimum of {now.min}" and now.size == now.min * now.unit)
+      or (line == "grows from its minimum of {now.min}"
+        and was is :at_min(_)
+        and now.state is :free | :fixed)
+      or (now.max is some(most)
+        and ((line == "stays at its maximum of {most}" and now.size == most * now.unit)
+          or (line == "stretches from its maximum of {most}, to fill the space"
+            and now.size >= most * now.unit)))
   }
 }
 

@@ -1,7 +1,7 @@
 // These tests read the printed table as a person would, and work its formulas out from their text.
 import ./drawing
 import ./model {
-  Placed, expected_nodes, expected_tabs, expected_windows, minimum_of, random_layout, whole,
+  Placed, Spread, expected_nodes, expected_tabs, expected_windows, minimum_of, random_layout, whole,
 }
 import ./parser { parse }
 import ./regions { Screen }
@@ -130,10 +130,10 @@ test "the printed smallest screen fits, and one pixel less doesn't" (seed: u32) 
 }
 
 test "every range after the first says which limit starts it" (seed: u32) {
-  for region in read_table(parse(random_layout(seed))) {
+  for region in Spread.all.flat_map(spread => read_table(parse(random_layout(seed, spread)))) {
     for range in region.ranges {
-      whole = if range.dimension == "width" { region.widths } else { region.heights }
-      expect range.sizes.first == whole.first or not range.notes.is_empty()
+      sizes = if range.dimension == "width" { region.widths } else { region.heights }
+      expect range.sizes.first == sizes.first or not range.notes.is_empty()
     }
   }
 }
@@ -204,7 +204,7 @@ fn nodes_at(root: Node, region: PrintedRegion, axis: Axis, size: Int) -> List<Pl
 }
 
 test "each starred line is true of the model's sizes, and none is missing" (seed: u32) {
-  check_starred_lines(parse(random_layout(seed)))
+  for spread in Spread.all { check_starred_lines(parse(random_layout(seed, spread))) }
 }
 
 test "a pane that's released from its minimum isn't said to grow until it does" {
