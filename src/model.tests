@@ -5,9 +5,11 @@ import ./layout { Axis, Node }
 
 // How many values a random layout's weights, minimums and gaps are drawn from, and how far its
 // maximums may be above its minimums. With tight ones, several limits often take effect at once.
-pub table Spread | weights: Int | minimums: Int | slack: Int | gaps: Int {
-  usual          | 4            | 12            | 25         | 4
-  tight          | 2            | 3             | 5          | 2
+// Huge ones are too large for the model's arithmetic.
+pub table Spread | weights: Int  | minimums: Int | slack: Int    | gaps: Int {
+  usual          | 4             | 12            | 25            | 4
+  tight          | 2             | 3             | 5             | 2
+  huge           | 2_147_483_647 | 1_000_000_000 | 1_147_483_648 | 100_000_000
 }
 
 // The file of a small layout, whose limits are close enough together to interact.

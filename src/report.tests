@@ -1,4 +1,5 @@
 // These tests read the printed table as a person would, and work its formulas out from their text.
+import big { Integer }
 import ./drawing
 import ./model {
   Placed, Spread, expected_nodes, expected_tabs, expected_windows, minimum_of, random_layout, whole,
@@ -38,6 +39,7 @@ fn read_table(root: Node) -> List<PrintedRegion> {
   List.filled_by(overview_rows.size, index => {
     blocks = sections[index + 1].split_text("\n\n").list()
     sizes = blocks[0].split_text(": width ").list()[1].split_text(", height ").list()
+    expect overview_rows[index][..3] == ["{index + 1}", "{sizes[0]}", "{sizes[1]}"]
     PrintedRegion {
       widths: read_sizes(sizes[0]),
       heights: read_sizes(sizes[1]),
@@ -67,6 +69,16 @@ fn read_drawn_tabs(text: Str) -> List<(Text, Text)> {
   })
 }
 
+// The rectangles that a drawing lists, as each pane's left, right, top and bottom edges.
+fn read_drawn_edges(text: Str) -> Map<Text, List<Int>> {
+  rows = (text.cut_text("  width  ").1 else panic("no listing")).lines()
+  Map.of(rows[1..], row => {
+    [name, x, y, width, height, ..] = cells(row) else panic("not a window: {row}")
+    edges: List<Int> = [number(x), number(x) + number(width), number(y), number(y) + number(height)]
+    (copy name, edges)
+  })
+}
+
 fn read_range(block: Str) -> PrintedRange {
   lines = block.lines().map(line => line.trim())
   (dimension, some(sizes)) = lines[0].cut(' ') else panic("no sizes")
@@ -79,9 +91,14 @@ fn work_out(formula: Str, size: Int) -> Int {
   (sum, divisor) = formula.cut('/')
   plain = sum.replace("(", "").replace(")", "").replace(" ", "").replace("H", "W")
   (slope, some(offset)) = plain.cut('W') else return number(formula)
-  total = (if slope == "" { 1 } else { number(slope) }) * size
-    + (if offset == "" { 0 } else { number(offset) })
-  total.floor_div(number(divisor else "1"))
+  total = big_number(slope, 1).mul_int(size).add(big_number(offset.trim_prefix("+"), 0))
+  total.div_rem_floor(big_number(divisor else "", 1))?.quotient.to_int()
+    else panic("not an edge: {formula}")
+}
+
+fn big_number(text: Str, if_left_out: Int) -> Integer {
+  if text == "" { return Integer.from_int(if_left_out) }
+  Integer.parse_decimal(text) else panic("not a number: {text}")
 }
 
 fn look_up(table: [PrintedRegion], width: Int, height: Int) -> Map<Text, List<Int>>? {
@@ -204,7 +221,7 @@ fn nodes_at(root: Node, region: PrintedRegion, axis: Axis, size: Int) -> List<Pl
 }
 
 test "each starred line is true of the model's sizes, and none is missing" (seed: u32) {
-  for spread in Spread.all { check_starred_lines(parse(random_layout(seed, spread))) }
+  for spread in [Spread.usual, :tight] { check_starred_lines(parse(random_layout(seed, spread))) }
 }
 
 test "a pane that's released from its minimum isn't said to grow until it does" {
@@ -274,6 +291,30 @@ test "the drawing has the table's tabs, at each corner of a region" (seed: u32) 
       for height in [region.heights.first, region.heights.last] {
         desktop = compiled.desktop(Screen { width, height }) else panic("it's in the table")
         expect read_drawn_tabs(drawing.draw("", desktop)).sorted() == region.tabs.sorted()
+      }
+    }
+  }
+}
+
+test "the drawing lists what the printed formulas give, at both ends of every range" (
+  seed: u32,
+  spread: Spread,
+) {
+  root = parse(random_layout(seed, spread))
+  compiled = plan.compile(root)
+  table = read_table(root)
+  for index, region in table {
+    for range in region.ranges {
+      for size in [range.sizes.first, range.sizes.last] {
+        screen = if range.dimension == "width" {
+          Screen { width: size, height: region.heights.last }
+        } else {
+          Screen { width: region.widths.first, height: size }
+        }
+
+        text = drawing.draw("it", compiled.desktop(screen) else panic("it's in the table"))
+        expect text.starts_with("it is in region {index + 1}\n")
+        expect read_drawn_edges(text) == look_up(table, screen.width, screen.height)
       }
     }
   }

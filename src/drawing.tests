@@ -1,0 +1,70 @@
+// These tests read a drawing's text as a person would.
+import ./model { random_layout }
+import ./parser { parse }
+import ./plan
+import ./regions { Screen }
+import ./windows { Rectangle }
+
+// How much larger a screen is than the layout's smallest.
+type Extra = Int where 0 <= it <= 100
+
+fn drawn(seed: u32, extra_width: Extra, extra_height: Extra) -> (Desktop, Text) {
+  compiled = plan.compile(parse(random_layout(seed)))
+  smallest = compiled.smallest_screen()
+  screen = Screen { width: smallest.width + extra_width, height: smallest.height + extra_height }
+  desktop = compiled.desktop(screen) else panic("it's large enough")
+  (desktop, draw("", desktop))
+}
+
+// The box around a pane's title, in characters. Nothing but its own label may be inside it.
+fn box_around(picture: [List<Char>], title: Str) -> Rectangle {
+  words = picture.map(row => row.map(c => if is_line(c) { " " } else { "{c}" }).join(""))
+  y = words.find_where(row => " {row} ".contains(" {title} ")) else panic("{title} isn't drawn")
+  x = " {words[y]} ".cut_text(" {title} ").0.size
+  var box = Rectangle { left: x, top: y, right: x, bottom: y }
+  while not is_line(picture[y][box.left]) { box.left -= 1 }
+  while not is_line(picture[y][box.right]) { box.right += 1 }
+  while not is_line(picture[box.top][x]) { box.top -= 1 }
+  while not is_line(picture[box.bottom][x]) { box.bottom += 1 }
+  for row in box.top..=box.bottom {
+    for column in box.left..=box.right {
+      is_edge = row == box.top or row == box.bottom or column == box.left or column == box.right
+      expect is_line(picture[row][column]) == is_edge
+    }
+  }
+
+  box
+}
+
+fn is_line(c: Char) -> Bool { Int(c) > 127 }
+
+test "each window has a box of its own, on the right side of every other" (
+  seed: u32,
+  extra_width: Extra,
+  extra_height: Extra,
+) {
+  (desktop, text) = drawn(seed, extra_width, extra_height)
+  picture = text.lines().filter(line => not line.is_ascii()).map(line => line.char_list())
+  boxes = desktop.windows.map(window => box_around(picture, window.name))
+  for i, a in desktop.windows {
+    for j, b in desktop.windows {
+      if a.area.right <= b.area.left { expect boxes[i].right <= boxes[j].left }
+      if a.area.bottom <= b.area.top { expect boxes[i].bottom <= boxes[j].top }
+    }
+  }
+}
+
+test "a window is said to be over its maximum just when it is" (
+  seed: u32,
+  extra_width: Extra,
+  extra_height: Extra,
+) {
+  (desktop, text) = drawn(seed, extra_width, extra_height)
+  for window in desktop.windows {
+    line =
+      text.lines().last_where(each => each.starts_with("{window.name} ")) else panic("not listed")
+    (width, height) = (window.area.width(), window.area.height())
+    expect line.contains("over its maximum width") == (width > (window.width.max else width))
+    expect line.contains("over its maximum height") == (height > (window.height.max else height))
+  }
+}
