@@ -1,6 +1,6 @@
 // Reads a layout file. README.md describes the syntax.
 import scan { ParseError, Scanner }
-import ./layout { Axis, Content, Group, Length, Limits, Node, Pane, max_pixels }
+import ./layout { Axis, Content, Group, Length, Limits, Node, Pane, max_pixels, panes_of }
 
 const word_bytes = ascii_set_where(c => c is 'a'..='z' | 'A'..='Z' | '0'..='9' | '-' | '_' | '.')
 
@@ -21,6 +21,9 @@ type Settings = Map<Setting, Int>
 type Parser { input: Scanner, lines: scan.LineIndex, names: Set<Text> = Set() }
 
 pub fn parse(text: Str) -> Node fails ParseError {
+  // Panes are collapsed and hosted by name, so one that shared a name could be lost.
+  claim if succeeds { panes_of(result).all_distinct(pane => pane.name) }
+
   var parser = Parser {
     input: scan.new(text.trim_prefix("\u{feff}"), scan.Comments { line: "#" }),
     lines: scan.LineIndex.new(text.trim_prefix("\u{feff}")),
@@ -37,6 +40,13 @@ pub fn parse(text: Str) -> Node fails ParseError {
   root
 }
 
+// These panes have different names, which have all been taken since `before`.
+spec fn Parser.has_added(self, panes: [Pane], before: Parser) -> Bool {
+  (every name in before.names { @names.has(name) })
+    and (every pane in panes { @names.has(pane.name) and not before.names.has(pane.name) })
+    and panes.all_distinct(pane => pane.name)
+}
+
 // Returns the next word, which may be empty, and its offset.
 fn Parser.word(edit self) -> (Text, Size) {
   _ = @input.skip_to_token()
@@ -46,6 +56,7 @@ fn Parser.word(edit self) -> (Text, Size) {
 
 fn Parser.node(edit self) -> Node {
   max_depth 200  // Every later step recurses on the tree, so this protects the stack.
+  claim if succeeds { @has_added(panes_of(result), old self) }
 
   (keyword, start) = @word()
   if keyword == "pane" { return @pane(start) }
@@ -56,6 +67,8 @@ fn Parser.node(edit self) -> Node {
   if not @input.eat_token("\{") { fail @input.error("expected a setting such as gap=8, or \{") }
   var children = List<Node>()
   while not @input.eat_token("}") {
+    invariant @has_added(children.flat_map(child => panes_of(child)), old self)
+
     if @input.is_at_end() {
       fail @input.error_at(start, "this {keyword} has no closing }")
     }
@@ -69,6 +82,8 @@ fn Parser.node(edit self) -> Node {
 }
 
 fn Parser.pane(edit self, start: Size) -> Node {
+  claim if succeeds { @has_added(panes_of(result), old self) }
+
   (name, name_start) = @word()
   if name.is_empty() or name is "row" | "column" | "pane" or @input.eat_token("=") {
     fail @input.error_at(name_start, "expected the pane's name")

@@ -26,6 +26,16 @@ test "every setting lands in its place" {
   }
 }
 
+test "limits and weights are read alike on a pane, a row and a column" {
+  (start, end) = each(("pane a", ""), ("row", `{ pane a }`), ("column", `{ pane a }`))
+  ranged = parse("{start} weight=7 min-width=2 max-width=3 min-height=4 max-height=5 {end}")
+  expect (ranged.weight, ranged.width, ranged.height)
+    == (7, Limits { min: 2, max: 3 }, Limits { min: 4, max: 5 })
+  fixed = parse("{start} width=2 height=3 {end}")
+  expect (fixed.weight, fixed.width, fixed.height)
+    == (1, Limits { min: 2, max: 2 }, Limits { min: 3, max: 3 })
+}
+
 test "a file from Windows is read" {
   expect parse("\u{feff}row \{\r\n  pane a\r\n}\r\n") == parse("row \{ pane a }")
 }

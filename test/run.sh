@@ -29,5 +29,13 @@ expect_text err "damaged: the file isn't UTF-8"
 expect_exit 2 "$PROGRAM" table missing
 expect_text err 'no such file or folder'
 
+# A table or a drawing that couldn't be written mustn't look like a success.
+to_full_disk() { "$@" > /dev/full; }
+if [ -c /dev/full ]; then
+  expect_exit 3 to_full_disk "$PROGRAM" table in
+  expect_text err 'the output is incomplete'
+  expect_exit 3 to_full_disk "$PROGRAM" draw in 800x600
+fi
+
 expect_exit 0 "$PROGRAM" --help
 expect_text out usage
