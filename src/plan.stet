@@ -201,7 +201,8 @@ pub fn Plan.desktop(self, screen: Screen) -> Desktop? {
 
   // It shows the arrangement of the screen's region, with the limits that were declared.
   claim if result is some(desktop) {
-    desktop.region < @regions.size
+    desktop.screen == screen
+      and desktop.region < @regions.size
       and @regions[desktop.region].has(screen)
       and desktop.shows(@arrangements[@regions[desktop.region].arrangement])
   }

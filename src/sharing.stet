@@ -155,6 +155,9 @@ fn current_phase(
   while low < high {
     invariant phase.suits(items) and phase.has_begun(room.value(screen), divisor.value())
     invariant 0 <= low <= high <= levels.size and screen <= last_screen <= limit
+
+    // The phase is that of the highest level known to be reached. The level at `high` isn't reached
+    // up to `last_screen`, and is reached just after it.
     invariant phase.is_at(items, top_of(levels, low))
     invariant if high < levels.size {
       every at in screen..=last_screen {
@@ -169,13 +172,6 @@ fn current_phase(
 
     middle = (low + high) / 2
     candidate = phase_at(items, levels[middle])
-    prove every at: Int {
-      candidate.has_begun(room.value(at), divisor.value())
-        == is_reached(items, levels[middle].ratio(), room.value(at), divisor.value())
-    } by {
-      begins_when_reached(candidate, items, levels[middle].ratio(), room.value(at), divisor.value())
-    }
-
     lead = candidate.lead(room, divisor)
     if not lead.is_negative_at(screen) {
       phase = candidate
@@ -203,7 +199,6 @@ fn current_phase(
   prove every at in screen..=last_screen {
     phase.is_right(items, room.value(at), divisor.value())
   } by {
-    prove room.value(at) >= room.value(screen)
     phase_is_right(phase, items, level, next, room.value(at), divisor.value())
   }
 
@@ -248,14 +243,6 @@ fn turning_levels(items: [Item]) -> List<Level> {
     if not item.can_grow() { continue }
     levels.push(Level { size: item.min, weight: item.weight })
     if item.max is some(max) { levels.push(Level { size: max, weight: item.weight }) }
-  }
-
-  prove every a in levels {
-    every b in levels {
-      every c in levels { not a.is_below(c) or a.is_below(b) or b.is_below(c) }
-    }
-  } by {
-    ratios_are_ordered(a.ratio(), b.ratio(), c.ratio())
   }
 
   levels.sort_with((a, b) => a.is_below(b))

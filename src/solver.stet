@@ -254,12 +254,6 @@ fn Pass.place_side_by_side(edit self, nodes: [Node], slot: Slot) -> List<Placeme
   var placements = List<Placement>()
   for index, node in nodes {
     invariant @continues(old self) and placements.size == index
-    invariant every i, each in placements {
-      each.is_exactly(slot) and each.lasts_alone(nodes[i], @axis, @screens)
-    }
-
-    invariant @screens.last == old @screens.last
-      or any i, each in placements { each.meets_any_limit(nodes[i], @axis, @screens.last + 1) }
 
     placements.push(@place_alone(node, slot))
   }

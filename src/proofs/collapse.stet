@@ -6,8 +6,6 @@ proof fn nothing_gone(node: Node) {
 
   if node.content is :group(group) {
     prove every child in group.children { remainder(child, []) == child } by { nothing_gone(child) }
-
-    prove group.children.filter_map(child => remainder(child, [])) == group.children
   }
 }
 

@@ -22,11 +22,6 @@ proof fn fair_in_any_unit(a: Portion, b: Portion, factor: Int) {
   if a.max is some(most) { scaling_keeps_order(a.size, most * a.unit, factor) }
   if b.max is some(most) { scaling_keeps_order(b.size, most * a.unit, factor) }
   if a.max is some(most) and b.max is some(other_most) {
-    multiply_both_sides(
-      (a.size - most * a.unit) * b.weight,
-      (a.size - most * a.unit) * b.weight,
-      factor,
-    )
     scaling_keeps_order(
       (a.size - most * a.unit) * b.weight,
       (b.size - other_most * a.unit) * a.weight,
@@ -79,9 +74,6 @@ proof fn no_trade_in_line(
   (b_i, b_j) = (portion_of(b[i], nodes[i], axis, screen), portion_of(b[j], nodes[j], axis, screen))
   (a_unit, b_unit) = (a[i].unit(), b[i].unit())
   fair_in_any_unit(a_i, a_j, b_unit)
-  fair_in_any_unit(a_j, a_i, b_unit)
-  fair_in_any_unit(b_i, b_j, a_unit)
-  fair_in_any_unit(b_j, b_i, a_unit)
   no_trade(b_i.scaled(a_unit), b_j.scaled(a_unit), a_i.scaled(b_unit), a_j.scaled(b_unit))
 }
 
@@ -129,14 +121,6 @@ proof fn coinciding_carries(
   require a.coincides_with(a_whole, screen), b.coincides_with(b_whole, screen)
   require a_whole.coincides_with(b_whole, screen)
   claim a.coincides_with(b, screen)
-
-  coinciding_chains(a, a_whole, b_whole, screen)
-  coinciding_chains(a, b_whole, b, screen)
-}
-
-proof fn coinciding_chains(a: Formula, b: Formula, c: Formula, screen: Int) {
-  require a.coincides_with(b, screen), b.coincides_with(c, screen)
-  claim a.coincides_with(c, screen)
 }
 
 proof fn lines_coincide(
@@ -155,8 +139,6 @@ proof fn lines_coincide(
     (xs, ys) = (a.children, b.children)
     prove every i, child in group.children {
       xs[i].end.divisor.value() == xs[i].unit() and ys[i].end.divisor.value() == ys[i].unit()
-    } by {
-      prove follows_rules(xs[i], child, axis, screen) and follows_rules(ys[i], child, axis, screen)
     }
 
     if group.axis == axis {

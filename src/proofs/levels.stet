@@ -42,7 +42,6 @@ proof fn size_rises(item: Item, low: Ratio, high: Ratio) {
   require not high.is_below(low)
   claim item.size_at(low) * high.bottom <= item.size_at(high) * low.bottom
 
-  ratios_are_ordered(low, high, item.level_for(item.min))
   if item.max is some(most) { ratios_are_ordered(low, high, item.level_for(most)) }
 }
 
@@ -110,30 +109,13 @@ spec fn Phase.is_at(self, items: [Item], level: Ratio) -> Bool {
 
 // No child turns above `level` and below `next`, or above `level` at all if there's no next.
 spec fn Item.is_steady(self, level: Ratio, next: Ratio?) -> Bool {
-  @max == @min
-    or (@level_for(@min).is_outside(level, next)
-      and (@max is none or @level_for(@max else 0).is_outside(level, next)))
+  if @max == @min { return true }
+  @level_for(@min).is_outside(level, next)
+    and if @max is some(most) { @level_for(most).is_outside(level, next) } else { true }
 }
 
 spec fn Ratio.is_outside(self, level: Ratio, next: Ratio?) -> Bool {
   not level.is_below(self) or (next is some(end) and not @is_below(end))
-}
-
-// A share's formula still gives the child's size at the next turning level.
-proof fn share_extends(share: Share, item: Item, level: Ratio, next: Ratio) {
-  require share.is_for(item, level), item.is_steady(level, next), not next.is_below(level)
-  claim item.size_at(next) == share.base * next.bottom + share.weight * next.top
-
-  ratios_are_ordered(level, next, item.level_for(item.min))
-  if item.max is some(most) { ratios_are_ordered(level, next, item.level_for(most)) }
-}
-
-proof fn held_size_stays(item: Item, pixels: Int, level: Ratio, next: Ratio) {
-  require item.is_held(pixels, level), item.is_steady(level, next), not next.is_below(level)
-  claim item.size_at(next) == pixels * next.bottom
-
-  ratios_are_ordered(level, next, item.level_for(item.min))
-  if item.max is some(most) { ratios_are_ordered(level, next, item.level_for(most)) }
 }
 
 proof fn sizes_add_up(shares: [Share], items: [Item], level: Ratio, rate: Int) {
@@ -170,23 +152,9 @@ proof fn reaching(phase: Phase, items: [Item], level: Ratio, next: Ratio, room: 
     is_reached(items, next, room, divisor) == (room >= divisor * bases(phase.shares))
   }
 
-  if phase.grows_at(items, level) {
-    prove every i, share in phase.shares {
-      items[i].size_at(next) == share.base * next.bottom + share.weight * next.top
-    } by {
-      share_extends(share, items[i], level, next)
-    }
+  if phase.grows_at(items, level) { sizes_add_up(phase.shares, items, next, next.top) }
 
-    sizes_add_up(phase.shares, items, next, next.top)
-  }
-
-  if phase.stretches_at(items, level) {
-    prove every i, share in phase.shares { items[i].size_at(next) == share.base * next.bottom } by {
-      held_size_stays(items[i], share.base, level, next)
-    }
-
-    sizes_add_up(phase.shares, items, next, 0)
-  }
+  if phase.stretches_at(items, level) { sizes_add_up(phase.shares, items, next, 0) }
 }
 
 proof fn begins_when_reached(phase: Phase, items: [Item], level: Ratio, room: Int, divisor: Int) {
@@ -218,19 +186,6 @@ spec fn Phase.meets_limit(self, items: [Item], room: Int, divisor: Int) -> Bool 
     any j, b in @shares {
       a.portion(items[i], level).meets_limit_beside(b.portion(items[j], level))
     }
-  }
-}
-
-proof fn share_lasts(share: Share, item: Item, level: Ratio, now: Ratio, next: Ratio?) {
-  require share.is_for(item, level), item.is_steady(level, next), not now.is_below(level)
-  require if next is some(end) { now.is_below(end) }
-  claim share.is_for(item, now)
-
-  ratios_are_ordered(level, now, item.level_for(item.min))
-  if item.max is some(most) { ratios_are_ordered(level, now, item.level_for(most)) }
-  if next is some(end) {
-    ratios_are_ordered(now, end, item.level_for(item.min))
-    if item.max is some(most) { ratios_are_ordered(now, end, item.level_for(most)) }
   }
 }
 
@@ -280,9 +235,7 @@ proof fn phase_is_right(
   reaching(phase, items, level, level, room, divisor)
   if next is some(end) { reaching(phase, items, level, end, room, divisor) }
   if phase.grows_at(items, level) {
-    prove every i, share in phase.shares { share.is_for(items[i], now) } by {
-      share_lasts(share, items[i], level, now, next)
-    }
+    prove every i, share in phase.shares { share.is_for(items[i], now) }
 
     prove every i, a in phase.shares {
       every j, b in phase.shares {
@@ -317,7 +270,6 @@ proof fn turn_is_a_limit(
   claim a.portion(a_item, now).meets_limit_beside(b.portion(b_item, now))
 
   ratios_are_ordered(now, turn, a_item.level_for(a_item.min))
-  if a_item.max is some(most) { ratios_are_ordered(was, turn, a_item.level_for(most)) }
 }
 
 // When the next level is reached, a limit takes effect.
@@ -340,7 +292,6 @@ proof fn phase_ends(
   phase_is_right(phase, items, level, next, before, divisor)
   reaching(phase, items, level, next, before, divisor)
   reaching(phase, items, level, next, room, divisor)
-  prove any share in phase.shares { share.weight > 0 }
   if items.find_where(item => item.turns_at(next)) is some(i)
       and phase.shares.find_where(share => share.weight > 0) is some(j) {
     turn_is_a_limit(
@@ -369,7 +320,11 @@ spec fn are_turns_of(levels: [Level], items: [Item]) -> Bool {
 spec fn Item.has_turns_in(self, levels: [Level]) -> Bool {
   if @max == @min { return true }
   (any level in levels { level.ratio() == @level_for(@min) })
-    and (@max is none or any level in levels { level.ratio() == @level_for(@max else 0) })
+    and if @max is some(most) {
+      any level in levels { level.ratio() == @level_for(most) }
+    } else {
+      true
+    }
 }
 
 // The highest of the first `count` levels.
@@ -385,10 +340,6 @@ proof fn steady_between_turns(levels: [Level], items: [Item], count: Int) {
   require are_turns_of(levels, items), 0 <= count <= levels.size
   claim every item in items {
     item.is_steady(top_of(levels, count), turn_after(levels, count))
-  }
-
-  prove every level in levels {
-    level.ratio().is_outside(top_of(levels, count), turn_after(levels, count))
   }
 }
 

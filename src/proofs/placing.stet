@@ -101,8 +101,6 @@ proof fn alone_as_split(
   only = split.portion([item], 0, placement.unit(), screen)
   size = portion_of(placement, node, axis, screen).size
   prove if split.is_right([item], placement.unit(), screen) { only.is_right_beside(only) }
-  prove if split.meets_limit([item], placement.unit(), screen) { only.meets_limit_beside(only) }
-  scaling_keeps_order(size, item.min * placement.unit(), split.factor)
   if item.max is some(most) {
     scaling_keeps_order(size, most * placement.unit(), split.factor)
   }

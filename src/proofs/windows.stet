@@ -53,10 +53,5 @@ proof fn spans_of_child(parts: [Placement], group: Group, screen: Int, index: In
   claim 0 <= from < to <= spans.size and spans[from..to] == parts[index].pane_spans(screen)
 
   spans_before(parts, group, screen, index)
-  spans_before(parts, group, screen, index + 1)
   prove parts == parts[..index] + [parts[index]] + parts[index + 1..]
-  prove spans
-    == parts[..index].flat_map(part => part.pane_spans(screen))
-      + parts[index].pane_spans(screen)
-      + parts[index + 1..].flat_map(part => part.pane_spans(screen))
 }
