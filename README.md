@@ -136,26 +136,46 @@ Numbers and screen sizes go up to 2147483647, and a pane can be inside up to 199
 Proved, for every layout and every screen size:
 
 - In each range, the formulas make the visible panes and the gaps fill every row and column, and the
-  screen, to the exact pixel.
-- No visible pane is below its minimum. The windows worked out for a monitor are all on the screen,
-  and no two overlap.
-- Only panes with a priority collapse, and never while a less important one is visible. No more
-  collapse than it takes, in that order, for the rest to fit.
-- Every pane is visible or is a tab, and never both. Each tab has one host in a region, which is
-  visible, and the desktop worked out for a monitor has its region's tabs.
-- Among the windows worked out for a region's largest screen, none offers a tab more room than its
-  host does. If any of them has room for the tab's minimum, the host has.
-- A size is in exactly one region if the layout fits it when fully collapsed, and otherwise in none.
-  Within its region it's in exactly one range of widths, and one of heights.
+  screen, to the exact pixel. So do the windows worked out for a monitor, and each of their edges is
+  what its formula gives, in the range that has that monitor's size.
+- No visible pane is below its minimum. A monitor's windows are all on the screen, and no two
+  overlap.
+- Before rounding, sizes follow the weights, except for children that are held at a limit. A child
+  only passes its maximum when all those along its group have reached theirs, or when it has to span
+  its group or the screen. Along a group, the excess is shared by weight, and a fixed size stretches
+  only if all are fixed. These rules allow just one answer, so any formulas that follow them give
+  the same pixels. A row's or a column's limits here include those of what's inside it.
+- No limit takes effect partway through a range. Each range ends with its region, or just before a
+  size at which, by its formulas, something leaves its minimum or reaches its maximum.
+- Whatever a range marks as held at a minimum or a maximum has just that size throughout it, and
+  whatever it marks as stretched has at least its maximum. The words for those marks name the right
+  limit, and its size.
+- Only panes with a priority collapse, and never while a less important one is visible. On a tie the
+  later one goes first. No more collapse than it takes, in that order, for the rest to fit, and panes
+  that are said not to fit couldn't be laid out in that room in any way.
+- Collapsing only takes out those panes, and the groups that they leave empty. All else keeps its
+  place, its gaps, its weight and its limits.
+- No two panes of a file have the same name. Every pane is visible or is a tab, and never both. Each
+  tab has one host in a region, which is visible, and a monitor gets its region's tabs.
+- Among the windows that the formulas give for a region's largest screen, none offers a tab more
+  room than its host does. If any of them has room for the tab's minimum, the host has.
+- A size is in exactly one region if it's at least as wide and as high as the smallest screen that
+  the table's opening sentence names, and otherwise in none. Within its region it's in exactly one
+  range of widths, and one of heights.
 
-Those proofs are about the answers that are computed. That there's always an answer, with no crash,
-is only tested, as is the rest:
+Apart from the names, the proofs start at the tree that was read from the file. Apart from that
+sentence and the marks' words, they stop at the formulas and rectangles that are worked out, before
+these are written as text or printed. They're about the answers that are computed. That there's
+always an answer, with no crash, is only tested, as is the rest:
 
-- That sizes follow the weights and the maximums, that ranges begin just where a limit takes effect,
-  how ties collapse, and that collapsing leaves the remaining rows, columns and gaps as declared.
-  These are compared with a plain model, on random layouts.
-- The printed table, whose formulas are worked out from their text and compared with that model.
-- That the windows which a host is chosen from are the ones that the table's formulas give, and how
-  ties between hosts go. The table's hosts are compared with the model's, and the drawing's with the
-  table's.
-- Reading layouts and monitors, that no two panes have the same name, and the pictures, by examples.
+- The printed formulas, which are put in their lowest terms. On random layouts they're worked out
+  from their text, and compared with a plain model, and with the figures that `draw` lists.
+- Which starred lines are printed, and for which pane or group: that each is true of the model's
+  sizes, that what's said to grow or stretch does, and that none is missing.
+- How ties between hosts go, and the printed tabs. The table's hosts are compared with the model's,
+  and the drawing's with the table's.
+- The picture: on random layouts, each window has a box of its own, on the right side of the others.
+- Reading layouts and monitors, the messages and the exit codes, by examples.
+
+`stet prove --list-claims` lists the claims. The main ones are in src/plan.stet, and the rules for
+sizes are in src/fairness.stet.
