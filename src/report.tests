@@ -243,6 +243,15 @@ test "a pane that's released from its minimum isn't said to grow until it does" 
   check_starred_lines(parse(random_layout(210_490)))
 }
 
+test "two columns on one line of the file have different names" {
+  root = parse(`row { column { pane a min-width=300 } column { pane b max-width=100 } pane c }`)
+  expect read_table(root)[0].ranges[..3].map(range => copy range.notes) == [
+    ["* the 1st column on line 1 stays at its minimum of 300"],
+    ["* the 2nd column on line 1 stays at its maximum of 100"],
+    ["* the 1st column on line 1 grows from its minimum of 300"],
+  ]
+}
+
 test "a pane is only over its maximum where the table calls it stretched" (seed: u32) {
   compiled = plan.compile(parse(random_layout(seed)))
   for region in compiled.regions {
