@@ -1,5 +1,6 @@
 // These tests read the printed table as a person would, and work its formulas out from their text.
 import big { Integer }
+import random
 import ./drawing
 import ./model {
   Placed, Spread, expected_nodes, expected_tabs, expected_windows, minimum_of, random_layout, whole,
@@ -250,6 +251,48 @@ test "two columns on one line of the file have different names" {
     ["* the 2nd column on line 1 stays at its maximum of 100"],
     ["* the 1st column on line 1 grows from its minimum of 300"],
   ]
+}
+
+// The rows or columns of this file that a reader could take a name to mean. Each is given as its
+// position among all of the file's words.
+fn groups_meant(name: Str, file: Str) -> List<Int> {
+  (ordinal, keyword, line) = match name.words().list() {
+    ["the", word, "on", "line", digits] => ("", word, number(digits))
+    ["the", nth, word, "on", "line", digits] => (nth, word, number(digits))
+    else => panic("not a group: {name}")
+  }
+
+  lines = file.lines()
+  earlier = lines[..line - 1].sum(each => each.words().count())
+  var found = List<Int>()
+  for index, word in lines[line - 1].words().list() {
+    if word == keyword { found.push(earlier + index) }
+  }
+
+  if ordinal == "" { found } else { [found[number(ordinal[..ordinal.size - 2]) - 1]] }
+}
+
+// The table's lines. Each group's name is checked to mean just one group, and is replaced by it.
+fn table_as_understood(file: Str) -> List<Text> {
+  table_text(parse(file)).lines().map(line => {
+    note = line.strip_prefix("    * the ") else return "{line}"
+    words = note.words().list()
+    name_size = (words.find("line") else panic("no line: {note}")) + 2
+    groups = groups_meant("the {words[..name_size].join(" ")}", file)
+    expect groups.size == 1
+    "{groups[0]} {words[name_size..].join(" ")}"
+  })
+}
+
+test "a starred line means just one group, the same wherever the file's lines break" (seed: u32) {
+  file = random_layout(seed)
+  var rng = random.new(seed), reflowed = ""
+  for word in file.words() {
+    reflowed.add(if rng.chance(0.05) { "{word}\n" } else { "{word} " })
+  }
+
+  expect table_as_understood(reflowed) == table_as_understood(file)
+  expect table_as_understood(file.replace("\n", " ")) == table_as_understood(file)
 }
 
 test "a pane is only over its maximum where the table calls it stretched" (seed: u32) {
