@@ -23,8 +23,9 @@ row gap=10 {
 
 The table has a *region* for each rectangle of screen sizes that shows the same panes. Find your
 region, and then its range for your width and its range for your height. A starred line names a limit
-that takes effect there, and a row's or a column's limit may follow from what's inside it. `right` and
-`bottom` are the first pixels past a pane.
+that takes effect there, and a row's or a column's limit may follow from what's inside it. A row or a
+column is named by its line in the file, as in "the row on line 3", or "the 2nd row on line 3" if
+several start there. `right` and `bottom` are the first pixels past a pane.
 
 ```
 $ out/panes table examples/notes.layout

@@ -1,4 +1,5 @@
 // A layout as the user describes it: a tree of rows and columns, with panes as its leaves.
+import messages
 
 // Window systems keep coordinates in 32 bits, so no screen is larger than this.
 pub const max_pixels = 2_147_483_647
@@ -23,7 +24,9 @@ pub data Pane { name: Text, priority: Priority? = none }
 pub fn Pane.importance(self) -> Int { @priority else (max_pixels + 1) }
 
 // A row or a column. Its children follow each other along `axis`, and span it the other way.
-pub data Group { axis: Axis, gap: Gap, line: Int, children: List<Node> } where children.size > 0
+// `line` and `offset` say where it starts in the file.
+pub data Group { axis: Axis, gap: Gap, line: Int, offset: Size, children: List<Node> }
+  where children.size > 0
 
 pub type Content = pane(Pane) | group(Group)
 
@@ -89,13 +92,39 @@ pub fn Node.panes(self) -> List<Pane> {
   }
 }
 
-// What the output calls this node.
-pub fn Node.label(self) -> Text {
+// What the output calls this node. `whole` is the layout as it was declared, so that a group keeps
+// its name when another on its line has collapsed.
+pub fn Node.label(self, whole: Node) -> Text {
   match @content {
     :pane(pane) => pane.name
-    :group(group) => "the {group.axis.group_word} on line {group.line}"
+    :group(group) => {
+      name = "{group.axis.group_word} on line {group.line}"
+      offsets = whole.group_offsets(group.axis, group.line)
+      if offsets.size == 1 { return "the {name}" }
+      "the {ordinal(offsets.count(each => each <= group.offset))} {name}"
+    }
   }
 }
+
+// The offsets of the groups that have this axis and start on this line.
+fn Node.group_offsets(self, axis: Axis, line: Int) -> List<Size> {
+  :group(group) = @content else return []
+  var offsets = group.children.flat_map(child => child.group_offsets(axis, line))
+  if group.axis == axis and group.line == line { offsets.push(group.offset) }
+  offsets
+}
+
+fn ordinal(number: Int) -> Text {
+  match messages.english_plural_form(number, is_ordinal: true) {
+    "one" => "{number}st"
+    "two" => "{number}nd"
+    "few" => "{number}rd"
+    else => "{number}th"
+  }
+}
+
+expect [1, 2, 3, 4, 11, 12, 13, 21].map(number => ordinal(number)).join(" ")
+  == "1st 2nd 3rd 4th 11th 12th 13th 21st"
 
 // The whole numbers from `first` to `last`, including both. It's empty if `last` is the lower.
 pub data Interval { first: Int, last: Int }

@@ -77,7 +77,14 @@ fn Parser.node(edit self) -> Node {
   }
 
   if children.is_empty() { fail @input.error_at(start, "this {keyword} is empty") }
-  group = Group { axis, gap: settings.get(:gap) else 0, line: @lines.line_at(start), children }
+  group = Group {
+    axis,
+    gap: settings.get(:gap) else 0,
+    line: @lines.line_at(start),
+    offset: start,
+    children,
+  }
+
   @build_node(:group(group), settings, start)
 }
 

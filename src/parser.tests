@@ -19,10 +19,19 @@ test "every setting lands in its place" {
   }
 
   bar = Node { height: Limits { min: 24, max: 24 }, content: :pane(Pane { name: "bar" }) }
-  column = Node { content: :group(Group { axis: :vertical, gap: 0, line: 4, children: [bar] }) }
+  column = Node {
+    content: :group(Group { axis: :vertical, gap: 0, line: 4, offset: 102, children: [bar] }),
+  }
+
   expect parse(sample) == Node {
     height: Limits { max: 900 },
-    content: :group(Group { axis: :horizontal, gap: 8, line: 2, children: [files, column] }),
+    content: :group(Group {
+      axis: :horizontal,
+      gap: 8,
+      line: 2,
+      offset: 12,
+      children: [files, column],
+    }),
   }
 }
 

@@ -12,6 +12,7 @@ data Entry { node: read Node, placement: read Placement }
 
 // Passes the table to `print` a range at a time, since it can be long.
 pub fn write_table<E>(plan: Plan, print: fn(Str) fails E) {
+  whole = plan.arrangements[0].root
   print(overview(plan))
   for index, region in plan.regions {
     sizes = "width {span_text(region.widths)}, height {span_text(region.heights)}"
@@ -19,7 +20,9 @@ pub fn write_table<E>(plan: Plan, print: fn(Str) fails E) {
     root = plan.arrangement(region).root
     for axis in Axis.all {
       var reported = List<State>()
-      for range in plan.ranges(region, axis) { print(range_text(root, axis, range, edit reported)) }
+      for range in plan.ranges(region, axis) {
+        print(range_text(whole, root, axis, range, edit reported))
+      }
     }
   }
 }
@@ -53,8 +56,15 @@ fn span_text(screens: Interval) -> Text {
   "{screens.first} to {screens.last}"
 }
 
-// `reported` has each node's state as the region's earlier ranges have told it.
-fn range_text(root: Node, axis: Axis, range: Range, edit reported: List<State>) -> Text {
+// `root` is the part of `whole` that the region shows. `reported` has each node's state as the
+// region's earlier ranges have told it.
+fn range_text(
+  whole: Node,
+  root: Node,
+  axis: Axis,
+  range: Range,
+  edit reported: List<State>,
+) -> Text {
   current = entries(root, range.root)
   reported.grow_to(current.size, :free)
   var text = "\n  {axis.dimension} {span_text(range.screens)}\n"
@@ -62,7 +72,7 @@ fn range_text(root: Node, axis: Axis, range: Range, edit reported: List<State>) 
   for index, entry in current {
     now = state_to_report(reported[index], entry.placement)
     if change_text(replace(edit reported[index], now), now) is some(change) {
-      text.add("    * {entry.node.label()} {change}\n")
+      text.add("    * {entry.node.label(whole)} {change}\n")
     }
 
     if entry.node.content is :pane(pane) {
