@@ -68,3 +68,15 @@ test "a window is said to be over its maximum just when it is" (
     expect line.contains("over its maximum height") == (height > (window.height.max else height))
   }
 }
+
+test "a gap is left out, even where a pane in another row starts within it" {
+  compiled = plan.compile(parse(`column { row gap=100 { pane a pane b } row { pane c pane d } }`))
+  desktop = compiled.desktop(Screen { width: 1920, height: 200 }) else panic("it's large enough")
+  expect draw("", desktop).lines().filter(line => not line.is_ascii()).join("\n") == """
+    ┌───────────────────────────────────────┬─────────────────────────────────────┐
+    │                   a                   │                  b                  │
+    ├──────────────────────────────────────┬┴─────────────────────────────────────┤
+    │                  c                   │                  d                   │
+    └──────────────────────────────────────┴──────────────────────────────────────┘
+    """
+}
