@@ -16,6 +16,10 @@ fn drawn(seed: u32, extra_width: Extra, extra_height: Extra) -> (Desktop, Text) 
   (desktop, draw("", desktop))
 }
 
+fn picture_in(text: Str) -> List<List<Char>> {
+  text.lines().filter(line => not line.is_ascii()).map(line => line.char_list())
+}
+
 // The box around a pane's title, in characters. Nothing but its own label may be inside it.
 fn box_around(picture: [List<Char>], title: Str) -> Rectangle {
   words = picture.map(row => row.map(c => if is_line(c) { " " } else { "{c}" }).join(""))
@@ -44,7 +48,7 @@ test "each window has a box of its own, on the right side of every other" (
   extra_height: Extra,
 ) {
   (desktop, text) = drawn(seed, extra_width, extra_height)
-  picture = text.lines().filter(line => not line.is_ascii()).map(line => line.char_list())
+  picture = picture_in(text)
   boxes = desktop.windows.map(window => box_around(picture, window.name))
   for i, a in desktop.windows {
     for j, b in desktop.windows {
@@ -52,6 +56,18 @@ test "each window has a box of its own, on the right side of every other" (
       if a.area.bottom <= b.area.top { expect boxes[i].bottom <= boxes[j].top }
     }
   }
+}
+
+// The boxes don't overlap, so they fill the picture if their areas add up to its area.
+test "the windows' boxes fill the picture, with nothing between them" (
+  seed: u32,
+  extra_width: Extra,
+  extra_height: Extra,
+) {
+  (desktop, text) = drawn(seed, extra_width, extra_height)
+  picture = picture_in(text)
+  boxes = desktop.windows.map(window => box_around(picture, window.name))
+  expect boxes.sum(box => box.width() * box.height()) == (picture[0].size - 1) * (picture.size - 1)
 }
 
 test "a window is said to be over its maximum just when it is" (
