@@ -89,9 +89,9 @@ test "a gap is left out, even where a pane in another row starts within it" {
   compiled = plan.compile(parse(`column { row gap=100 { pane a pane b } row { pane c pane d } }`))
   desktop = compiled.desktop(Screen { width: 1920, height: 200 }) else panic("it's large enough")
   expect draw("", desktop).lines().filter(line => not line.is_ascii()).join("\n") == """
-    ┌───────────────────────────────────────┬─────────────────────────────────────┐
-    │                   a                   │                  b                  │
-    ├──────────────────────────────────────┬┴─────────────────────────────────────┤
+    ┌────────────────────────────────────────┬────────────────────────────────────┐
+    │                   a                    │                 b                  │
+    ├──────────────────────────────────────┬─┴────────────────────────────────────┤
     │                  c                   │                  d                   │
     └──────────────────────────────────────┴──────────────────────────────────────┘
     """

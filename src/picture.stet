@@ -23,8 +23,10 @@ const glyphs: List<Char> = " ╵╷│╴┘┐┤╶└┌├─┴┬┼".char
 
 type Canvas { rows: List<List<Cell>> }
 
-// The figures fill the screen, apart from gaps, and don't overlap.
-pub fn render(screen: Screen, figures: [Figure]) -> Text {
+// The panes are in the order of the file. They fill the screen, apart from gaps, and don't overlap.
+pub fn render(screen: Screen, panes: [Figure]) -> Text {
+  figures = without_gaps(panes)
+
   // A character is about twice as high as it's wide.
   width = min(usual_columns, 2 * usual_rows * screen.width / screen.height)
   height = min(usual_rows, usual_columns * screen.height / (2 * screen.width))
@@ -56,18 +58,36 @@ pub fn render(screen: Screen, figures: [Figure]) -> Text {
   canvas.text()
 }
 
-// Maps each edge's pixel to a cell, in order. An end goes to the same cell as the next start.
+// Grows each figure over the gap to its right, and the one below it. The first figure later in the
+// file that starts past an edge is the one across that gap. A nearer one may be in another group.
+fn without_gaps(figures: [Figure]) -> List<Figure> {
+  List.filled_by(figures.size, index => {
+    area = figures[index].area
+    later = figures[index + 1..]
+    beside = later.first_where(each => each.area.left >= area.right)
+    below = later.first_where(each => each.area.top >= area.bottom)
+    Figure {
+      ..figures[index],
+      area: Rectangle {
+        ..area,
+        right: beside?.area.left else area.right,
+        bottom: below?.area.top else area.bottom,
+      },
+    }
+  })
+}
+
+// Maps each edge's pixel to a cell, in order. Each stretch ends where another starts, or at
+// `pixels`.
 fn cells_of_edges(stretches: [Stretch], pixels: Int, cells: Int) -> Map<Int, Int> {
   var lines = stretches.map(each => each.start).sorted() + [pixels]
   lines.dedup()
-  var cell_at = Map<Int, Int>(), cell = 0, previous = 0
+  var cell_at = Map<Int, Int>(), cell = 0
   for line in lines {
-    ending = stretches.filter(each => previous < each.end <= line)
+    ending = stretches.filter(each => each.end == line)
     cell = max(cell, line * cells / pixels)
     for each in ending { cell = max(cell, cell_at[each.start] + each.min_cells) }
-    for each in ending { cell_at[each.end] = cell }
     cell_at[line] = cell
-    previous = line
   }
 
   cell_at
