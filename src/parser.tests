@@ -80,3 +80,38 @@ test "a damaged file is accepted or refused, with no panic" (position: u16, new_
   if new_byte is some(byte) { input[index] = byte } else { input.truncate(index) }
   _ = problem(input.utf8_lossy())
 }
+
+type Step = pane | open(Axis) | close
+
+// A file with no settings, in which each step adds a pane, or opens or closes a group.
+fn file_of(steps: [Step]) -> Text {
+  var file = "row \{ pane first", depth = 1
+  for index, step in steps {
+    match step {
+      :pane => file.add(" pane p{index}")
+      :open(axis) => if depth < 199 {
+        file.add(" {axis.group_word} \{ pane p{index}")
+        depth += 1
+      }
+      :close => if depth > 1 {
+        file.add(" }")
+        depth -= 1
+      }
+    }
+  }
+
+  file + " }".repeat(depth)
+}
+
+fn written_out(node: Node) -> Text {
+  match node.content {
+    :pane(pane) => "pane {pane.name}"
+    :group(group) =>
+      "{group.axis.group_word} \{ {group.children.map(child => written_out(child)).join(" ")} }"
+  }
+}
+
+test "the tree has all of the file's panes and groups, each in its place" (steps: List<Step>) {
+  file = file_of(steps)
+  expect written_out(parse(file)) == file
+}
