@@ -125,6 +125,7 @@ pub proof fn starred_lines_are_true(was: State, now: Portion) {
       or (now.max is some(most)
         and ((line == "stays at its maximum of {most}" and now.size == most * now.unit)
           or (line == "stretches from its maximum of {most}, to fill the space"
+            and now.state is :stretched(_)
             and now.size >= most * now.unit)))
   }
 }
