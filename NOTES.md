@@ -1,7 +1,22 @@
 # Notes
 
 ## Open questions about the spec
-None.
+1. Should a tab's host be judged on its region's smallest screen too? Today only the largest counts,
+   where a bar with no maximum is huge, so a tab can still land in a thin bar. At 1440x900, this puts
+   the terminal in the 30-pixel bar, beside an 870-pixel editor, and `draw` gives no warning:
+   `column { pane bar min-height=30 pane editor weight=30 min-height=600
+   pane terminal min-width=1500 min-height=300 priority=1 }`.
+   The other way is to break a tie by the room on the smallest screen.
+2. Should one pane's fixed size or maximum hold for its whole row? Today it does, so the row can count
+   as fixed, and a fixed bar then stretches with it. At 2560x1440, this makes the status bar 582
+   pixels high, though the editor has no maximum:
+   `column { row { pane video height=300 pane editor } pane status height=24 }`.
+   The other way is to count a row as fixed only if it declares a size or all its children have one.
+3. Should a pane collapse to keep its group within the group's own maximum? Today only the screen's
+   size collapses panes. Here the inner row is 400 wide on any screen from 401 up, and neither the
+   table nor the drawing points that out:
+   `row { row width=300 { pane a min-width=200 pane b min-width=200 priority=1 } pane c }`.
+   The other ways are to collapse b, or to warn.
 
 ## Rules that must always hold
 1. My panes and the gaps that I declared fill their container to the exact pixel.

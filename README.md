@@ -8,7 +8,8 @@ edges in each range, and draws the result for your monitors.
     out/panes draw examples/desk.layout wide=3440x1440 main=2560x1440 portrait=1080x1920 laptop=1440x900
 
 The file may be `-`, for standard input. The exit code is 1 for a mistake in the layout or a monitor
-that's too small, 2 for a bad command line or an unreadable file, and 3 if output was lost.
+that's too small, 2 for a bad command line or an unreadable file, and 3 if output was lost. If a
+pipe's reader stops early, as `head` does, it ends quietly with 141.
 
 ## An example
 
@@ -172,11 +173,14 @@ always an answer, with no crash, is only tested, as is the rest:
 - The printed formulas, which are put in their lowest terms. On random layouts they're worked out
   from their text, and compared with a plain model, and with the figures that `draw` lists.
 - Which starred lines are printed, and for which pane or group: that each is true of the model's
-  sizes, that what's said to grow or stretch does, and that none is missing.
+  sizes, that what's said to grow or stretch does, and that none is missing. Each names just one
+  pane or group, wherever the file's lines break.
 - How ties between hosts go, and the printed tabs. The table's hosts are compared with the model's,
   and the drawing's with the table's.
-- The picture: on random layouts, each window has a box of its own, on the right side of the others.
-- Reading layouts and monitors, the messages and the exit codes, by examples.
+- The picture: on random layouts, each window has a box of its own, on the right side of the others,
+  and the boxes fill the picture.
+- Reading layouts. On random files, no pane or group is lost or moved. Settings, monitors, the
+  messages and the exit codes are tested by examples.
 
 `stet prove --list-claims` lists the claims. The main ones are in src/plan.stet, and the rules for
 sizes are in src/fairness.stet.
