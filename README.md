@@ -92,8 +92,8 @@ pane    x  y  width  height
 editor  0  0  1000   200     tabs: notes
 ```
 
-The picture is roughly to scale and leaves out the gaps. The figures are exact. Each monitor gets the
-whole layout by itself.
+The picture is roughly to scale. It leaves out the gaps, except where that would squeeze out a pane
+in another row or column. The figures are exact. Each monitor gets the whole layout by itself.
 
 ## Layout files
 
@@ -178,7 +178,7 @@ always an answer, with no crash, is only tested, as is the rest:
 - How ties between hosts go, and the printed tabs. The table's hosts are compared with the model's,
   and the drawing's with the table's.
 - The picture: on random layouts, each window has a box of its own, on the right side of the others,
-  and the boxes fill the picture.
+  and a gap is only drawn if it has to be.
 - Reading layouts. On random files, no pane or group is lost or moved. Settings, monitors, the
   messages and the exit codes are tested by examples.
 

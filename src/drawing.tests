@@ -1,4 +1,5 @@
 // These tests read a drawing's text as a person would.
+import ./layout { Axis, Node }
 import ./model { random_layout }
 import ./parser { parse }
 import ./plan
@@ -58,8 +59,34 @@ test "each window has a box of its own, on the right side of every other" (
   }
 }
 
+// The pixels that the node's declared gaps take up along one axis.
+fn gap_pixels(node: Node, axis: Axis, desktop: Desktop) -> List<Int> {
+  :group(group) = node.content else return []
+  var pixels = group.children.flat_map(child => gap_pixels(child, axis, desktop))
+  if group.axis != axis { return pixels }
+  for child in group.children[1..] {
+    first = child.panes()[0]
+    area =
+      desktop.windows.first_where(each => each.name == first.name)?.area else panic("it's shown")
+    start = if axis == :horizontal { area.left } else { area.top }
+    for pixel in start - group.gap..start { pixels.push(pixel) }
+  }
+
+  pixels
+}
+
+// Such a window could only be on the right side of the others if some gap is drawn.
+fn has_window_within_gaps(root: Node, desktop: Desktop) -> Bool {
+  (across, down) = (gap_pixels(root, :horizontal, desktop), gap_pixels(root, :vertical, desktop))
+  desktop.windows.any(window => {
+    area = window.area
+    (every x in area.left..area.right { across.has(x) })
+      or every y in area.top..area.bottom { down.has(y) }
+  })
+}
+
 // The boxes don't overlap, so they fill the picture if their areas add up to its area.
-test "the windows' boxes fill the picture, with nothing between them" (
+test "the windows' boxes fill the picture, unless one lies wholly within gaps" (
   seed: u32,
   extra_width: Extra,
   extra_height: Extra,
@@ -67,7 +94,11 @@ test "the windows' boxes fill the picture, with nothing between them" (
   (desktop, text) = drawn(seed, extra_width, extra_height)
   picture = picture_in(text)
   boxes = desktop.windows.map(window => box_around(picture, window.name))
-  expect boxes.sum(box => box.width() * box.height()) == (picture[0].size - 1) * (picture.size - 1)
+  is_filled =
+    boxes.sum(box => box.width() * box.height()) == (picture[0].size - 1) * (picture.size - 1)
+  compiled = plan.compile(parse(random_layout(seed)))
+  root = compiled.arrangement(compiled.regions[desktop.region]).root
+  expect is_filled == not has_window_within_gaps(root, desktop)
 }
 
 test "a window is said to be over its maximum just when it is" (
@@ -85,14 +116,29 @@ test "a window is said to be over its maximum just when it is" (
   }
 }
 
+fn strip_picture(layout: Str) -> Text {
+  screen = Screen { width: 1920, height: 200 }
+  desktop = plan.compile(parse(layout)).desktop(screen) else panic("it's large enough")
+  draw("", desktop).lines().filter(line => not line.is_ascii()).join("\n")
+}
+
 test "a gap is left out, even where a pane in another row starts within it" {
-  compiled = plan.compile(parse(`column { row gap=100 { pane a pane b } row { pane c pane d } }`))
-  desktop = compiled.desktop(Screen { width: 1920, height: 200 }) else panic("it's large enough")
-  expect draw("", desktop).lines().filter(line => not line.is_ascii()).join("\n") == """
+  expect strip_picture(`column { row gap=100 { pane a pane b } row { pane c pane d } }`) == """
     ┌────────────────────────────────────────┬────────────────────────────────────┐
     │                   a                    │                 b                  │
-    ├──────────────────────────────────────┬─┴────────────────────────────────────┤
-    │                  c                   │                  d                   │
-    └──────────────────────────────────────┴──────────────────────────────────────┘
+    ├────────────────────────────────────────┼────────────────────────────────────┤
+    │                   c                    │                 d                  │
+    └────────────────────────────────────────┴────────────────────────────────────┘
+    """
+}
+
+test "a gap is drawn if a pane in another row lies wholly within it" {
+  layout = `column { row gap=100 { pane a pane b } row { pane c pane d width=100 pane e } }`
+  expect strip_picture(layout) == """
+    ┌───────────────────────────────────┐    ┌────────────────────────────────────┐
+    │                 a                 │    │                 b                  │
+    ├───────────────────────────────────┼────┼────────────────────────────────────┤
+    │                 c                 │ d  │                 e                  │
+    └───────────────────────────────────┴────┴────────────────────────────────────┘
     """
 }

@@ -1,5 +1,6 @@
 // Draws labeled rectangles with box-drawing characters. The picture is roughly to scale, except
 // that a box is always large enough for its title, and neighbors share a line in place of a gap.
+import ./layout { Interval }
 import ./regions { Screen }
 import ./windows { Rectangle }
 
@@ -23,10 +24,9 @@ const glyphs: List<Char> = " ╵╷│╴┘┐┤╶└┌├─┴┬┼".char
 
 type Canvas { rows: List<List<Cell>> }
 
-// The panes are in the order of the file. They fill the screen, apart from gaps, and don't overlap.
-pub fn render(screen: Screen, panes: [Figure]) -> Text {
-  figures = without_gaps(panes)
-
+// The figures are in the order of the file. They fill the screen, apart from gaps, and don't
+// overlap.
+pub fn render(screen: Screen, figures: [Figure]) -> Text {
   // A character is about twice as high as it's wide.
   width = min(usual_columns, 2 * usual_rows * screen.width / screen.height)
   height = min(usual_rows, usual_columns * screen.height / (2 * screen.width))
@@ -58,39 +58,40 @@ pub fn render(screen: Screen, panes: [Figure]) -> Text {
   canvas.text()
 }
 
-// Grows each figure over the gap to its right, and the one below it. The first figure later in the
-// file that starts past an edge is the one across that gap. A nearer one may be in another group.
-fn without_gaps(figures: [Figure]) -> List<Figure> {
-  List.filled_by(figures.size, index => {
-    area = figures[index].area
-    later = figures[index + 1..]
-    beside = later.first_where(each => each.area.left >= area.right)
-    below = later.first_where(each => each.area.top >= area.bottom)
-    Figure {
-      ..figures[index],
-      area: Rectangle {
-        ..area,
-        right: beside?.area.left else area.right,
-        bottom: below?.area.top else area.bottom,
-      },
-    }
-  })
-}
-
-// Maps each edge's pixel to a cell, in order. Each stretch ends where another starts, or at
-// `pixels`.
+// Maps each edge's pixel to a cell, in order. All the edges in a gap go to one cell, unless that
+// would leave a figure with no room.
 fn cells_of_edges(stretches: [Stretch], pixels: Int, cells: Int) -> Map<Int, Int> {
   var lines = stretches.map(each => each.start).sorted() + [pixels]
   lines.dedup()
-  var cell_at = Map<Int, Int>(), cell = 0
+  gaps = gaps_between(stretches)
+  var cell_at = Map<Int, Int>(), cell = 0, previous = 0, edges_in_cell = List<Int>()
   for line in lines {
-    ending = stretches.filter(each => each.end == line)
+    ending = stretches.filter(each => previous < each.end <= line)
+    is_in_same_gap = gaps.any(gap => gap.has(previous))
+    if not is_in_same_gap or ending.any(each => edges_in_cell.has(each.start)) {
+      edges_in_cell.clear()
+    }
+
+    edges_in_cell.append(ending.map(each => each.end) + [line])
     cell = max(cell, line * cells / pixels)
     for each in ending { cell = max(cell, cell_at[each.start] + each.min_cells) }
-    cell_at[line] = cell
+    for edge in edges_in_cell { cell_at[edge] = cell }
+    previous = line
   }
 
   cell_at
+}
+
+// A figure's neighbor is the first one later in the file that starts past its end. A nearer one may
+// be in another group.
+fn gaps_between(stretches: [Stretch]) -> List<Interval> {
+  var gaps = List<Interval>()
+  for index, stretch in stretches {
+    neighbor = stretches[index + 1..].first_where(each => each.start >= stretch.end) else continue
+    gaps.push(Interval { first: stretch.end, last: neighbor.start - 1 })
+  }
+
+  gaps
 }
 
 fn Canvas.outline(edit self, box: Rectangle) {
