@@ -5,6 +5,11 @@ const notes: Str = embed "../examples/notes.layout"
 const notes_table: Str = embed "../test/notes.table"
 const bar_drawing: Str = embed "../test/bar.drawing"
 const dock_table: Str = embed "../test/dock.table"
+const status_drawing: Str = embed "../test/status.drawing"
+const status_table: Str = embed "../test/status.table"
+const columns_table: Str = embed "../test/columns.table"
+const menu_drawing: Str = embed "../test/menu.drawing"
+const fixed_row_drawing: Str = embed "../test/fixed_row.drawing"
 
 fn with_tool(scene: fn()) {
   scenarios.run(main, autostart: false, files: [("notes", notes)], scene)
@@ -121,5 +126,74 @@ test "a collapsed chat is a tab of the editor, and not of a 64-pixel dock" with 
       }
       `
     expect run_command("table -", input: layout) == CommandResult { stdout: dock_table }
+  })
+}
+
+test "a status bar keeps its 24 pixels below a row that's only partly fixed" with scenarios {
+  with_tool(() => {
+    layout = `column { row { pane video height=300 pane editor } pane status height=24 }`
+    expect run_command("draw - main=2560x1440", input: layout)
+      == CommandResult { stdout: status_drawing }
+  })
+}
+
+test "a partly fixed row is wholly fixed once its other pane has collapsed" with scenarios {
+  with_tool(() => {
+    layout = `
+      column {
+        row {
+          pane video height=300
+          pane editor min-width=800 priority=1
+        }
+        pane status height=24
+      }
+      `
+    expect run_command("table -", input: layout) == CommandResult { stdout: status_table }
+  })
+}
+
+test "partly fixed columns share what's left by weight, and a dock gets none" with scenarios {
+  with_tool(() => {
+    layout = `
+      row {
+        pane dock width=64
+        column weight=2 {
+          pane clock width=200
+          pane editor
+        }
+        column {
+          pane video width=400
+          pane chat
+        }
+      }
+      `
+    expect run_command("table -", input: layout) == CommandResult { stdout: columns_table }
+  })
+}
+
+test "a partly fixed bar stays a bar while something that isn't fixed can stretch" with scenarios {
+  with_tool(() => {
+    layout = `
+      column {
+        row { pane menu height=30 pane clock }
+        pane editor max-height=400
+        pane status height=24
+      }
+      `
+    expect run_command("draw - strip=1920x600", input: layout)
+      == CommandResult { stdout: menu_drawing }
+  })
+}
+
+test "a row that declares its height is wholly fixed, though its panes aren't" with scenarios {
+  with_tool(() => {
+    layout = `
+      column {
+        row height=30 { pane menu pane clock }
+        row { pane video height=300 pane editor }
+      }
+      `
+    expect run_command("draw - strip=1920x600", input: layout)
+      == CommandResult { stdout: fixed_row_drawing }
   })
 }
