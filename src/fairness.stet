@@ -3,7 +3,7 @@
 part proofs/fairness
 
 import ./formula { Formula }
-import ./layout { Axis, Node, is_pinned, needed, usable }
+import ./layout { Axis, Node, is_pinned, is_wholly_pinned, needed, usable }
 import ./sharing { State }
 import ./solver { Placement, rounding_scales }
 
@@ -159,4 +159,21 @@ pub proof fn rules_decide(a: Placement, b: Placement, root: Node, axis: Axis, sc
   claim a.pane_spans(screen) == b.pane_spans(screen)
 
   same_room_same_panes(a, b, root, axis, screen)
+}
+
+// Along each row or column inside the node, something wholly fixed has just the pixels that it
+// needs, unless everything along that group is wholly fixed.
+pub spec fn keeps_fixed_sizes(placement: Placement, node: Node, axis: Axis, screen: Int) -> Bool {
+  :group(group) = node.content else return true
+  parts = placement.children
+  parts.size == group.children.size
+    and (every i, child in group.children { keeps_fixed_sizes(parts[i], child, axis, screen) })
+    and if group.axis == axis
+        and any child in group.children { not is_wholly_pinned(child, axis) } {
+          every i, child in group.children {
+            if is_wholly_pinned(child, axis) { parts[i].pixels(screen) == needed(child, axis) }
+          }
+        } else {
+          true
+        }
 }

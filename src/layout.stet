@@ -55,6 +55,13 @@ pub spec fn is_pinned(node: Node, axis: Axis) -> Bool {
       })
 }
 
+// It declares a fixed size, or it's a row or a column whose children are all wholly fixed.
+pub spec fn is_wholly_pinned(node: Node, axis: Axis) -> Bool {
+  node.limits(axis).max == node.limits(axis).min
+    or (node.content is :group(group)
+      and every child in group.children { is_wholly_pinned(child, axis) })
+}
+
 pub fn Node.is_fixed(self, axis: Axis) -> Bool {
   claim result == is_pinned(self, axis)
 

@@ -180,6 +180,12 @@ fn Model.is_pinned(self, node: Node, axis: Axis) -> Bool {
   if group.axis == axis { pinned == children.size } else { pinned > 0 }
 }
 
+fn Model.is_wholly_pinned(self, node: Node, axis: Axis) -> Bool {
+  if declared(node, axis).0 == declared(node, axis).1 { return true }
+  :group(group) = node.content else return false
+  @shown(group.children).all(child => @is_wholly_pinned(child, axis))
+}
+
 fn Model.host(self, root: Node, tab: Str, edges: Map<Text, List<Int>>) -> Text {
   (width, height) = minimum_of(root, tab)
   var room = Map<Text, Int>()
@@ -253,9 +259,13 @@ fn Model.lay_out(
 fn Model.share(self, nodes: [Node], axis: Axis, room: Fraction) -> List<Fraction> {
   surplus = room.plus(whole(-nodes.sum(node => @most(node, axis))))
   if surplus.top >= 0 {
-    all_pinned = nodes.all(node => @is_pinned(node, axis))
-    weights =
-      nodes.map(node => if all_pinned or not @is_pinned(node, axis) { Int(node.weight) } else { 0 })
+    var takers = nodes.filter(node => not @is_pinned(node, axis))
+    if takers.is_empty() {
+      takers = nodes.filter(node => not @is_wholly_pinned(node, axis))
+    }
+
+    if takers.is_empty() { takers = copy nodes }
+    weights = nodes.map(node => if takers.has(node) { Int(node.weight) } else { 0 })
     return List.filled_by(
       nodes.size,
       i => surplus.scaled(weights[i], weights.sum()).plus(whole(@most(nodes[i], axis))),

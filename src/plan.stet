@@ -1,7 +1,7 @@
 // A compiled layout. A region's formulas are worked out when they're asked for, since a large
 // layout has far more of them than one monitor needs.
 import ./collapse { Arrangement, keeps_limits, shows }
-import ./fairness { rules_decide }
+import ./fairness { keeps_fixed_sizes, rules_decide }
 import ./layout { Axis, Node, declares, needed, panes_of }
 import ./regions { Region, Screen }
 import ./solver { Placement, Range, Span, are_in_order }
@@ -104,6 +104,13 @@ pub fn Plan.ranges(self, region: Region, axis: Axis) -> List<Range> {
   // Throughout each range, the sizes follow the weights and the limits, and each node's state is
   // true.
   claim every range in result { range.is_right(@arrangements[region.arrangement].root, axis) }
+
+  // No fixed bar or dock grows while anything along its row or column isn't wholly fixed.
+  claim every range in result {
+    every size in range.screens.first..=range.screens.last {
+      keeps_fixed_sizes(range.root, @arrangements[region.arrangement].root, axis, size)
+    }
+  }
 
   // A range ends just before the next size at which a limit takes effect, or with the region.
   claim are_in_order(result)

@@ -25,6 +25,32 @@ test "the windows are where the model puts them" (
   }
 }
 
+// Random layouts seldom have nothing but fixed children along a group, so this tries each pairing.
+test "what's left goes where the model puts it, for every two kinds of fixed child" {
+  (along, across, size) = each(("row", "column", "width"), ("column", "row", "height"))
+  partly = "{across} \{ pane @1 {size}=5 pane @2 }"
+  kinds: List<Text> = [
+    "pane @ max-{size}=9",
+    "{across} \{ pane @1 min-{size}=6 pane @2 max-{size}=4 }",
+    partly,
+    "{along} \{ {partly} pane @3 {size}=2 }",
+    "{across} \{ {partly} pane @3 {size}=2 }",
+    "pane @ {size}=3",
+    "{across} {size}=7 \{ {partly} }",
+    "{across} \{ pane @1 {size}=4 pane @2 {size}=8 }",
+    "{along} gap=1 \{ pane @1 {size}=4 pane @2 {size}=8 }",
+    "{across} \{ pane @1 {size}=5 pane @2 min-{size}=200 priority=1 }",
+  ]
+
+  for first in kinds {
+    for second in kinds {
+      root = parse("{along} \{ {first.replace("@", "a")} {second.replace("@", "b")} }")
+      expect compile(root).desktop(Screen { width: 100, height: 100 }).map(each => edges(each))
+        == expected_windows(root, 100, 100)
+    }
+  }
+}
+
 test "every pane is either visible, or a tab of a visible pane" (seed: u32) {
   root = parse(random_layout(seed))
   names = root.panes().map(pane => pane.name).sorted()

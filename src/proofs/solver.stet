@@ -62,7 +62,7 @@ proof fn whole_pixels_add(start: Linear, size: Linear, gap: Int, divisor: Int) {
   }
 }
 
-spec fn Placement.pixels(self, screen: Int) -> Int { @end.pixel(screen) - @start.pixel(screen) }
+pub spec fn Placement.pixels(self, screen: Int) -> Int { @end.pixel(screen) - @start.pixel(screen) }
 
 proof fn lengths_add_up(parts: [Placement], group: Group, screen: Int, count: Int) {
   require 1 <= count <= parts.size, parts.size == group.children.size
