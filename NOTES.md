@@ -7,12 +7,7 @@
    `column { pane bar min-height=30 pane editor weight=30 min-height=600
    pane terminal min-width=1500 min-height=300 priority=1 }`.
    The other way is to break a tie by the room on the smallest screen.
-2. Should one pane's fixed size or maximum hold for its whole row? Today it does, so the row can count
-   as fixed, and a fixed bar then stretches with it. At 2560x1440, this makes the status bar 582
-   pixels high, though the editor has no maximum:
-   `column { row { pane video height=300 pane editor } pane status height=24 }`.
-   The other way is to count a row as fixed only if it declares a size or all its children have one.
-3. Should a pane collapse to keep its group within the group's own maximum? Today only the screen's
+2. Should a pane collapse to keep its group within the group's own maximum? Today only the screen's
    size collapses panes. Here the inner row is 400 wide on any screen from 401 up, and neither the
    table nor the drawing points that out:
    `row { row width=300 { pane a min-width=200 pane b min-width=200 priority=1 } pane c }`.
@@ -29,12 +24,14 @@
 7. The rectangles that are drawn for a monitor are the ones that the table's formulas give.
 8. If any visible pane has room for a tab's minimum on its region's largest screen, the tab is in
    such a pane.
+9. Along a row or column, something wholly fixed only stretches if everything else along it is
+   wholly fixed too.
 
 ## Other rules
 - A pane's maximum across its row or column holds that whole group back, even if its neighbors could
   use more. If a neighbor's minimum is above that maximum, the group stays at that minimum.
-- A group counts as having a fixed size if it declares one, if all the children along it have one,
-  or if any child that spans it has one. Limits that merely meet or conflict don't count.
+- An equal minimum and maximum on one pane or group are a fixed size. Limits on different ones that
+  merely meet or conflict aren't.
 - A group whose panes have all collapsed goes, along with its own limits and the gap beside it.
 - Tabs are listed in the order in which they collapsed.
 - A collapse that lets no more screens fit has no region of its own, so two panes can collapse at

@@ -116,7 +116,13 @@ Numbers and screen sizes go up to 2147483647, and a pane can be inside up to 199
   as high as all of its children, so their limits on height are its limits too, and likewise for a
   column's width. Edges are worked out exactly, and then rounded down.
 - **A maximum gives way** to a minimum, and to filling the space. When all the children have reached
-  theirs, they share what's left by weight. Those with a fixed size only stretch if all of them have one.
+  theirs, what's left is shared by weight among those that aren't fixed. If there are none, it goes
+  to those that are partly fixed, and if there are none of those either, to them all.
+- **Wholly fixed,** in width or in height, is a pane, row or column that declares a fixed size, and a
+  row or column whose visible children are all wholly fixed.
+- **Partly fixed** is any other row or column whose visible children fix its size, by being wholly or
+  partly fixed themselves. For a row's height or a column's width, one such child is enough, so a
+  row of a 30-pixel menu and a clock stays a bar. The other way, it takes all of them.
 - **Panes collapse** one at a time, lowest priority first, until the rest fit in both width and
   height. On a tie, the later one in the file goes first. The last pane always stays. There's one
   order for the whole layout, so a minor pane may collapse though it frees none of the missing space.
@@ -144,9 +150,11 @@ Proved, for every layout and every screen size:
   overlap.
 - Before rounding, sizes follow the weights, except for children that are held at a limit. A child
   only passes its maximum when all those along its group have reached theirs, or when it has to span
-  its group or the screen. Along a group, the excess is shared by weight, and a fixed size stretches
-  only if all are fixed. These rules allow just one answer, so any formulas that follow them give
-  the same pixels. A row's or a column's limits here include those of what's inside it.
+  its group or the screen. Along a group, the excess is shared by weight among the least fixed
+  children. These rules allow just one answer, so any formulas that follow them give the same
+  pixels. A row's or a column's limits here include those of what's inside it.
+- Along a row or column, something wholly fixed has just the pixels that it and its contents need,
+  unless everything else along it is wholly fixed too.
 - No limit takes effect partway through a range. Each range ends with its region, or just before a
   size at which, by its formulas, something leaves its minimum or reaches its maximum.
 - Whatever a range marks as held at a minimum or a maximum has just that size throughout it, and

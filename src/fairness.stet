@@ -1,9 +1,9 @@
 // README.md's rules for sizes, as terms for claims. They compare two children of one row or column
 // at a time, and say nothing of how the sizes are found.
-part proofs/fairness
+part proofs/fairness, proofs/fixity
 
 import ./formula { Formula }
-import ./layout { Axis, Node, is_pinned, is_wholly_pinned, needed, usable }
+import ./layout { Axis, Fixity, Node, fixity_of, is_wholly_pinned, needed, usable }
 import ./sharing { State }
 import ./solver { Placement, rounding_scales }
 
@@ -13,7 +13,7 @@ pub spec data Portion {
   weight: Int,
   min: Int,
   max: Int?,
-  is_fixed: Bool,
+  fixity: Fixity,
   size: Int,
   unit: Int,
   state: State,
@@ -26,11 +26,14 @@ pub spec fn Portion.is_fair_to(self, other: Portion) -> Bool {
   if @size < @min * @unit { return false }
 
   // It only passes its maximum when the other has reached its own. They share the excess by weight,
-  // except that a child with a fixed size leaves it to one without.
+  // except that a child leaves it all to one that's less fixed.
   if @max is some(most) and @size > most * @unit {
     some(other_most) = other.max else return false
     (excess, other_excess) = (@size - most * @unit, other.size - other_most * @unit)
-    if @is_fixed != other.is_fixed { return other.is_fixed and other_excess == 0 }
+    if @fixity != other.fixity {
+      return @fixity.rank < other.fixity.rank and other_excess == 0
+    }
+
     return excess * other.weight == other_excess * @weight
   }
 
@@ -70,7 +73,7 @@ pub spec fn portion_of(placement: Placement, node: Node, axis: Axis, screen: Int
     weight: node.weight,
     min: needed(node, axis),
     max: usable(node, axis),
-    is_fixed: is_pinned(node, axis),
+    fixity: fixity_of(node, axis),
     size: placement.end.numerator.value(screen) - placement.start.numerator.value(screen),
     unit: placement.unit(),
     state: placement.state,
@@ -176,4 +179,26 @@ pub spec fn keeps_fixed_sizes(placement: Placement, node: Node, axis: Axis, scre
         } else {
           true
         }
+}
+
+pub proof fn rules_keep_fixed_sizes(placement: Placement, node: Node, axis: Axis, screen: Int) {
+  require follows_rules(placement, node, axis, screen)
+  claim keeps_fixed_sizes(placement, node, axis, screen)
+
+  if node.content is :group(group) {
+    parts = placement.children
+    prove every i, child in group.children { keeps_fixed_sizes(parts[i], child, axis, screen) } by {
+      rules_keep_fixed_sizes(parts[i], child, axis, screen)
+    }
+
+    if group.axis == axis
+        and group.children.find_where(child => not is_wholly_pinned(child, axis)) is some(j) {
+      other = portion_of(parts[j], group.children[j], axis, screen)
+      prove every i, child in group.children {
+        if is_wholly_pinned(child, axis) { parts[i].pixels(screen) == needed(child, axis) }
+      } by {
+        fixed_size_is_kept(parts[i], child, other, axis, screen)
+      }
+    }
+  }
 }

@@ -62,7 +62,7 @@ pub spec fn is_wholly_pinned(node: Node, axis: Axis) -> Bool {
       and every child in group.children { is_wholly_pinned(child, axis) })
 }
 
-pub fn Node.is_fixed(self, axis: Axis) -> Bool {
+fn Node.is_fixed(self, axis: Axis) -> Bool {
   claim result == is_pinned(self, axis)
 
   declared = @limits(axis)
@@ -70,6 +70,34 @@ pub fn Node.is_fixed(self, axis: Axis) -> Bool {
   :group(group) = @content else return false
   if group.axis == axis { return group.children.all(child => child.is_fixed(axis)) }
   group.children.any(child => child.is_fixed(axis))
+}
+
+fn Node.is_wholly_fixed(self, axis: Axis) -> Bool {
+  claim result == is_wholly_pinned(self, axis)
+
+  declared = @limits(axis)
+  if declared.max == declared.min { return true }
+  :group(group) = @content else return false
+  group.children.all(child => child.is_wholly_fixed(axis))
+}
+
+// Room that's left beyond every maximum goes to the children with the lowest rank.
+pub table Fixity | rank: Int {
+  not_fixed      | 0
+  partly_fixed   | 1
+  wholly_fixed   | 2
+}
+
+pub spec fn fixity_of(node: Node, axis: Axis) -> Fixity {
+  if is_wholly_pinned(node, axis) { return :wholly_fixed }
+  if is_pinned(node, axis) { :partly_fixed } else { :not_fixed }
+}
+
+pub fn Node.fixity(self, axis: Axis) -> Fixity {
+  claim result == fixity_of(self, axis)
+
+  if @is_wholly_fixed(axis) { return :wholly_fixed }
+  if @is_fixed(axis) { :partly_fixed } else { :not_fixed }
 }
 
 pub spec fn panes_of(node: Node) -> [Pane] {
@@ -173,6 +201,20 @@ pub spec fn usable(node: Node, axis: Axis) -> Int? {
   :group(group) = node.content else return own
   inner = group.children.filter_map(child => usable(child, axis))
   max(try lesser(own, usable_inside(group, inner, axis)), needed(node, axis))
+}
+
+pub proof fn wholly_fixed_has_one_size(node: Node, axis: Axis) {
+  claim if is_wholly_pinned(node, axis) { usable(node, axis) == needed(node, axis) }
+
+  if node.content is :group(group)
+      and every child in group.children { is_wholly_pinned(child, axis) } {
+    prove every child in group.children { usable(child, axis) == needed(child, axis) } by {
+      wholly_fixed_has_one_size(child, axis)
+    }
+
+    prove group.children.filter_map(child => usable(child, axis))
+      == group.children.map(child => needed(child, axis))
+  }
 }
 
 // `limits` has the most that each child can use, leaving out the children that have no limit.

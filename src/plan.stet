@@ -1,7 +1,7 @@
 // A compiled layout. A region's formulas are worked out when they're asked for, since a large
 // layout has far more of them than one monitor needs.
 import ./collapse { Arrangement, keeps_limits, shows }
-import ./fairness { keeps_fixed_sizes, rules_decide }
+import ./fairness { keeps_fixed_sizes, rules_decide, rules_keep_fixed_sizes }
 import ./layout { Axis, Node, declares, needed, panes_of }
 import ./regions { Region, Screen }
 import ./solver { Placement, Range, Span, are_in_order }
@@ -110,6 +110,8 @@ pub fn Plan.ranges(self, region: Region, axis: Axis) -> List<Range> {
     every size in range.screens.first..=range.screens.last {
       keeps_fixed_sizes(range.root, @arrangements[region.arrangement].root, axis, size)
     }
+  } by {
+    rules_keep_fixed_sizes(range.root, @arrangements[region.arrangement].root, axis, size)
   }
 
   // A range ends just before the next size at which a limit takes effect, or with the region.

@@ -8,10 +8,10 @@ part proofs/sharing, proofs/levels
 import big { Integer }
 import ./fairness { Portion }
 import ./formula { Linear }
-import ./layout { Weight }
+import ./layout { Fixity, Weight }
 
 // A child, with the limits that follow from all that's inside it.
-pub data Item { weight: Weight, min: Int, max: Int?, is_fixed: Bool }
+pub data Item { weight: Weight, min: Int, max: Int?, fixity: Fixity }
   where 1 <= min <= (max else min)
 
 // What decides a child's size. The number is the limit in question.
@@ -32,7 +32,7 @@ data Phase { level: Level, shares: List<Share> }
 pub data Split { factor: Int, sizes: List<Linear>, states: List<State>, last_screen: Int }
 
 spec fn Item.portion(self, size: Int, unit: Int, state: State) -> Portion {
-  Portion { weight: @weight, min: @min, max: @max, is_fixed: @is_fixed, size, unit, state }
+  Portion { weight: @weight, min: @min, max: @max, fixity: @fixity, size, unit, state }
 }
 
 // What one of the children gets at this screen size.
@@ -278,14 +278,15 @@ fn phase_at(items: [Item], level: Level) -> Phase {
 
   // No child can grow here. If there's a higher level, its phase begins at once and replaces this
   // one. Otherwise the room still has to be filled, so the children stretch past their maximums.
-  all_fixed = items.all(item => item.is_fixed)
-  Phase { level: ground, shares: items.map(item => item.stretched_share(level, all_fixed)) }
+  lowest_rank =
+    items.min_by(item => item.fixity.rank)?.fixity.rank else panic("a group has a child")
+  Phase { level: ground, shares: items.map(item => item.stretched_share(level, lowest_rank)) }
 }
 
-// A child with a fixed size only stretches if there's nothing else that could.
-fn Item.stretched_share(self, level: Level, all_fixed: Bool) -> Share {
+// A child only stretches if no other is less fixed.
+fn Item.stretched_share(self, level: Level, lowest_rank: Int) -> Share {
   held = @share_at(level)
-  if @is_fixed and not all_fixed { return held }
+  if @fixity.rank > lowest_rank { return held }
   Share { base: held.base, weight: @weight, state: :stretched(held.base) }
 }
 

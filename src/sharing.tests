@@ -9,7 +9,7 @@ fn shared(items: [Item], screen: Int) -> (Text, Int) {
 }
 
 fn item(weight: Weight, min: Int, max: Int?) -> Item {
-  Item { weight, min, max, is_fixed: max == min }
+  Item { weight, min, max, fixity: if max == min { :wholly_fixed } else { :not_fixed } }
 }
 
 test "a child is held at its minimum, grows by its weight, and stops at its maximum" {
@@ -33,6 +33,12 @@ test "room beyond every maximum is shared by weight, and last of all with a fixe
   expect shared([item(1, 1, 100), item(2, 1, 200), item(9, 24, 24)], 324)
     == ("(W - 24)/3, (2W - 48)/3, 24", 9999)
   expect shared([item(1, 10, 10), item(1, 30, 30)], 40) == ("(W - 20)/2, (W + 20)/2", 9999)
+}
+
+test "a partly fixed child stretches after one that isn't fixed, and before a wholly fixed one" {
+  partly = Item { ..item(1, 300, 300), fixity: :partly_fixed }
+  expect shared([partly, item(1, 24, 24), item(1, 1, 100)], 424) == ("300, 24, W - 324", 9999)
+  expect shared([partly, item(1, 24, 24)], 324) == ("W - 24, 24", 9999)
 }
 
 test "children that exactly fill a constant room aren't called stretched" {

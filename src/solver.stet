@@ -10,7 +10,7 @@ import ./fairness {
   portion_of, share_fairly,
 }
 import ./formula { Formula, Linear, rounded_down }
-import ./layout { Axis, Gap, Group, Interval, Node, is_pinned, needed, usable }
+import ./layout { Axis, Gap, Group, Interval, Node, fixity_of, needed, usable }
 import ./sharing { Item, State }
 
 // Where a node is along one axis. `end` is the first pixel past it. The children match the node's.
@@ -396,5 +396,5 @@ fn item_of(node: Node, axis: Axis) -> Item {
   claim describes(result, node, axis)
 
   extent = node.extent(axis)
-  Item { weight: node.weight, min: extent.min, max: extent.max, is_fixed: node.is_fixed(axis) }
+  Item { weight: node.weight, min: extent.min, max: extent.max, fixity: node.fixity(axis) }
 }

@@ -3,10 +3,7 @@
 part of fairness
 
 spec fn Portion.is_for_same_child_as(self, other: Portion) -> Bool {
-  @weight == other.weight
-    and @min == other.min
-    and @max == other.max
-    and @is_fixed == other.is_fixed
+  @weight == other.weight and @min == other.min and @max == other.max and @fixity == other.fixity
 }
 
 spec fn Portion.scaled(self, factor: Int) -> Portion {

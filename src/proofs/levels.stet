@@ -82,8 +82,8 @@ spec fn Share.is_for(self, item: Item, level: Ratio) -> Bool {
 }
 
 // The child can't grow at that level, and this is its share of whatever is left over.
-spec fn Share.is_stretched_for(self, item: Item, level: Ratio, all_fixed: Bool) -> Bool {
-  if item.is_fixed and not all_fixed { return @is_for(item, level) and @weight == 0 }
+spec fn Share.is_stretched_for(self, item: Item, level: Ratio, lowest_rank: Int) -> Bool {
+  if item.fixity.rank > lowest_rank { return @is_for(item, level) and @weight == 0 }
   @weight == item.weight and @state == :stretched(@base) and item.is_held(@base, level)
 }
 
@@ -96,10 +96,16 @@ spec fn Phase.grows_at(self, items: [Item], level: Ratio) -> Bool {
   @suits(items) and every index, share in @shares { share.is_for(items[index], level) }
 }
 
+spec fn lowest_rank_of(items: [Item]) -> Int {
+  if any item in items { item.fixity == :not_fixed } { return Fixity.not_fixed.rank }
+  if any item in items { item.fixity == :partly_fixed } { return Fixity.partly_fixed.rank }
+  Fixity.wholly_fixed.rank
+}
+
 spec fn Phase.stretches_at(self, items: [Item], level: Ratio) -> Bool {
-  all_fixed = every item in items { item.is_fixed }
+  lowest_rank = lowest_rank_of(items)
   @suits(items)
-    and every index, share in @shares { share.is_stretched_for(items[index], level, all_fixed) }
+    and every index, share in @shares { share.is_stretched_for(items[index], level, lowest_rank) }
 }
 
 spec fn Phase.is_at(self, items: [Item], level: Ratio) -> Bool {
@@ -201,11 +207,12 @@ proof fn stretching_is_fair(
   b_item: Item,
   level: Ratio,
   now: Ratio,
-  all_fixed: Bool,
+  lowest_rank: Int,
 ) {
-  require a.is_stretched_for(a_item, level, all_fixed), b.is_stretched_for(b_item, level, all_fixed)
+  require a.is_stretched_for(a_item, level, lowest_rank),
+    b.is_stretched_for(b_item, level, lowest_rank)
   require a_item.is_steady(level, none), b_item.is_steady(level, none), now.top >= 0
-  require if all_fixed { a_item.is_fixed and b_item.is_fixed }
+  require a_item.fixity.rank >= lowest_rank, b_item.fixity.rank >= lowest_rank
   claim a.portion(a_item, now).is_right_beside(b.portion(b_item, now))
 
   prove a_item.max == a.base and b_item.max == b.base
@@ -245,13 +252,13 @@ proof fn phase_is_right(
       one_level_is_fair(a, items[i], b, items[j], now)
     }
   } else {
-    all_fixed = every item in items { item.is_fixed }
+    lowest_rank = lowest_rank_of(items)
     prove every i, a in phase.shares {
       every j, b in phase.shares {
         a.portion(items[i], now).is_right_beside(b.portion(items[j], now))
       }
     } by {
-      stretching_is_fair(a, items[i], b, items[j], level, now, all_fixed)
+      stretching_is_fair(a, items[i], b, items[j], level, now, lowest_rank)
     }
   }
 }

@@ -5,7 +5,7 @@ spec fn describes(item: Item, node: Node, axis: Axis) -> Bool {
   item.weight == node.weight
     and item.min == needed(node, axis)
     and item.max == usable(node, axis)
-    and item.is_fixed == is_pinned(node, axis)
+    and item.fixity == fixity_of(node, axis)
 }
 
 spec fn Placement.has_size(self, size: Linear, divisor: Int) -> Bool {

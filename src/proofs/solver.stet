@@ -34,7 +34,7 @@ spec fn Placement.tiles_from(self, node: Node, axis: Axis, first: Int) -> Bool {
   }
 }
 
-proof fn rounding_shifts(dividend: Int, pixels: Int, divisor: Int) {
+pub proof fn rounding_shifts(dividend: Int, pixels: Int, divisor: Int) {
   require divisor > 0
   claim rounded_down(dividend + divisor * pixels, divisor)
     == rounded_down(dividend, divisor) + pixels
