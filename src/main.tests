@@ -10,6 +10,7 @@ const status_table: Str = embed "../test/status.table"
 const columns_table: Str = embed "../test/columns.table"
 const menu_drawing: Str = embed "../test/menu.drawing"
 const fixed_row_drawing: Str = embed "../test/fixed_row.drawing"
+const overruled_table: Str = embed "../test/overruled.table"
 
 fn with_tool(scene: fn()) {
   scenarios.run(main, autostart: false, files: [("notes", notes)], scene)
@@ -195,5 +196,49 @@ test "a row that declares its height is wholly fixed, though its panes aren't" w
       `
     expect run_command("draw - strip=1920x600", input: layout)
       == CommandResult { stdout: fixed_row_drawing }
+  })
+}
+
+const overruled = `
+  row {
+    row width=300 gap=10 {
+      pane a min-width=200
+      pane b min-width=200 priority=1
+    }
+    pane c
+  }
+  `
+
+const overruled_warning =
+  "panes: warning: the row on line 2 needs a width of 410, over its maximum of 300\n"
+
+test "a row's overruled width gets one warning, from table and from draw" with scenarios {
+  with_tool(() => {
+    expect run_command("table -", input: overruled)
+      == CommandResult { stdout: overruled_table, stderr: overruled_warning }
+    drawn = run_command("draw - 800x600 301x600 1920x1080", input: overruled)
+    expect (drawn.exit_code, drawn.stderr) == (0, overruled_warning)
+  })
+}
+
+test "a monitor that's too small is reported after the warnings" with scenarios {
+  with_tool(() => {
+    expect run_command("draw - 300x600", input: overruled) == CommandResult {
+      exit_code: 1,
+      stderr: overruled_warning + "panes: the layout needs 301x1, and doesn't fit 300x600\n",
+    }
+  })
+}
+
+test "a layout or a command line that's refused gets its error alone" with scenarios {
+  with_tool(() => {
+    expect run_command("table -", input: `row width=9 { pane a width=2147483647 pane b }`).stderr
+      == "panes: -: it needs 2147483648x1, and no screen is over 2147483647 pixels\n"
+    expect run_command("table -", input: `row { row width=1 { pane a pane b } pain c }`).stderr
+      == "panes: -:1:37: expected row, column or pane\n"
+    for command in ["draw - 800x600 wide", "draw -", "table - 800x600"] {
+      result = run_command(command, input: overruled)
+      expect result.exit_code == 2 and not result.stderr.contains("warning")
+    }
   })
 }
