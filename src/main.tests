@@ -1,5 +1,6 @@
 // These tests run the real main on a simulated machine.
 import server/scenarios { CommandResult, run_command, start_command }
+import ./model { Spread, expected_warnings, random_layout }
 
 const notes: Str = embed "../examples/notes.layout"
 const notes_table: Str = embed "../test/notes.table"
@@ -239,6 +240,20 @@ test "a layout or a command line that's refused gets its error alone" with scena
     for command in ["draw - 800x600 wide", "draw -", "table - 800x600"] {
       result = run_command(command, input: overruled)
       expect result.exit_code == 2 and not result.stderr.contains("warning")
+    }
+  })
+}
+
+test "every overruled maximum is warned of, in order, and nothing else is" (seed: u32)
+    with scenarios {
+  with_tool(() => {
+    for spread in [Spread.usual, :tight] {
+      layout = random_layout(seed, spread)
+      lines = expected_warnings(parser.parse(layout)).map(warning => "panes: warning: {warning}\n")
+      for command in ["table -", "draw - 3000x900 4000x900"] {
+        result = run_command(command, input: layout)
+        expect (result.exit_code, result.stderr) == (0, lines.join(""))
+      }
     }
   })
 }

@@ -1,7 +1,7 @@
 // A slow, plain model of README.md's rules, for one screen at a time, and random layouts to try it
 // on. It reads the parsed tree's fields, and calls nothing else of the program's.
 import random { Rng }
-import ./layout { Axis, Node }
+import ./layout { Axis, Group, Node }
 
 // How many values a random layout's weights, minimums and gaps are drawn from, and how far its
 // maximums may be above its minimums. With tight ones, several limits often take effect at once.
@@ -80,6 +80,29 @@ pub fn expected_nodes(root: Node, axis: Axis, width: Int, height: Int) -> List<P
   model.lay_out(root, axis, whole(0), whole(if axis == :horizontal { width } else { height }), none)
 }
 
+// The warnings about this node and all that's inside it, with every pane visible.
+pub fn expected_warnings(node: Node) -> List<Text> {
+  :group(group) = node.content else return []
+  var warnings = List<Text>()
+  for (axis, dimension) in [(Axis.horizontal, "width"), (Axis.vertical, "height")] {
+    (need, most) = (Model { hidden: Set() }.least_inside(group, axis), declared(node, axis).1)
+    if most < need {
+      warnings.push("{label_of(node)} needs a {dimension} of {need}, over its maximum of {most}")
+    }
+  }
+
+  warnings + group.children.flat_map(child => expected_warnings(child))
+}
+
+// A random layout starts each group on a line of its own.
+fn label_of(node: Node) -> Text {
+  match node.content {
+    :pane(pane) => pane.name
+    :group(group) =>
+      "the {if group.axis == :horizontal { "row" } else { "column" }} on line {group.line}"
+  }
+}
+
 // The smallest width and height that the named pane declares.
 pub fn minimum_of(root: Node, name: Str) -> (Int, Int) {
   pane = outward_from(root, name)[0]
@@ -150,14 +173,12 @@ fn declared(node: Node, axis: Axis) -> (Int, Int) {
 
 fn Model.least(self, node: Node, axis: Axis) -> Int {
   :group(group) = node.content else return declared(node, axis).0
-  sizes = @shown(group.children).map(child => @least(child, axis))
-  inner = if group.axis == axis {
-    sizes.sum() + group.gap * (sizes.size - 1)
-  } else {
-    sizes.max() else 0
-  }
+  max(declared(node, axis).0, @least_inside(group, axis))
+}
 
-  max(declared(node, axis).0, inner)
+fn Model.least_inside(self, group: Group, axis: Axis) -> Int {
+  sizes = @shown(group.children).map(child => @least(child, axis))
+  if group.axis == axis { sizes.sum() + group.gap * (sizes.size - 1) } else { sizes.max() else 0 }
 }
 
 fn Model.most(self, node: Node, axis: Axis) -> Int {
@@ -224,12 +245,7 @@ fn Model.lay_out(
   size: Fraction,
   room: Fraction?,
 ) -> List<Placed> {
-  label = match node.content {
-    :pane(pane) => pane.name
-    :group(group) =>
-      "the {if group.axis == :horizontal { "row" } else { "column" }} on line {group.line}"
-  }
-
+  label = label_of(node)
   (least, most) = (@least(node, axis), @most(node, axis))
   var all: List<Placed> = [
     Placed { label, is_pane: node.content is :pane(_), start, size, least, most, room },
