@@ -7,11 +7,6 @@
    `column { pane bar min-height=30 pane editor weight=30 min-height=600
    pane terminal min-width=1500 min-height=300 priority=1 }`.
    The other way is to break a tie by the room on the smallest screen.
-2. Should a pane collapse to keep its group within the group's own maximum? Today only the screen's
-   size collapses panes. Here the inner row is 400 wide on any screen from 401 up, and neither the
-   table nor the drawing points that out:
-   `row { row width=300 { pane a min-width=200 pane b min-width=200 priority=1 } pane c }`.
-   The other ways are to collapse b, or to warn.
 
 ## Rules that must always hold
 1. My panes and the gaps that I declared fill their container to the exact pixel.
@@ -42,4 +37,6 @@
   Nothing is said to grow from its minimum until it does.
 - A monitor that's too small is named on standard error, and the others are still drawn. A monitor
   that's misspelled stops the command before anything is drawn.
+- Warnings are printed before the table or the drawings. A monitor that's too small isn't a refusal,
+  so its error follows them. A warning that can't be written doesn't change the exit code.
 - A pane can't be named `row`, `column` or `pane`, and no two panes can have the same name.

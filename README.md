@@ -123,6 +123,11 @@ Numbers and screen sizes go up to 2147483647, and a pane can be inside up to 199
 - **Partly fixed** is any other row or column whose visible children fix its size, by being wholly or
   partly fixed themselves. For a row's height or a column's width, one such child is enough, so a
   row of a 30-pixel menu and a clock stays a bar. The other way, it takes all of them.
+- **A row's or a column's own maximum** or fixed size gives way to what its children need, with their
+  gaps, since only the screen's size collapses panes. If that happens with every pane visible, `table`
+  and `draw` say so on standard error, in the order of the file and width before height:
+  `panes: warning: the row on line 2 needs a width of 410, over its maximum of 300`. That doesn't
+  change the exit code. A layout or a command line that's refused gets its error alone.
 - **Panes collapse** one at a time, lowest priority first, until the rest fit in both width and
   height. On a tie, the later one in the file goes first. The last pane always stays. There's one
   order for the whole layout, so a minor pane may collapse though it frees none of the missing space.
@@ -172,11 +177,13 @@ Proved, for every layout and every screen size:
 - A size is in exactly one region if it's at least as wide and as high as the smallest screen that
   the table's opening sentence names, and otherwise in none. Within its region it's in exactly one
   range of widths, and one of heights.
+- As many overruled widths and heights are found as the layout has. Each comes with what its row or
+  column needs, and with the lower maximum that it declares.
 
 Apart from the names, the proofs start at the tree that was read from the file. Apart from that
-sentence and the marks' words, they stop at the formulas and rectangles that are worked out, before
-these are written as text or printed. They're about the answers that are computed. That there's
-always an answer, with no crash, is only tested, as is the rest:
+sentence and the marks' words, they stop at the formulas, rectangles and figures that are worked out,
+before these are written as text or printed. They're about the answers that are computed. That
+there's always an answer, with no crash, is only tested, as is the rest:
 
 - The printed formulas, which are put in their lowest terms. On random layouts they're worked out
   from their text, and compared with a plain model, and with the figures that `draw` lists.
@@ -185,6 +192,8 @@ always an answer, with no crash, is only tested, as is the rest:
   pane or group, wherever the file's lines break.
 - How ties between hosts go, and the printed tabs. The table's hosts are compared with the model's,
   and the drawing's with the table's.
+- The printed warnings: their words, their order, and that each comes once. On random layouts they're
+  compared with the model's.
 - The picture: on random layouts, each window has a box of its own, on the right side of the others,
   and a gap is only drawn if it has to be.
 - Reading layouts. On random files, no pane or group is lost or moved. Settings, monitors, the

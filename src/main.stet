@@ -8,6 +8,7 @@ import ./monitor { Monitor }
 import ./parser
 import ./plan { Plan }
 import ./report
+import ./warnings
 
 // Compiles a window layout into formulas for each range of screen sizes.
 data Options { command: Command }
@@ -41,6 +42,9 @@ fn load(file: cli.FileOrDash) -> Plan {
     needs = "it needs {compiled.smallest_screen().text()}"
     fail Failure.bad_layout("{file.text()}: {needs}, and no screen is over {max_pixels} pixels")
   }
+
+  // These come last, so that a layout that's refused gets its error alone.
+  for warning in warnings.about(root) { io.print_error("panes: warning: {warning}") }
 
   compiled
 }

@@ -49,3 +49,14 @@ test "$(grep -c ' in bar' table)" = 0
 test "$(grep '^200 ' table | grep -o ' in editor' | wc -l)" -eq 199
 "$PROGRAM" draw bars 1440x606 > drawn
 test "$(grep '^editor .* tabs: ' drawn | grep -o ' p[0-9]' | wc -l)" -eq 199
+
+# The same depth on one line, with both of each row's maximums overruled.
+awk 'BEGIN {
+  for (i = 0; i < 199; i++) printf "row width=1 height=1 { pane p%d ", i
+  printf "pane last min-height=2"
+  for (i = 0; i < 199; i++) printf " }"
+}' > overruled
+
+"$PROGRAM" draw overruled 1440x900 2560x1440 > drawn 2> warnings
+test "$(wc -l < warnings)" -eq 398
+tail -n 1 warnings | grep -q 'the 199th row on line 1 needs a height of 2, over its maximum of 1$'

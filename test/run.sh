@@ -37,5 +37,16 @@ if [ -c /dev/full ]; then
   expect_exit 3 to_full_disk "$PROGRAM" draw in 800x600
 fi
 
+# A warning that can't be written changes neither the output nor the exit code.
+errors_to_full_disk() { "$@" 2> /dev/full; }
+echo 'row width=1 { pane a pane b }' > overruled
+expect_exit 0 "$PROGRAM" table overruled
+expect_text err 'panes: warning: the row on line 1 needs a width of 2, over its maximum of 1'
+mv out table
+if [ -c /dev/full ]; then
+  expect_exit 0 errors_to_full_disk "$PROGRAM" table overruled
+  cmp out table
+fi
+
 expect_exit 0 "$PROGRAM" --help
 expect_text out usage
