@@ -257,3 +257,19 @@ test "every overruled maximum is warned of, in order, and nothing else is" (seed
     }
   })
 }
+
+test "a lone CR ends a comment, so the pane on the next line isn't lost" with scenarios {
+  with_tool(() => {
+    result = run_command("table -", input: "row \{\n  pane editor # my work\r  pane chat\n}\n")
+    expect result.stdout.contains("    chat    W/2   W\n")
+    expect result == run_command("table -", input: `row { pane editor pane chat }`)
+  })
+}
+
+test "a lone CR counts as one line in a message, and so does CR LF" with scenarios {
+  with_tool(() => {
+    result = run_command("table -", input: "row \{\r\n  pane editor\r  pane chat colour=1\r}\r")
+    expect (result.exit_code, result.stdout) == (1, "")
+    expect result.stderr.starts_with("panes: -:3:13: a pane has no setting colour")
+  })
+}
