@@ -21,6 +21,7 @@
    such a pane.
 9. Along a row or column, something wholly fixed only stretches if everything else along it is
    wholly fixed too.
+10. A layout gives the same output and messages whether its lines end with LF, CR LF, CR or a mix.
 
 ## Other rules
 - A pane's maximum across its row or column holds that whole group back, even if its neighbors could

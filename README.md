@@ -99,7 +99,7 @@ in another row or column. The figures are exact. Each monitor gets the whole lay
 
 A file holds one `row { … }`, `column { … }` or `pane NAME`, and rows and columns hold more of them.
 Settings go after the name, or before the `{`. A name is made of ASCII letters, digits, `-`, `_` and
-`.`. `#` starts a comment.
+`.`. `#` starts a comment, which ends with its line. A line ends with LF, CR LF or CR.
 
 | Setting | On | Meaning | Default |
 |-|-|-|-|
@@ -196,8 +196,9 @@ there's always an answer, with no crash, is only tested, as is the rest:
   compared with the model's.
 - The picture: on random layouts, each window has a box of its own, on the right side of the others,
   and a gap is only drawn if it has to be.
-- Reading layouts. On random files, no pane or group is lost or moved. Settings, monitors, the
-  messages and the exit codes are tested by examples.
+- Reading layouts. On random files, no pane or group is lost or moved, and the output and messages
+  are the same with any mix of line ends. Settings, monitors, the messages and the exit codes are
+  tested by examples.
 
 `stet prove --list-claims` lists the claims. The main ones are in src/plan.stet, and the rules for
 sizes are in src/fairness.stet.

@@ -24,7 +24,7 @@ pub data Pane { name: Text, priority: Priority? = none }
 pub fn Pane.importance(self) -> Int { @priority else (max_pixels + 1) }
 
 // A row or a column. Its children follow each other along `axis`, and span it the other way.
-// `line` and `offset` say where it starts in the file.
+// `line` and `offset` say where it starts in the file. In `offset`, a line end is one byte.
 pub data Group { axis: Axis, gap: Gap, line: Int, offset: Size, children: List<Node> }
   where children.size > 0
 

@@ -24,9 +24,11 @@ pub fn parse(text: Str) -> Node fails ParseError {
   // Panes are collapsed and hosted by name, so one that shared a name could be lost.
   claim if succeeds { panes_of(result).all_distinct(pane => pane.name) }
 
+  // To scan, only an LF ends a line.
+  source = text.trim_prefix("\u{feff}").replace("\r\n", "\n").replace("\r", "\n")
   var parser = Parser {
-    input: scan.new(text.trim_prefix("\u{feff}"), scan.Comments { line: "#" }),
-    lines: scan.LineIndex.new(text.trim_prefix("\u{feff}")),
+    input: scan.new(source, scan.Comments { line: "#" }),
+    lines: scan.LineIndex.new(source),
   }
 
   root = parser.node() catch TooDeep(_) {
