@@ -1,12 +1,7 @@
 # Notes
 
 ## Open questions about the spec
-1. Should a tab's host be judged on its region's smallest screen too? Today only the largest counts,
-   where a bar with no maximum is huge, so a tab can still land in a thin bar. At 1440x900, this puts
-   the terminal in the 30-pixel bar, beside an 870-pixel editor, and `draw` gives no warning:
-   `column { pane bar min-height=30 pane editor weight=30 min-height=600
-   pane terminal min-width=1500 min-height=300 priority=1 }`.
-   The other way is to break a tie by the room on the smallest screen.
+None.
 
 ## Rules that must always hold
 1. My panes and the gaps that I declared fill their container to the exact pixel.

@@ -143,6 +143,9 @@ Numbers and screen sizes go up to 2147483647, and a pane can be inside up to 199
   host that has room on the region's largest screen may not on a smaller one.
 - **A pane needs a minimum to be kept out of a bar.** Only its own minimums count, and not those of
   its row or column. With the default of 1, every pane has room for it, however thin.
+- **A bar needs a fixed size or a maximum to keep tabs out of it.** Hosts are judged on the region's
+  largest screen alone, where a bar with only a minimum is huge. So is one that has to stretch there,
+  so if everything beside it has a maximum, give it a fixed size.
 
 ## What's proved, and what's tested
 
