@@ -211,9 +211,6 @@ pub proof fn wholly_fixed_has_one_size(node: Node, axis: Axis) {
     prove every child in group.children { usable(child, axis) == needed(child, axis) } by {
       wholly_fixed_has_one_size(child, axis)
     }
-
-    prove group.children.filter_map(child => usable(child, axis))
-      == group.children.map(child => needed(child, axis))
   }
 }
 

@@ -167,6 +167,8 @@ fn Plan.largest_windows(self, region: Region) -> List<Window> {
   across = solver.solve_at(root, :horizontal, screen.width)
   down = solver.solve_at(root, :vertical, screen.height)
   proof is_the_tables(across, @ranges(region, :horizontal), root, :horizontal, screen.width)
+
+  // The heights are the table's for the same reason as the widths.
   proof is_the_tables(down, @ranges(region, :vertical), root, :vertical, screen.height)
   windows.evaluate(root, across, down, screen)
 }

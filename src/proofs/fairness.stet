@@ -14,17 +14,8 @@ proof fn fair_in_any_unit(a: Portion, b: Portion, factor: Int) {
   require a.is_fair_to(b), a.unit == b.unit, factor > 0
   claim a.scaled(factor).is_fair_to(b.scaled(factor))
 
-  scaling_keeps_order(a.size, a.min * a.unit, factor)
   scaling_keeps_order(a.size * b.weight, b.size * a.weight, factor)
-  if a.max is some(most) { scaling_keeps_order(a.size, most * a.unit, factor) }
   if b.max is some(most) { scaling_keeps_order(b.size, most * a.unit, factor) }
-  if a.max is some(most) and b.max is some(other_most) {
-    scaling_keeps_order(
-      (a.size - most * a.unit) * b.weight,
-      (b.size - other_most * a.unit) * a.weight,
-      factor,
-    )
-  }
 }
 
 // Between two fair ways to share, one child can't gain while another loses.

@@ -41,8 +41,6 @@ spec fn is_reached(items: [Item], level: Ratio, room: Int, divisor: Int) -> Bool
 proof fn size_rises(item: Item, low: Ratio, high: Ratio) {
   require not high.is_below(low)
   claim item.size_at(low) * high.bottom <= item.size_at(high) * low.bottom
-
-  if item.max is some(most) { ratios_are_ordered(low, high, item.level_for(most)) }
 }
 
 proof fn total_rises(items: [Item], low: Ratio, high: Ratio) {

@@ -53,5 +53,4 @@ proof fn spans_of_child(parts: [Placement], group: Group, screen: Int, index: In
   claim 0 <= from < to <= spans.size and spans[from..to] == parts[index].pane_spans(screen)
 
   spans_before(parts, group, screen, index)
-  prove parts == parts[..index] + [parts[index]] + parts[index + 1..]
 }
