@@ -180,8 +180,9 @@ Proved, for every layout and every screen size:
 - A size is in exactly one region if it's at least as wide and as high as the smallest screen that
   the table's opening sentence names, and otherwise in none. Within its region it's in exactly one
   range of widths, and one of heights.
-- As many overruled widths and heights are found as the layout has. Each comes with what its row or
-  column needs, and with the lower maximum that it declares.
+- For width and for height, there are as many warnings as there are rows and columns that need more
+  than their own maximums. Each one's figures are what its group needs, and the lower maximum that it
+  declares.
 
 Apart from the names, the proofs start at the tree that was read from the file. Apart from that
 sentence and the marks' words, they stop at the formulas, rectangles and figures that are worked out,
