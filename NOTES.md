@@ -1,9 +1,12 @@
 # Notes
 
 ## Open questions about the spec
-None.
+- Should a desk take a layout that no one screen could hold, even fully collapsed, if each share fits
+  its monitor? For now it's refused, as it is without a desk, since it could never gather on one.
 
 ## Rules that must always hold
+On a desk, rules 1 and 3 to 9 are about each monitor's share by itself.
+
 1. My panes and the gaps that I declared fill their container to the exact pixel.
 2. No two of my windows overlap.
 3. No pane that I can see is smaller than its minimum.
@@ -17,6 +20,12 @@ None.
 9. Along a row or column, something wholly fixed only stretches if everything else along it is
    wholly fixed too.
 10. A layout gives the same output and messages whether its lines end with LF, CR LF, CR or a mix.
+11. On any desk, each of my panes is on exactly one monitor, as a window or as a tab of a window
+    there. Every window lies wholly within its monitor.
+12. The windows that `place` gives are those that the desk's tables and drawings give, moved by their
+    monitors' positions.
+13. With a single monitor, I get just what the whole layout gives at that size, whatever `monitor=`
+    says.
 
 ## Other rules
 - A pane's maximum across its row or column holds that whole group back, even if its neighbors could
@@ -31,8 +40,16 @@ None.
   the same. "and up" means up to 2147483647.
 - A starred line stands until a later range of the region has another about the same pane or group.
   Nothing is said to grow from its minimum until it does.
-- A monitor that's too small is named on standard error, and the others are still drawn. A monitor
-  that's misspelled stops the command before anything is drawn.
+- Without a desk, a monitor that's too small is named on standard error, and the others are still
+  drawn. A monitor that's misspelled stops the command before anything is drawn.
+- A desk is checked before the layout is read, and only its first mistake is reported. Monitors that
+  overlap are refused even if one of them would be empty or dropped.
+- A monitor that's dropped stays dropped, and its warning is printed even if the main monitor then
+  turns out to be too small.
+- Monitors' names are case-sensitive. A `monitor=` list may repeat a name, or have one that's on no
+  desk. One that starts with `-` has to follow `--` on the command line.
+- A monitor can be named `row`, `column` or `pane`, but a list that's just that word has to come
+  straight after its `=`. After a space, the word starts what comes next, and the list is empty.
 - Warnings are printed before the table or the drawings. A monitor that's too small isn't a refusal,
   so its error follows them. A warning that can't be written doesn't change the exit code.
 - A pane can't be named `row`, `column` or `pane`, and no two panes can have the same name.
