@@ -170,7 +170,7 @@ fn without(node: Node, gone: Pane) -> Node? {
       }
 
       if children.is_empty() { return none }
-      Node { ..node, content: :group(Group { ..group, children }) }
+      Node { ..copy node, content: :group(Group { ..group, children }) }
     }
   }
 }

@@ -34,6 +34,7 @@ pub data Node {
   weight: Weight = 1,
   width: Limits = Limits {},
   height: Limits = Limits {},
+  monitors: List<Text> = [],  // The names of the monitors that it asks for, best first.
   content: Content,
 }
 

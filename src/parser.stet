@@ -3,6 +3,7 @@ import scan { ParseError, Scanner }
 import ./layout { Axis, Content, Group, Length, Limits, Node, Pane, max_pixels, panes_of }
 
 const word_bytes = ascii_set_where(c => c is 'a'..='z' | 'A'..='Z' | '0'..='9' | '-' | '_' | '.')
+const list_bytes = ascii_set_where(c => word_bytes.has(c) or c == ',')
 
 table Setting | word: Str    | lowest: Int | on_pane: Bool | on_group: Bool {
   weight      | "weight"     | 1           | true          | true
@@ -14,9 +15,17 @@ table Setting | word: Str    | lowest: Int | on_pane: Bool | on_group: Bool {
   max_height  | "max-height" | 1           | true          | true
   priority    | "priority"   | 0           | true          | false
   gap         | "gap"        | 0           | false         | true
+  monitor     | "monitor"    | 0           | true          | true
 }
 
-type Settings = Map<Setting, Int>
+// `monitor` is a list of names, and each of the others is a number.
+type Settings { numbers: Map<Setting, Int> = Map(), monitors: List<Text> = [] }
+
+fn Settings.get(self, setting: Setting) -> Int? { @numbers.get(setting) }
+
+fn Settings.has(self, setting: Setting) -> Bool {
+  if setting == :monitor { not @monitors.is_empty() } else { @numbers.has(setting) }
+}
 
 type Parser { input: Scanner, lines: scan.LineIndex, names: Set<Text> = Set() }
 
@@ -107,9 +116,9 @@ fn Parser.pane(edit self, start: Size) -> Node {
   @build_node(:pane(Pane { name, priority: settings.get(:priority) }), settings, start)
 }
 
-// Reads each `name=number` that comes next.
+// Reads each `name=value` that comes next.
 fn Parser.settings(edit self, owner: Str, is_allowed: fn(Setting) -> Bool) -> Settings {
-  var settings = Settings()
+  var settings = Settings {}
   loop {
     before = copy @input
     (word, start) = @word()
@@ -126,8 +135,30 @@ fn Parser.settings(edit self, owner: Str, is_allowed: fn(Setting) -> Bool) -> Se
 
     if settings.has(setting) { fail @input.error_at(start, "{word} is given twice") }
     if not @input.eat_token("=") { fail @input.error("expected = after {word}") }
-    settings[setting] = @number(setting)
+    if setting == :monitor {
+      settings.monitors = @monitor_names()
+    } else {
+      settings.numbers[setting] = @number(setting)
+    }
   }
+}
+
+// Reads a list such as `left,right`, which has no spaces in it.
+fn Parser.monitor_names(edit self) -> List<Text> {
+  after_equals = @input.offset()
+  _ = @input.skip_to_token()
+  start = @input.offset()
+  list = @input.eat_while(list_bytes)
+  names = list.split(',').map(name => "{name}")
+
+  // If the list was left out, what was read is the start of the next setting, pane or group.
+  is_left_out =
+    start > after_equals and (list is "row" | "column" | "pane" or @input.eat_token("="))
+  if is_left_out or names.has("") {
+    fail @input.error_at(after_equals, "monitor has an empty name (write it as left or left,right)")
+  }
+
+  names
 }
 
 fn Parser.number(edit self, setting: Setting) -> Int {
@@ -144,6 +175,7 @@ fn Parser.build_node(self, take content: Content, settings: Settings, start: Siz
     weight: settings.get(:weight) else 1,
     width: @limits(settings, :width, :min_width, :max_width, start),
     height: @limits(settings, :height, :min_height, :max_height, start),
+    monitors: settings.monitors,
     content,
   }
 }

@@ -45,6 +45,27 @@ test "limits and weights are read alike on a pane, a row and a column" {
     == (1, Limits { min: 2, max: 2 }, Limits { min: 3, max: 3 })
 }
 
+test "a list of monitors is read alike on a pane, a row and a column" {
+  (start, end) = each(("pane a", ""), ("row", `{ pane a }`), ("column", `{ pane a }`))
+  expect parse("{start} {end}").monitors.is_empty()
+  expect parse("{start} monitor = left {end}").monitors == ["left"]
+  expect parse("{start} monitor=row {end}").monitors == ["row"]
+  listed = parse("{start} monitor=DP-1,pane,0._,DP-1 weight=2 {end}")
+  expect listed.monitors == ["DP-1", "pane", "0._", "DP-1"] and listed.weight == 2
+}
+
+test "an empty name in a list of monitors is a mistake" {
+  list =
+    each("", ",", "a,", ",a", "a,,b", "a, b", " weight=2", "\npane b", ` row { pane b }`, "#a\n")
+  expect problem("row \{ pane a monitor={list} }")
+    == "1:22: monitor has an empty name (write it as left or left,right)"
+}
+
+test "a list of monitors has no spaces, and comes once" {
+  expect problem(`row { pane a monitor=b ,c }`) == "1:24: expected row, column or pane"
+  expect problem("pane a monitor=b monitor=c") == "1:18: monitor is given twice"
+}
+
 test "a file from Windows is read" {
   expect parse("\u{feff}row \{\r\n  pane a\r\n}\r\n") == parse("row \{ pane a }")
 }
