@@ -11,7 +11,7 @@ pub fn parse(text: Str) -> Monitor? {
   Monitor { name, screen: try screen(size) }
 }
 
-fn screen(text: Str) -> Screen? {
+pub fn screen(text: Str) -> Screen? {
   (width, height) = text.cut('x')
   Screen { width: try length(width), height: try length(try height) }
 }

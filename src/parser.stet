@@ -2,7 +2,9 @@
 import scan { ParseError, Scanner }
 import ./layout { Axis, Content, Group, Length, Limits, Node, Pane, max_pixels, panes_of }
 
-const word_bytes = ascii_set_where(c => c is 'a'..='z' | 'A'..='Z' | '0'..='9' | '-' | '_' | '.')
+pub const word_bytes =
+  ascii_set_where(c => c is 'a'..='z' | 'A'..='Z' | '0'..='9' | '-' | '_' | '.')
+
 const list_bytes = ascii_set_where(c => word_bytes.has(c) or c == ',')
 
 table Setting | word: Str    | lowest: Int | on_pane: Bool | on_group: Bool {
