@@ -48,6 +48,24 @@ fn random_node(edit rng: Rng, edit pane_count: Int, depth: Int, spread: Spread) 
   text + "}\n"
 }
 
+// A random layout in which some panes and groups ask for monitors, from among a to e.
+pub fn random_desk_layout(seed: u32) -> Text {
+  var rng = random.new(seed +% 1), file = ""
+  for line in random_layout(seed).lines() {
+    names = List.filled_by(1 + rng.below(3), _ => "{Char('a' + u8(rng.below(5)))}")
+    list = if rng.chance(0.5) { " monitor={names.join(",")}" } else { "" }
+    file.add(line.replace(" weight=", "{list} weight=") + "\n")
+  }
+
+  file
+}
+
+// The monitor that the named pane goes to. The first of `monitors` is the main one.
+pub fn expected_home(root: Node, name: Str, monitors: [Text]) -> Text {
+  wishes = outward_from(root, name).flat_map(node => copy node.monitors)
+  wishes.first_where(wish => monitors.has(wish)) else monitors[0]
+}
+
 // Each visible pane's name, and its left, right, top and bottom edges. None if the screen is too
 // small.
 pub fn expected_windows(root: Node, width: Int, height: Int) -> Map<Text, List<Int>>? {
