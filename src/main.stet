@@ -2,12 +2,15 @@
 import cli
 import io
 import system
+import ./desk { Desk }
 import ./drawing
-import ./layout { max_pixels }
+import ./layout { Node, max_pixels }
 import ./monitor { Monitor }
 import ./parser
 import ./plan { Plan }
+import ./regions { Screen }
 import ./report
+import ./spreading { Share, Solution }
 import ./warnings
 
 // Compiles a window layout into formulas for each range of screen sizes.
@@ -15,7 +18,7 @@ data Options { command: Command }
 
 type Command =
   | table(file: cli.FileOrDash)  // print the ranges of screen sizes, and their formulas
-  // draw it on each monitor, such as laptop=1440x900
+  // draw it on each monitor, such as laptop=1440x900, or spread it over a desk
   | draw(file: cli.FileOrDash, monitors: Monitors)
 
 type Monitors = List<Text> where it.size > 0
@@ -55,6 +58,42 @@ fn parse_monitor(text: Str) -> Monitor {
   )
 }
 
+fn parse_desk(words: [Text]) -> Desk {
+  desk.parse(words) catch e { fail Failure.bad_monitor(e.message) }
+}
+
+fn misfit_failure(need: Screen, titles: Str) -> Failure {
+  :too_small("the layout needs {need.text()}, and doesn't fit {titles}")
+}
+
+// Returns the whole layout and each monitor's share of it, and warns of those that are dropped.
+fn load_shares(file: cli.FileOrDash, words: [Text]) -> (Node, List<Share>) {
+  given = parse_desk(words)
+  root = copy load(file).arrangements[0].root
+  dropped = spreading.too_small(root, given)
+  for each in dropped {
+    reason = "is too small for its panes, which need {each.need.text()}"
+    io.print_error("panes: warning: {each.monitor.title()} {reason}")
+  }
+
+  shares = spreading.shares(root, given, dropped) catch misfit {
+    fail misfit_failure(misfit.need, misfit.monitor.title())
+  }
+
+  (root, shares)
+}
+
+// `print_one` is given the title and the solution of each monitor that has panes.
+fn print_shares(shares: [Share], print_one: fn(Str, Solution) fails io.Error) {
+  for index, share in shares {
+    if index > 0 { io.write_stdout("\n") }
+    match share.solution {
+      some(solution) => print_one(share.monitor.title(), solution)
+      none => io.write_stdout("{share.monitor.title()} has no panes\n")
+    }
+  }
+}
+
 fn print_table(compiled: Plan) {
   io.with_stdout(add => report.write_table(compiled, text => add(text)))
 }
@@ -71,8 +110,7 @@ fn print_drawings(compiled: Plan, monitors: [Monitor]) {
 
   io.with_stdout(add => add(drawings.join("\n")))
   if not too_small.is_empty() {
-    needs = compiled.smallest_screen().text()
-    fail Failure.too_small("the layout needs {needs}, and doesn't fit {too_small.join(", ")}")
+    fail misfit_failure(compiled.smallest_screen(), too_small.join(", "))
   }
 }
 
@@ -80,6 +118,10 @@ fn run(command: Command) {
   {
     match command {
       :table(file) => print_table(load(file))
+      :draw(file, words) if words.any(word => desk.has_position(word)) => {
+        (_, shares) = load_shares(file, words)
+        print_shares(shares, (title, each) => io.write_stdout(drawing.draw(title, each.desktop)))
+      }
       :draw(file, words) => {
         monitors = words.map(word => parse_monitor(word))
         print_drawings(load(file), monitors)

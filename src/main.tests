@@ -13,9 +13,11 @@ const columns_table: Str = embed "../test/columns.table"
 const menu_drawing: Str = embed "../test/menu.drawing"
 const fixed_row_drawing: Str = embed "../test/fixed_row.drawing"
 const overruled_table: Str = embed "../test/overruled.table"
+const monitors_layout: Str = embed "../examples/monitors.layout"
+const desk_drawing: Str = embed "../test/desk.drawing"
 
 fn with_tool(scene: fn()) {
-  scenarios.run(main, autostart: false, files: [("notes", notes)], scene)
+  scenarios.run(main, autostart: false, files: [("notes", notes), ("desk", monitors_layout)], scene)
 }
 
 test "the table is printed, from a file or from standard input" with scenarios {
@@ -316,5 +318,82 @@ test "line ends change nothing that's printed, for a sound, cut or misspelled la
         }
       }
     }
+  })
+}
+
+test "on a desk, each monitor's share is drawn from its own corner" with scenarios {
+  with_tool(() => {
+    expect run_command("draw desk main=3840x1080+0+0 tv=1920x1080+0-1080 right=1920x480+3840+600")
+      == CommandResult { stdout: desk_drawing }
+  })
+}
+
+test "without a position, a monitor's name can be anything, and it gets every pane" with scenarios {
+  with_tool(() => {
+    result = run_command("draw notes 8x6+0+0=800x600 DP-1=800x600 DP-1=800x600")
+    expect result.exit_code == 0 and result.stdout.count("tabs: notes") == 3
+  })
+}
+
+const beamer = `
+  row gap=10 max-width=5 {
+    pane editor min-width=900
+    pane slides min-width=1000 monitor=beamer
+  }
+  `
+
+const beamer_warnings = """
+  panes: warning: the row on line 1 needs a width of 1910, over its maximum of 5
+  panes: warning: beamer (800x600) is too small for its panes, which need 1000x1
+
+  """
+
+test "a dropped monitor has no panes, and its warning follows the layout's" with scenarios {
+  with_tool(() => {
+    alone = run_command("draw - main=1920x200", input: beamer).stdout
+    expect run_command("draw - main=1920x200+0+0 beamer=800x600+1920+0", input: beamer)
+      == CommandResult {
+        stdout: alone + "\nbeamer (800x600) has no panes\n",
+        stderr: beamer_warnings,
+      }
+  })
+}
+
+test "nothing is printed if the main monitor is too small for its final share" with scenarios {
+  with_tool(() => {
+    command = "draw"
+    expect run_command("{command} - laptop=1440x900+0+0 beamer=800x600+1440+0", input: beamer)
+      == CommandResult {
+        exit_code: 1,
+        stderr: beamer_warnings
+          + "panes: the layout needs 1910x1, and doesn't fit laptop (1440x900)\n",
+      }
+
+    result = run_command("{command} - laptop=800x900+0+0 beamer=1000x600+1440+0", input: beamer)
+    expect (result.exit_code, result.stdout) == (1, "")
+    expect result.stderr.ends_with("the layout needs 900x1, and doesn't fit laptop (800x900)\n")
+  })
+}
+
+test "a desk that's refused exits with 2, and gets its error alone" with scenarios {
+  with_tool(() => {
+    start = "draw - laptop=1440x900+0+0"
+    expect run_command("{start} right=1920x1080+1439+899", input: beamer) == CommandResult {
+      exit_code: 2,
+      stderr: "panes: laptop (1440x900) and right (1920x1080) overlap\n",
+    }
+
+    for other in ["laptop=8x6+1440+0", "8x6+1440+0", "right=8x6", "8x6", "right=8x6+1440"] {
+      result = run_command("{start} {other}", input: beamer)
+      expect (result.exit_code, result.stdout, result.stderr.lines().size) == (2, "", 1)
+    }
+  })
+}
+
+test "a layout that no one screen could hold is refused on a desk too" with scenarios {
+  with_tool(() => {
+    layout = `row { pane a width=2147483647 pane b monitor=b }`
+    expect run_command("draw - a=2147483647x1+0+0 b=1x1+0+1", input: layout)
+      == run_command("table -", input: layout)
   })
 }
