@@ -6,10 +6,13 @@ import ./plan { Desktop }
 import ./report
 import ./windows { Window }
 
+pub fn heading(title: Str, desktop: Desktop) -> Text {
+  "{printf.replace_control_chars(title)} is in region {desktop.region + 1}\n"
+}
+
 pub fn draw(title: Str, desktop: Desktop) -> Text {
-  heading = "{printf.replace_control_chars(title)} is in region {desktop.region + 1}\n"
   figures = desktop.windows.map(window => figure(desktop, window))
-  heading + picture.render(desktop.screen, figures) + listing(desktop)
+  heading(title, desktop) + picture.render(desktop.screen, figures) + listing(desktop)
 }
 
 fn figure(desktop: Desktop, window: Window) -> Figure {

@@ -17,7 +17,8 @@ import ./warnings
 data Options { command: Command }
 
 type Command =
-  | table(file: cli.FileOrDash)  // print the ranges of screen sizes, and their formulas
+  // print the ranges of screen sizes and their formulas, or each share's on a desk
+  | table(file: cli.FileOrDash, monitors: List<Text>)
   // draw it on each monitor, such as laptop=1440x900, or spread it over a desk
   | draw(file: cli.FileOrDash, monitors: Monitors)
 
@@ -94,8 +95,8 @@ fn print_shares(shares: [Share], print_one: fn(Str, Solution) fails io.Error) {
   }
 }
 
-fn print_table(compiled: Plan) {
-  io.with_stdout(add => report.write_table(compiled, text => add(text)))
+fn print_table(whole: Node, compiled: Plan) {
+  io.with_stdout(add => report.write_table(whole, compiled, text => add(text)))
 }
 
 // A monitor that's too small doesn't stop the others from being drawn.
@@ -117,7 +118,17 @@ fn print_drawings(compiled: Plan, monitors: [Monitor]) {
 fn run(command: Command) {
   {
     match command {
-      :table(file) => print_table(load(file))
+      :table(file, words) if words.is_empty() => {
+        compiled = load(file)
+        print_table(compiled.arrangements[0].root, compiled)
+      }
+      :table(file, words) => {
+        (whole, shares) = load_shares(file, words)
+        print_shares(shares, (title, each) => {
+          io.write_stdout(drawing.heading(title, each.desktop))
+          print_table(whole, each.plan)
+        })
+      }
       :draw(file, words) if words.any(word => desk.has_position(word)) => {
         (_, shares) = load_shares(file, words)
         print_shares(shares, (title, each) => io.write_stdout(drawing.draw(title, each.desktop)))

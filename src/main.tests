@@ -15,6 +15,7 @@ const fixed_row_drawing: Str = embed "../test/fixed_row.drawing"
 const overruled_table: Str = embed "../test/overruled.table"
 const monitors_layout: Str = embed "../examples/monitors.layout"
 const desk_drawing: Str = embed "../test/desk.drawing"
+const desk_table: Str = embed "../test/desk.table"
 
 fn with_tool(scene: fn()) {
   scenarios.run(main, autostart: false, files: [("notes", notes), ("desk", monitors_layout)], scene)
@@ -361,7 +362,7 @@ test "a dropped monitor has no panes, and its warning follows the layout's" with
 
 test "nothing is printed if the main monitor is too small for its final share" with scenarios {
   with_tool(() => {
-    command = "draw"
+    command = each("draw", "table")
     expect run_command("{command} - laptop=1440x900+0+0 beamer=800x600+1440+0", input: beamer)
       == CommandResult {
         exit_code: 1,
@@ -377,7 +378,7 @@ test "nothing is printed if the main monitor is too small for its final share" w
 
 test "a desk that's refused exits with 2, and gets its error alone" with scenarios {
   with_tool(() => {
-    start = "draw - laptop=1440x900+0+0"
+    start = "{each("draw", "table")} - laptop=1440x900+0+0"
     expect run_command("{start} right=1920x1080+1439+899", input: beamer) == CommandResult {
       exit_code: 2,
       stderr: "panes: laptop (1440x900) and right (1920x1080) overlap\n",
@@ -395,5 +396,27 @@ test "a layout that no one screen could hold is refused on a desk too" with scen
     layout = `row { pane a width=2147483647 pane b monitor=b }`
     expect run_command("draw - a=2147483647x1+0+0 b=1x1+0+1", input: layout)
       == run_command("table -", input: layout)
+  })
+}
+
+test "each share has its own table, with the whole layout's names for its groups" with scenarios {
+  with_tool(() => {
+    layout = """
+      row gap=10 \{
+        column \{ pane editor min-width=600 } column min-width=400 monitor=side \{ pane call }
+        pane notes min-width=300 priority=1 monitor=side
+      }
+      """
+    expect run_command("table - main=1440x900+0+0 side=600x1024+1440+0", input: layout)
+      == CommandResult { stdout: desk_table }
+  })
+}
+
+test "an empty monitor gets one line in place of a table, even the main one" with scenarios {
+  with_tool(() => {
+    layout = notes.replace("row ", "row monitor=b ")
+    heading = "a (1x1) has no panes\n\nb (800x600) is in region 2\n"
+    expect run_command("table - a=1x1+0+0 b=800x600+1+0 c=9x9-9+0", input: layout)
+      == CommandResult { stdout: heading + notes_table + "\nc (9x9) has no panes\n" }
   })
 }

@@ -10,9 +10,9 @@ import ./tabs { Tab }
 // One node of the tree, in one range.
 data Entry { node: read Node, placement: read Placement }
 
-// Passes the table to `print` a range at a time, since it can be long.
-pub fn write_table<E>(plan: Plan, print: fn(Str) fails E) {
-  whole = plan.arrangements[0].root
+// Passes the table to `print` a range at a time, since it can be long. The plan may be for just a
+// share of `whole`, the layout that its rows and columns are named from.
+pub fn write_table<E>(whole: Node, plan: Plan, print: fn(Str) fails E) {
   print(overview(plan))
   for index, region in plan.regions {
     sizes = "width {span_text(region.widths)}, height {span_text(region.heights)}"

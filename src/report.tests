@@ -29,7 +29,7 @@ fn read_sizes(text: Str) -> Interval {
 
 fn table_text(root: Node) -> Text {
   var text = ""
-  write_table(plan.compile(root), piece => text.add(piece))
+  write_table(root, plan.compile(root), piece => text.add(piece))
   text
 }
 
