@@ -10,6 +10,7 @@ import ./parser
 import ./plan { Plan }
 import ./regions { Screen }
 import ./report
+import ./spots
 import ./spreading { Share, Solution }
 import ./warnings
 
@@ -21,6 +22,8 @@ type Command =
   | table(file: cli.FileOrDash, monitors: List<Text>)
   // draw it on each monitor, such as laptop=1440x900, or spread it over a desk
   | draw(file: cli.FileOrDash, monitors: Monitors)
+  // list where each pane goes on a desk of monitors, such as left=1080x1920-1080+0
+  | place(file: cli.FileOrDash, monitors: Monitors)
 
 type Monitors = List<Text> where it.size > 0
 
@@ -136,6 +139,10 @@ fn run(command: Command) {
       :draw(file, words) => {
         monitors = words.map(word => parse_monitor(word))
         print_drawings(load(file), monitors)
+      }
+      :place(file, words) => {
+        (whole, shares) = load_shares(file, words)
+        io.write_stdout(spots.locate(whole, shares).map(spot => spot.line()).join(""))
       }
     }
   } catch io.Error(e) {

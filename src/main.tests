@@ -362,7 +362,7 @@ test "a dropped monitor has no panes, and its warning follows the layout's" with
 
 test "nothing is printed if the main monitor is too small for its final share" with scenarios {
   with_tool(() => {
-    command = each("draw", "table")
+    command = each("draw", "table", "place")
     expect run_command("{command} - laptop=1440x900+0+0 beamer=800x600+1440+0", input: beamer)
       == CommandResult {
         exit_code: 1,
@@ -378,7 +378,7 @@ test "nothing is printed if the main monitor is too small for its final share" w
 
 test "a desk that's refused exits with 2, and gets its error alone" with scenarios {
   with_tool(() => {
-    start = "{each("draw", "table")} - laptop=1440x900+0+0"
+    start = "{each("draw", "table", "place")} - laptop=1440x900+0+0"
     expect run_command("{start} right=1920x1080+1439+899", input: beamer) == CommandResult {
       exit_code: 2,
       stderr: "panes: laptop (1440x900) and right (1920x1080) overlap\n",
@@ -418,5 +418,93 @@ test "an empty monitor gets one line in place of a table, even the main one" wit
     heading = "a (1x1) has no panes\n\nb (800x600) is in region 2\n"
     expect run_command("table - a=1x1+0+0 b=800x600+1+0 c=9x9-9+0", input: layout)
       == CommandResult { stdout: heading + notes_table + "\nc (9x9) has no panes\n" }
+  })
+}
+
+test "place lists the panes in the file's order, with their monitors' positions" with scenarios {
+  with_tool(() => {
+    lines = """
+      files main 0 0 360 1416
+      editor main 368 0 2192 1416
+      terminal left -1080 -240 552 1920
+      call right 2560 180 1920 1080
+      chat left -520 -240 520 1920
+      status main 0 1416 2560 24
+
+      """
+    expect run_command(
+      "place desk main=2560x1440+0+0 left=1080x1920-1080-240 right=1920x1080+2560+180"
+    ) == CommandResult { stdout: lines }
+  })
+}
+
+test "the panes gather on the laptop when the other monitors are unplugged" with scenarios {
+  with_tool(() => {
+    lines = """
+      files laptop 0 0 220 876
+      editor laptop 228 0 724 651
+      terminal laptop 228 659 724 217
+      call laptop 960 0 480 876
+      chat laptop 228 0 724 651 tab editor
+      status laptop 0 876 1440 24
+
+      """
+    expect run_command("place desk laptop=1440x900+0+0") == CommandResult { stdout: lines }
+  })
+}
+
+test "a pane falls back on its second monitor, and a tab has its host's figures" with scenarios {
+  with_tool(() => {
+    lines = """
+      files laptop 0 500 286 876
+      editor laptop 294 500 1146 876
+      terminal right 80 0 792 500
+      call right 880 0 480 500
+      chat right 880 0 480 500 tab call
+      status laptop 0 1376 1440 24
+
+      """
+    expect run_command("place desk laptop=1440x900+0+500 right=1280x500+80+0")
+      == CommandResult { stdout: lines }
+  })
+}
+
+test "a dropped monitor's pane can make another monitor fit" with scenarios {
+  with_tool(() => {
+    layout = `
+      row gap=10 {
+        pane editor min-width=600
+        pane mail min-width=900 priority=1 monitor=DP-1
+        pane chat min-width=700 min-height=300 priority=2 monitor=DP-2,DP-1
+      }
+      `
+    lines = """
+      editor eDP-1 0 0 1440 900
+      mail DP-1 1440 0 800 600 tab chat
+      chat DP-1 1440 0 800 600
+
+      """
+    command = "place - eDP-1=1440x900+0+0 DP-1=800x600+1440+0 DP-2=640x480+2240+0"
+    expect run_command(command, input: layout) == CommandResult {
+      stdout: lines,
+      stderr: "panes: warning: DP-2 (640x480) is too small for its panes, which need 700x300\n",
+    }
+  })
+}
+
+test "a window's position can be past the largest number that's given" with scenarios {
+  with_tool(() => {
+    most = "2147483647"
+    expect run_command(
+      "place - m={most}x{most}+{most}-{most}",
+      input: `row { pane a pane b width=1 }`,
+    ).stdout == "a m {most} -{most} 2147483646 {most}\nb m 4294967293 -{most} 1 {most}\n"
+  })
+}
+
+test "place needs a desk" with scenarios {
+  with_tool(() => {
+    result = run_command(each("place notes", "place notes 800x600", "place notes a=800x600"))
+    expect (result.exit_code, result.stdout) == (2, "")
   })
 }

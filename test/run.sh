@@ -35,6 +35,9 @@ if [ -c /dev/full ]; then
   expect_exit 3 to_full_disk "$PROGRAM" table in
   expect_text err 'the output is incomplete'
   expect_exit 3 to_full_disk "$PROGRAM" draw in 800x600
+  for command in table draw place; do
+    expect_exit 3 to_full_disk "$PROGRAM" $command in main=800x600+0+0
+  done
 fi
 
 # A warning that can't be written changes neither the output nor the exit code.
