@@ -1,7 +1,10 @@
 // These tests run the real main on a simulated machine.
 import random
 import server/scenarios { CommandResult, run_command, start_command }
-import ./model { Spread, expected_warnings, random_layout }
+import ./model {
+  Display, Spread, expected_places, expected_warnings, random_desk, random_desk_layout,
+  random_layout,
+}
 
 const notes: Str = embed "../examples/notes.layout"
 const notes_table: Str = embed "../test/notes.table"
@@ -281,7 +284,7 @@ test "a lone CR counts as one line in a message, and so does CR LF" with scenari
 // A random layout's lines, with comments and empty lines among them.
 fn commented_lines(seed: u32) -> List<Text> {
   var rng = random.new(seed), lines = List<Text>()
-  for line in random_layout(seed).lines() {
+  for line in random_desk_layout(seed).lines() {
     lines.push(if rng.chance(0.3) { "{line} # pane ghost" } else { "{line}" })
     while rng.chance(0.3) {
       lines.push(if rng.chance(0.5) { "" } else { "#" })
@@ -311,7 +314,7 @@ test "line ends change nothing that's printed, for a sound, cut or misspelled la
     sound = commented_lines(seed)
     cut = copy sound[..Int(position) % sound.size]
     for lines in [sound, cut, cut + ["  pain x"]] {
-      for command in ["table -", "draw - 3000x900 1x1"] {
+      for command in ["table -", "draw - 3000x900 1x1", "place - a=3000x900+0+0 b=20x20-20+0"] {
         expected = run_command(command, input: lines.map(line => "{line}\n").join(""))
         files = ["\r\n", "\r"].map(end => lines.map(line => "{line}{end}").join(""))
         for file in files + [with_mixed_ends(lines, seed)] {
@@ -506,5 +509,101 @@ test "place needs a desk" with scenarios {
   with_tool(() => {
     result = run_command(each("place notes", "place notes 800x600", "place notes a=800x600"))
     expect (result.exit_code, result.stdout) == (2, "")
+  })
+}
+
+fn arguments(monitors: [Display]) -> Text {
+  words = monitors.map(each => "{each.name}={each.width}x{each.height}+{each.x}+{each.y}")
+  words.join(" ").replace("+-", "-")
+}
+
+test "place prints what the model does, on random desks" (seed: u32) with scenarios {
+  with_tool(() => {
+    (layout, monitors) = (random_desk_layout(seed), random_desk(seed))
+    root = parser.parse(layout)
+    (lines, errors) = expected_places(root, monitors)
+    first = expected_warnings(root).map(warning => "panes: warning: {warning}\n").join("")
+    expect run_command("place - {arguments(monitors)}", input: layout) == CommandResult {
+      exit_code: if lines == "" { 1 } else { 0 },
+      stdout: lines,
+      stderr: first + errors,
+    }
+  })
+}
+
+test "a desk of one monitor gives what the layout does without monitor=" (seed: u32)
+    with scenarios {
+  with_tool(() => {
+    (layout, plain, only) = (random_desk_layout(seed), random_layout(seed), random_desk(seed)[0])
+    (size, table) = ("{only.name}={only.width}x{only.height}", run_command("table -", input: plain))
+    drawn = run_command("draw - {size}", input: plain)
+    expect run_command("draw - {size}", input: layout) == drawn
+    expect run_command("draw - {arguments([only])}", input: layout) == drawn
+    expect run_command("table -", input: layout) == table
+    stdout = if drawn.exit_code == 0 { "{drawn.stdout.lines()[0]}\n{table.stdout}" } else { "" }
+    expect run_command("table - {arguments([only])}", input: layout)
+      == CommandResult { ..drawn, stdout }
+  })
+}
+
+// What's printed for each monitor, starting with its heading.
+fn sections(text: Str, monitors: [Display]) -> List<Text> {
+  starts = monitors.map(each => text.find_bytes(each.title()) else panic("it has no heading"))
+  List.filled_by(starts.size, index => {
+    end = if index + 1 < starts.size { starts[index + 1] - 1 } else { text.size }
+    "{text[starts[index]..end]}"
+  })
+}
+
+// The lines that `place` should have for these windows and tabs.
+fn moved_lines(monitor: Display, edges: Map<Text, List<Int>>, tabs: [(Text, Text)]) -> List<Text> {
+  figures = Map.of(edges.keys(), pane => {
+    [left, right, top, bottom] = edges[pane] else panic("it has four edges")
+    corner = "{monitor.x + left} {monitor.y + top}"
+    (copy pane, "{monitor.name} {corner} {right - left} {bottom - top}")
+  })
+
+  figures.map((pane, text) => "{pane} {text}")
+    + tabs.map(((pane, host)) => "{pane} {figures[host]} tab {host}")
+}
+
+test "place gives the windows of the printed tables and drawings, moved" (seed: u32)
+    with scenarios {
+  with_tool(() => {
+    (layout, monitors) = (random_desk_layout(seed), random_desk(seed))
+    placed = run_command("place - {arguments(monitors)}", input: layout)
+    tabled = run_command("table - {arguments(monitors)}", input: layout)
+    drawn = run_command("draw - {arguments(monitors)}", input: layout)
+    if placed.exit_code != 0 {
+      expect tabled == placed and drawn == placed
+      return
+    }
+
+    expect tabled.stderr == placed.stderr and drawn.stderr == placed.stderr
+    (tables, drawings) = (sections(tabled.stdout, monitors), sections(drawn.stdout, monitors))
+    for index, each in monitors {
+      (table, picture) = (tables[index], drawings[index])
+      lines = placed.stdout.lines()
+        .filter(line => line.words().get(1) == each.name)
+        .map(line => "{line}")
+        .sorted()
+      if lines.is_empty() {
+        expect table == "{each.title()} has no panes\n" and picture == table
+        continue
+      }
+
+      regions = report.read_regions(table)
+      at = regions.find_where(
+        region => region.widths.has(each.width) and region.heights.has(each.height)
+      ) else panic("it's in the table")
+      expect [table, picture].all(
+        text => text.starts_with("{each.title()} is in region {at + 1}\n")
+      )
+      edges = report.look_up(regions, each.width, each.height) else panic("it's in the table")
+      expect moved_lines(each, edges, regions[at].tabs).sorted() == lines
+      expect moved_lines(each, report.read_drawn_edges(picture), report.read_drawn_tabs(picture))
+          .sorted()
+        == lines
+    }
   })
 }

@@ -66,6 +66,65 @@ pub fn expected_home(root: Node, name: Str, monitors: [Text]) -> Text {
   wishes.first_where(wish => monitors.has(wish)) else monitors[0]
 }
 
+pub data Display { name: Text, width: Int, height: Int, x: Int, y: Int }
+
+pub fn Display.title(self) -> Text { "{@name} ({@width}x{@height})" }
+
+// One to four monitors, in any order, whose sizes are close to a random layout's needs.
+pub fn random_desk(seed: u32) -> List<Display> {
+  var rng = random.new(seed +% 2), desk = List<Display>(), x = -rng.below(99)
+  for name in ["a", "b", "c", "d"].first_items(1 + rng.below(4)) {
+    (width, height) = (4 + rng.below(40), 4 + rng.below(40))
+    desk.push(Display { name, width, height, x, y: rng.below(99) - 50 })
+    x += width + rng.below(2)
+  }
+
+  rng.shuffle(edit desk)
+  desk
+}
+
+// What `place` prints on standard output, and on standard error after the layout's warnings.
+pub fn expected_places(root: Node, desk: [Display]) -> (Text, Text) {
+  small = desk.filter(each => {
+    model = share_model(root, desk, each)
+    not model.visible_panes(root).is_empty() and model.fitted(root, each.width, each.height) is none
+  })
+
+  last = small.last() else return (place_lines(root, desk), "")
+  need = share_model(root, desk, last).smallest_screen(root)
+  if last == desk[0] {
+    return ("", "panes: the layout needs {need}, and doesn't fit {last.title()}\n")
+  }
+
+  (lines, errors) = expected_places(root, desk.filter(each => each != last))
+  (lines, "panes: warning: {last.title()} is too small for its panes, which need {need}\n{errors}")
+}
+
+// The other monitors' panes are hidden from the start.
+fn share_model(root: Node, desk: [Display], monitor: Display) -> Model {
+  names = desk.map(each => each.name)
+  panes = Model { hidden: Set() }.visible_panes(root).map(pane => pane.0)
+  Model { hidden: Set.of(panes.filter(pane => expected_home(root, pane, names) != monitor.name)) }
+}
+
+fn place_lines(root: Node, desk: [Display]) -> Text {
+  lines = Model { hidden: Set() }.visible_panes(root).map(((pane, _)) => {
+    home = expected_home(root, pane, desk.map(each => each.name))
+    monitor = desk.first_where(each => each.name == home) else panic("it's on the desk")
+    share = share_model(root, desk, monitor)
+    model = share.fitted(root, monitor.width, monitor.height) else panic("it fits")
+    (width, height) = share.largest_in_region(root, monitor.width, monitor.height)
+    is_tab = model.hidden.has(pane)
+    host = if is_tab { model.host(root, pane, model.edges(root, width, height)) } else { copy pane }
+    [left, right, top, bottom] =
+      model.edges(root, monitor.width, monitor.height)[host] else panic("it has four edges")
+    figures = "{monitor.x + left} {monitor.y + top} {right - left} {bottom - top}"
+    "{pane} {home} {figures}{if is_tab { " tab {host}" } else { "" }}\n"
+  })
+
+  lines.join("")
+}
+
 // Each visible pane's name, and its left, right, top and bottom edges. None if the screen is too
 // small.
 pub fn expected_windows(root: Node, width: Int, height: Int) -> Map<Text, List<Int>>? {
@@ -139,15 +198,39 @@ fn outward_from(node: Node, name: Str) -> List<Node> {
 }
 
 fn collapsed_to_fit(root: Node, width: Int, height: Int) -> Model? {
-  var model = Model { hidden: Set() }
-  while model.least(root, :horizontal) > width or model.least(root, :vertical) > height {
-    visible = model.visible_panes(root)
-    lowest = try visible.filter_map(pane => pane.1).min()
-    if visible.size == 1 { return none }
-    model.hidden.add((try visible.last_where(pane => pane.1 == lowest)).0)
-  }
+  Model { hidden: Set() }.fitted(root, width, height)
+}
 
-  model
+fn Model.fitted(self, root: Node, width: Int, height: Int) -> Model? {
+  @stages(root).first_where(model => model.fits(root, width, height))
+}
+
+fn Model.fits(self, root: Node, width: Int, height: Int) -> Bool {
+  @least(root, :horizontal) <= width and @least(root, :vertical) <= height
+}
+
+// This model, and then each with one more pane collapsed.
+fn Model.stages(self, root: Node) -> List<Model> {
+  visible = @visible_panes(root)
+  lowest = visible.filter_map(pane => pane.1).min() else return [self]
+  if visible.size == 1 { return [self] }
+  var next = copy self
+  next.hidden.add((visible.last_where(pane => pane.1 == lowest) else panic("one has it")).0)
+  [self] + next.stages(root)
+}
+
+fn Model.smallest_screen(self, root: Node) -> Text {
+  last = @stages(root).last() else panic("there's a stage")
+  "{last.least(root, :horizontal)}x{last.least(root, :vertical)}"
+}
+
+// A region ends just short of the width that the stage before it needs, or else of its height.
+fn Model.largest_in_region(self, root: Node, width: Int, height: Int) -> (Int, Int) {
+  most = 2_147_483_647
+  before =
+    @stages(root).last_where(model => not model.fits(root, width, height)) else return (most, most)
+  need = before.least(root, :horizontal)
+  if width < need { (need - 1, most) } else { (most, before.least(root, :vertical) - 1) }
 }
 
 pub data Fraction { top: Int, bottom: Int }

@@ -8,9 +8,14 @@ import ./model {
 import ./parser { parse }
 import ./regions { Screen }
 
-data PrintedRange { dimension: Text, sizes: Interval, notes: List<Text>, rows: List<List<Text>> }
+pub data PrintedRange {
+  dimension: Text,
+  sizes: Interval,
+  notes: List<Text>,
+  rows: List<List<Text>>,
+}
 
-data PrintedRegion {
+pub data PrintedRegion {
   widths: Interval,
   heights: Interval,
   tabs: List<(Text, Text)>,  // Each collapsed pane's name, and its host's.
@@ -33,8 +38,9 @@ fn table_text(root: Node) -> Text {
   text
 }
 
-fn read_table(root: Node) -> List<PrintedRegion> {
-  text = table_text(root)
+fn read_table(root: Node) -> List<PrintedRegion> { read_regions(table_text(root)) }
+
+pub fn read_regions(text: Str) -> List<PrintedRegion> {
   sections = text.split_text("\nRegion ").list()
   overview_rows = sections[0].lines().last_items(sections.size - 1).map(line => cells(line))
   List.filled_by(overview_rows.size, index => {
@@ -63,7 +69,7 @@ fn read_tabs(text: Str) -> List<(Text, Text)> {
 }
 
 // The tabs that a drawing lists, as its panes' names and their hosts'.
-fn read_drawn_tabs(text: Str) -> List<(Text, Text)> {
+pub fn read_drawn_tabs(text: Str) -> List<(Text, Text)> {
   text.lines().flat_map(line => {
     (start, some(remarks)) = line.cut_text("  tabs: ") else return List<(Text, Text)>()
     remarks.cut(';').0.split_text(", ").map(name => ("{name}", "{start.cut(' ').0}"))
@@ -71,7 +77,7 @@ fn read_drawn_tabs(text: Str) -> List<(Text, Text)> {
 }
 
 // The rectangles that a drawing lists, as each pane's left, right, top and bottom edges.
-fn read_drawn_edges(text: Str) -> Map<Text, List<Int>> {
+pub fn read_drawn_edges(text: Str) -> Map<Text, List<Int>> {
   rows = (text.cut_text("  width  ").1 else panic("no listing")).lines()
   Map.of(rows[1..], row => {
     [name, x, y, width, height, ..] = cells(row) else panic("not a window: {row}")
@@ -102,7 +108,7 @@ fn big_number(text: Str, if_left_out: Int) -> Integer {
   Integer.parse_decimal(text) else panic("not a number: {text}")
 }
 
-fn look_up(table: [PrintedRegion], width: Int, height: Int) -> Map<Text, List<Int>>? {
+pub fn look_up(table: [PrintedRegion], width: Int, height: Int) -> Map<Text, List<Int>>? {
   regions = table.filter(region => region.widths.has(width) and region.heights.has(height))
   expect regions.size <= 1
   region = try regions.first()
