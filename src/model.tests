@@ -70,16 +70,18 @@ pub data Display { name: Text, width: Int, height: Int, x: Int, y: Int }
 
 pub fn Display.title(self) -> Text { "{@name} ({@width}x{@height})" }
 
-// One to four monitors, in any order, whose sizes are close to a random layout's needs.
+// One to four monitors, whose sizes are close to a random layout's needs. Those after the first are
+// often tiny, so that several may be dropped.
 pub fn random_desk(seed: u32) -> List<Display> {
   var rng = random.new(seed +% 2), desk = List<Display>(), x = -rng.below(99)
   for name in ["a", "b", "c", "d"].first_items(1 + rng.below(4)) {
-    (width, height) = (4 + rng.below(40), 4 + rng.below(40))
+    most = if name != "a" and rng.chance(0.5) { 8 } else { 50 }
+    (width, height) = (2 + rng.below(most), 2 + rng.below(most))
     desk.push(Display { name, width, height, x, y: rng.below(99) - 50 })
     x += width + rng.below(2)
   }
 
-  rng.shuffle(edit desk)
+  rng.shuffle(edit desk[1..])
   desk
 }
 

@@ -60,3 +60,27 @@ awk 'BEGIN {
 "$PROGRAM" draw overruled 1440x900 2560x1440 > drawn 2> warnings
 test "$(wc -l < warnings)" -eq 398
 tail -n 1 warnings | grep -q 'the 199th row on line 1 needs a height of 2, over its maximum of 1$'
+
+# A desk of 500 monitors, where each pane asks for its own and then the next. Every other monitor is
+# too small, so 250 are dropped, and their neighbors have two panes each.
+awk 'BEGIN {
+  print "row {"
+  for (i = 0; i < 500; i++) printf "pane p%d min-width=50 monitor=m%d,m%d\n", i, i, i + 1
+  print "}"
+}' > scattered
+
+desk=$(awk 'BEGIN { for (i = 0; i < 500; i++) printf "m%d=%dx9+0+%d\n", i, i % 2 ? 100 : 49, 9 * i }')
+"$PROGRAM" place scattered main=1x1-1+0 $desk > placed 2> warnings
+test "$(grep -c 'is too small for its panes, which need 50x1$' warnings)" = 250
+awk 'BEGIN {
+  for (i = 0; i < 500; i++) { m = i + 1 - i % 2; print "p" i, "m" m, 50 * (i % 2), 9 * m, 50, 9 }
+}' | cmp - placed
+for command in table draw; do
+  "$PROGRAM" $command scattered main=1x1-1+0 $desk > printed 2> warnings
+  test "$(grep -c ' has no panes$' printed)" = 251
+done
+
+# The deepest nesting, with the outermost group's list deciding for the innermost pane.
+sed '1s/^column/column monitor=far/' deep > asking
+"$PROGRAM" place asking main=1x1+0+0 far=2147483647x2147483647-2147483647+2147483647 > placed
+test "$(grep -c '^p[0-9]* far ' placed)" = 200
