@@ -130,7 +130,7 @@ fn Arrangement.next(self) -> Arrangement? {
   Arrangement { root, collapsed: copy @collapsed + [pane] }
 }
 
-spec fn remaining_panes(node: Node?) -> [Pane] {
+pub spec fn remaining_panes(node: Node?) -> [Pane] {
   if node is some(rest) { panes_of(rest) } else { [] }
 }
 

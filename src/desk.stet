@@ -3,7 +3,7 @@ import ./layout { max_pixels }
 import ./monitor { Monitor }
 import ./parser { word_bytes }
 import ./regions { Screen }
-import ./windows { Rectangle }
+import ./windows { Frame, Rectangle }
 
 const signs = ascii_set("+-")
 
@@ -22,6 +22,24 @@ pub fn DeskMonitor.on_desk(self, area: Rectangle) -> Rectangle {
   }
 }
 
+// The pixels of the desk that this monitor has.
+pub spec fn DeskMonitor.frame(self) -> Frame {
+  Frame { left: @x, top: @y, right: @x + @screen.width, bottom: @y + @screen.height }
+}
+
+spec fn are_apart(a: Frame, b: Frame) -> Bool {
+  a.right <= b.left or b.right <= a.left or a.bottom <= b.top or b.bottom <= a.top
+}
+
+// No two of them overlap, or have the same name.
+pub spec fn are_separate(monitors: [DeskMonitor]) -> Bool {
+  every j in 0..monitors.size {
+    every i in 0..j {
+      monitors[i].name != monitors[j].name and are_apart(monitors[i].frame(), monitors[j].frame())
+    }
+  }
+}
+
 fn DeskMonitor.overlaps(self, other: DeskMonitor) -> Bool {
   @x < other.x + other.screen.width
     and other.x < @x + @screen.width
@@ -31,6 +49,7 @@ fn DeskMonitor.overlaps(self, other: DeskMonitor) -> Bool {
 
 // The first monitor is the main one.
 pub type Desk { pub readonly monitors: List<DeskMonitor> } where monitors.size > 0
+  claim are_separate(@monitors)
 
 pub type DeskError { pub readonly message: Text }
 

@@ -1,19 +1,80 @@
 // Decides which monitor each pane goes to, and cuts a monitor's share out of the layout.
-import ./layout { Group, Node }
+part proofs/homes
+
+import ./collapse { remainder, remaining_panes }
+import ./layout { Group, Node, Pane, panes_of }
 
 // The names of the monitors that panes can go to.
 pub data Plugged { main: Text, names: Set<Text> }
 
-// The layout less the other monitors' panes. Returns none if no pane goes to this one.
-pub fn Plugged.share(self, root: Node, monitor: Str) -> Node? { @share_in(root, monitor, @main) }
+pub spec data Home { pane: Pane, monitor: Text }
 
-// `outer` is where the groups around this node send their panes.
+// The first monitor in the node's own list that's plugged in, or else `outer`, which is where the
+// groups around it send their panes.
+spec fn Plugged.home_of(self, node: Node, outer: Text) -> Text {
+  best = node.monitors.find_where(name => @names.has(name)) else return outer
+  node.monitors[best]
+}
+
+// Where each of a node's panes goes, in the order of the file.
+pub spec fn Plugged.homes(self, node: Node, outer: Text) -> [Home] {
+  claim every home in result { home.monitor == outer or @names.has(home.monitor) }
+
+  monitor = @home_of(node, outer)
+  match node.content {
+    :pane(pane) => [Home { pane, monitor }]
+    :group(group) => group.children.flat_map(child => @homes(child, monitor))
+  }
+}
+
+pub spec fn panes_on(homes: [Home], monitor: Str) -> [Pane] {
+  homes.filter(home => home.monitor == monitor).map(home => home.pane)
+}
+
+// Of the panes in `homes`, `gone` has just those that go to other monitors.
+pub spec fn are_the_others(gone: [Pane], homes: [Home], monitor: Str) -> Bool {
+  every home in homes {
+    (any pane in gone { pane.name == home.pane.name }) == (home.monitor != monitor)
+  }
+}
+
+// The layout less the other monitors' panes. Returns none if no pane goes to this one.
+pub fn Plugged.share(self, root: Node, monitor: Str) -> Node? {
+  claim remaining_panes(result) == panes_on(@homes(root, @main), monitor)
+
+  // They're taken out just as collapsing would take them out.
+  claim every gone: [Pane] {
+    if are_the_others(gone, @homes(root, @main), monitor) { result == remainder(root, gone) }
+  }
+
+  @share_in(root, monitor, @main)
+}
+
 fn Plugged.share_in(self, node: Node, monitor: Str, outer: Str) -> Node? {
+  claim remaining_panes(result) == panes_on(@homes(node, outer), monitor)
+  claim every gone: [Pane] {
+    if are_the_others(gone, @homes(node, outer), monitor) { result == remainder(node, gone) }
+  }
+
   home = @choice(node, outer)
   match node.content {
     :pane(_) => if home == monitor { node } else { none }
     :group(group) => {
-      children = group.children.filter_map(child => @share_in(child, monitor, home))
+      var children = List<Node>()
+      for index, child in group.children {
+        spec done = group.children[..index]
+
+        invariant children.flat_map(each => panes_of(each))
+          == panes_on(done.flat_map(each => @homes(each, home)), monitor)
+        invariant every gone: [Pane] {
+          if are_the_others(gone, @homes(node, outer), monitor) {
+            children == done.filter_map(each => remainder(each, gone))
+          }
+        }
+
+        if @share_in(child, monitor, home) is some(rest) { children.push(rest) }
+      }
+
       if children.is_empty() { return none }
       Node { ..copy node, content: :group(Group { ..group, children }) }
     }
@@ -21,5 +82,7 @@ fn Plugged.share_in(self, node: Node, monitor: Str, outer: Str) -> Node? {
 }
 
 fn Plugged.choice(self, node: Node, outer: Str) -> Str {
+  claim result == @home_of(node, outer)
+
   node.monitors.first_where(name => @names.has(name)) else outer
 }
