@@ -1,7 +1,7 @@
 // Decides which monitor each pane goes to, and cuts a monitor's share out of the layout.
 part proofs/homes
 
-import ./collapse { remainder, remaining_panes }
+import ./collapse { nothing_gone, remainder, remaining_panes }
 import ./layout { Group, Node, Pane, panes_of }
 
 // The names of the monitors that panes can go to.
@@ -45,6 +45,11 @@ pub fn Plugged.share(self, root: Node, monitor: Str) -> Node? {
   // They're taken out just as collapsing would take them out.
   claim every gone: [Pane] {
     if are_the_others(gone, @homes(root, @main), monitor) { result == remainder(root, gone) }
+  }
+
+  claim if every home in @homes(root, @main) { home.monitor == monitor } { result == root } by {
+    prove are_the_others([], @homes(root, @main), monitor)
+    nothing_gone(root)
   }
 
   @share_in(root, monitor, @main)

@@ -176,6 +176,10 @@ fn Plan.largest_windows(self, region: Region) -> List<Window> {
 // What one screen shows, and the position of its region in the table.
 pub data Desktop { screen: Screen, region: Size, windows: List<Window>, tabs: List<Tab> }
 
+pub spec fn Desktop.has(self, name: Text) -> Bool {
+  (any window in @windows { window.name == name }) or any tab in @tabs { tab.pane.name == name }
+}
+
 pub spec fn Desktop.shows(self, arrangement: Arrangement) -> Bool {
   @tabs.map(tab => tab.pane) == arrangement.collapsed
     and (every tab in @tabs { shows(arrangement.root, tab.host) })

@@ -1,12 +1,18 @@
 // Spreads a layout over a desk, without the monitors that are too small for their panes.
-import ./desk { Desk, DeskMonitor }
-import ./homes { Plugged }
-import ./layout { Node }
+part proofs/spreading
+
+import ./collapse { Arrangement, remaining_panes, shows }
+import ./desk { Desk, DeskMonitor, are_separate }
+import ./homes { Home, Plugged, each_pane_has_a_home, panes_on }
+import ./layout { Limits, Node, Pane, declares, panes_of }
 import ./plan { Desktop, Plan }
 import ./regions { Screen }
+import ./windows { Frame, are_tidy }
 
 // A monitor that's too small, and the smallest screen that its share would fit on.
 pub data Misfit { monitor: DeskMonitor, need: Screen }
+
+spec fn Misfit.is_true(self) -> Bool { not @monitor.screen.holds(@need) }
 
 // A share's table, and what that gives for its monitor, measured from the monitor's own corner.
 pub data Solution { plan: Plan, desktop: Desktop }
@@ -14,8 +20,35 @@ pub data Solution { plan: Plan, desktop: Desktop }
 // There's no solution for a monitor that's empty or dropped.
 pub data Share { monitor: DeskMonitor, solution: Solution? }
 
+// The pane is on this monitor, as a window or as a tab.
+pub spec fn Share.has(self, name: Text) -> Bool {
+  @solution is some(solution) and solution.desktop.has(name)
+}
+
+spec fn Share.has_just(self, panes: [Pane]) -> Bool {
+  every name: Text {
+    @has(name) == any pane in panes { pane.name == name }
+  }
+}
+
+// Its windows are on the monitor and don't overlap, and each tab's host is one of them.
+pub spec fn Share.is_tidy(self) -> Bool {
+  solution = @solution else return true
+  (screen, desktop) = (@monitor.screen, solution.desktop)
+  are_tidy(desktop.windows, Frame { left: 0, top: 0, right: screen.width, bottom: screen.height })
+    and every tab in desktop.tabs {
+      any window in desktop.windows { window.name == tab.host }
+    }
+}
+
+pub spec fn are_sound(all: [Share]) -> Bool {
+  are_separate(all.map(share => share.monitor)) and every share in all { share.is_tidy() }
+}
+
 // The monitors to treat as unplugged, in the order in which they're dropped.
 pub fn too_small(root: Node, desk: Desk) -> List<Misfit> {
+  claim every each in result { each.is_true() and desk.monitors[1..].has(each.monitor) }
+
   var dropped = List<Misfit>()
 
   // Each is looked at afresh. One that gains a pane may stop fitting, or it may start to, since the
@@ -26,6 +59,13 @@ pub fn too_small(root: Node, desk: Desk) -> List<Misfit> {
 }
 
 fn plugged_in(desk: Desk, dropped: [Misfit]) -> Plugged {
+  claim result.main == desk.monitors[0].name
+  claim every name: Text {
+    result.names.has(name)
+      == ((any monitor in desk.monitors { monitor.name == name })
+        and every misfit in dropped { misfit.monitor.name != name })
+  }
+
   var names = Set.of(desk.monitors.map(monitor => monitor.name))
   for misfit in dropped { names.swap_remove(misfit.monitor.name) }
   Plugged { main: desk.monitors[0].name, names }
@@ -33,6 +73,8 @@ fn plugged_in(desk: Desk, dropped: [Misfit]) -> Plugged {
 
 // This leaves out the main monitor, which is never dropped.
 fn last_misfit(root: Node, desk: Desk, plugged: Plugged) -> Misfit? {
+  claim if result is some(misfit) { misfit.is_true() and desk.monitors[1..].has(misfit.monitor) }
+
   for monitor in reverse desk.monitors[1..] {
     if not plugged.names.has(monitor.name) { continue }
     share = plugged.share(root, monitor.name) else continue
@@ -48,14 +90,69 @@ fn last_misfit(root: Node, desk: Desk, plugged: Plugged) -> Misfit? {
 // Each monitor's share, in the desk's order. If `dropped` is what `too_small` returned, only the
 // main monitor can fail.
 pub fn shares(root: Node, desk: Desk, dropped: [Misfit]) -> List<Share> fails Misfit {
+  proved require panes_of(root).all_distinct(pane => pane.name)
+  claim if succeeds {
+    result.map(share => share.monitor) == desk.monitors and are_sound(result)
+  }
+
+  // Each pane is on just the monitor that it goes to, and so on exactly one.
+  claim if succeeds {
+    every home in plugged_in(desk, dropped).homes(root, desk.monitors[0].name) {
+      every share in result {
+        share.has(home.pane.name) == (share.monitor.name == home.monitor)
+      }
+    }
+  }
+
+  claim if succeeds {
+    every pane in panes_of(root) { result.count(share => share.has(pane.name)) == 1 }
+  }
+
+  // Each share is solved as if it were a whole layout.
+  claim if succeeds {
+    every share in result {
+      share == solve(share.monitor, plugged_in(desk, dropped).share(root, share.monitor.name))
+    }
+  }
+
+  // A single monitor gets the whole layout, whatever its panes ask for.
+  claim if succeeds and desk.monitors.size == 1 { result[0] == solve(desk.monitors[0], root) }
+
   plugged = plugged_in(desk, dropped)
-  desk.monitors.map(monitor => solve(monitor, plugged.share(root, monitor.name)))
+  all = desk.monitors.map(monitor => solve(monitor, plugged.share(root, monitor.name)))
+  spec homes = plugged.homes(root, plugged.main)
+  proof each_pane_has_a_home(plugged, root, plugged.main)
+  prove every share in all { share.has_just(panes_on(homes, share.monitor.name)) }
+  prove every home in homes {
+    any share in all { share.monitor.name == home.monitor }
+  }
+
+  proof each_is_at_home(all, homes, panes_of(root))
+  prove if desk.monitors.size == 1 { plugged.share(root, desk.monitors[0].name) == root }
+  all
 }
 
 fn solve(monitor: DeskMonitor, share: Node?) -> Share fails Misfit {
+  claim if succeeds { result.monitor == monitor and result.is_tidy() }
+  claim if succeeds { result.has_just(remaining_panes(share)) }
+  claim if share is some(root) {
+    whole = plan.compile(root)
+    match whole.desktop(monitor.screen) {
+      some(desktop) => succeeds and result.solution == Solution { plan: whole, desktop }
+      none => fails
+    }
+  } else {
+    succeeds and result.solution is none
+  }
+
   root = share else return Share { monitor, solution: none }
   compiled = plan.compile(root)
   desktop = compiled.desktop(monitor.screen)
     else fail Misfit { monitor, need: compiled.smallest_screen() }
+  proof has_just_its_panes(
+    desktop,
+    compiled.arrangements[compiled.regions[desktop.region].arrangement],
+    root,
+  )
   Share { monitor, solution: Solution { plan: compiled, desktop } }
 }

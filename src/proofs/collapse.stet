@@ -1,7 +1,7 @@
 // Lemmas for the proof that collapsing leaves the rest of a layout as it was declared.
 part of collapse
 
-proof fn nothing_gone(node: Node) {
+pub proof fn nothing_gone(node: Node) {
   claim remainder(node, []) == node
 
   if node.content is :group(group) {

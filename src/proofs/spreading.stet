@@ -1,0 +1,71 @@
+// Lemmas for the proof that each pane is on exactly one monitor.
+part of spreading
+
+proof fn has_just_its_panes(desktop: Desktop, arrangement: Arrangement, root: Node) {
+  require desktop.shows(arrangement), arrangement.keeps_panes_of(root)
+  require collapse.keeps_limits(arrangement.root, root)
+  require every tab in desktop.tabs { declares(root, tab.pane.name, tab.width, tab.height) }
+  claim every name: Text { desktop.has(name) == shows(root, name) }
+  claim every tab in desktop.tabs {
+    any window in desktop.windows { window.name == tab.host }
+  }
+
+  prove every tab in desktop.tabs { shows(root, tab.pane.name) } by {
+    declared_is_shown(root, tab.pane.name, tab.width, tab.height)
+  }
+
+  prove every window in desktop.windows { shows(root, window.name) } by {
+    declared_is_shown(root, window.name, window.width, window.height)
+  }
+}
+
+proof fn declared_is_shown(node: Node, name: Text, width: Limits, height: Limits) {
+  claim if declares(node, name, width, height) { shows(node, name) }
+
+  if node.content is :group(group) {
+    prove every child in group.children {
+      if declares(child, name, width, height) { shows(child, name) }
+    } by {
+      declared_is_shown(child, name, width, height)
+    }
+  }
+}
+
+proof fn each_is_at_home(all: [Share], homes: [Home], panes: [Pane]) {
+  require are_separate(all.map(share => share.monitor))
+  require homes.map(home => home.pane) == panes, panes.all_distinct(pane => pane.name)
+  require every share in all { share.has_just(panes_on(homes, share.monitor.name)) }
+  require every home in homes {
+    any share in all { share.monitor.name == home.monitor }
+  }
+
+  claim every home in homes {
+    every share in all {
+      share.has(home.pane.name) == (share.monitor.name == home.monitor)
+    }
+  }
+
+  claim every pane in panes { all.count(share => share.has(pane.name)) == 1 }
+
+  prove homes.all_distinct(home => home.pane.name)
+  prove every home in homes {
+    every share in all {
+      share.has(home.pane.name) == (share.monitor.name == home.monitor)
+    }
+  }
+
+  prove all.all_distinct(share => share.monitor.name)
+  prove every index, pane in panes { all.count(share => share.has(pane.name)) == 1 } by {
+    prove pane == homes[index].pane
+    just_one_has(all, pane.name, homes[index].monitor)
+  }
+}
+
+proof fn just_one_has(all: [Share], pane: Text, monitor: Text) {
+  require all.all_distinct(share => share.monitor.name)
+  require every share in all { share.has(pane) == (share.monitor.name == monitor) }
+  claim all.count(share => share.has(pane))
+    == if any share in all { share.monitor.name == monitor } { 1 } else { 0 }
+
+  if all.size > 0 { just_one_has(all[..all.size - 1], pane, monitor) }
+}
