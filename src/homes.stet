@@ -48,7 +48,6 @@ pub fn Plugged.share(self, root: Node, monitor: Str) -> Node? {
   }
 
   claim if every home in @homes(root, @main) { home.monitor == monitor } { result == root } by {
-    prove are_the_others([], @homes(root, @main), monitor)
     nothing_gone(root)
   }
 

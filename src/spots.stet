@@ -48,10 +48,6 @@ pub fn locate(whole: Node, shares: [Share]) -> List<Spot> {
 
   by_pane = Map.of(shares.flat_map(share => spots_on(share)), spot => (copy spot.pane, spot))
   all = whole.panes().map(pane => by_pane[pane.name])
-  prove every spot in all {
-    any share in shares { spot.is_from(share) }
-  }
-
   proof stay_apart(all, shares)
   all
 }

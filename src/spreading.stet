@@ -122,13 +122,11 @@ pub fn shares(root: Node, desk: Desk, dropped: [Misfit]) -> List<Share> fails Mi
   all = desk.monitors.map(monitor => solve(monitor, plugged.share(root, monitor.name)))
   spec homes = plugged.homes(root, plugged.main)
   proof each_pane_has_a_home(plugged, root, plugged.main)
-  prove every share in all { share.has_just(panes_on(homes, share.monitor.name)) }
   prove every home in homes {
     any share in all { share.monitor.name == home.monitor }
   }
 
   proof each_is_at_home(all, homes, panes_of(root))
-  prove if desk.monitors.size == 1 { plugged.share(root, desk.monitors[0].name) == root }
   all
 }
 

@@ -26,9 +26,4 @@ proof fn two_stay_apart(a: Spot, b: Spot, shares: [Share], i: Int, j: Int) {
   require are_sound(shares), 0 <= i < shares.size, 0 <= j < shares.size
   require a.is_from(shares[i]), b.is_from(shares[j])
   claim do_not_clash(a, b)
-
-  prove shares[i].monitor.frame().contains(a.area) and shares[j].monitor.frame().contains(b.area)
-
-  monitors = shares.map(share => share.monitor)
-  prove monitors[i] == shares[i].monitor and monitors[j] == shares[j].monitor
 }

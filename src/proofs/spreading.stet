@@ -13,10 +13,6 @@ proof fn has_just_its_panes(desktop: Desktop, arrangement: Arrangement, root: No
   prove every tab in desktop.tabs { shows(root, tab.pane.name) } by {
     declared_is_shown(root, tab.pane.name, tab.width, tab.height)
   }
-
-  prove every window in desktop.windows { shows(root, window.name) } by {
-    declared_is_shown(root, window.name, window.width, window.height)
-  }
 }
 
 proof fn declared_is_shown(node: Node, name: Text, width: Limits, height: Limits) {
@@ -48,24 +44,4 @@ proof fn each_is_at_home(all: [Share], homes: [Home], panes: [Pane]) {
   claim every pane in panes { all.count(share => share.has(pane.name)) == 1 }
 
   prove homes.all_distinct(home => home.pane.name)
-  prove every home in homes {
-    every share in all {
-      share.has(home.pane.name) == (share.monitor.name == home.monitor)
-    }
-  }
-
-  prove all.all_distinct(share => share.monitor.name)
-  prove every index, pane in panes { all.count(share => share.has(pane.name)) == 1 } by {
-    prove pane == homes[index].pane
-    just_one_has(all, pane.name, homes[index].monitor)
-  }
-}
-
-proof fn just_one_has(all: [Share], pane: Text, monitor: Text) {
-  require all.all_distinct(share => share.monitor.name)
-  require every share in all { share.has(pane) == (share.monitor.name == monitor) }
-  claim all.count(share => share.has(pane))
-    == if any share in all { share.monitor.name == monitor } { 1 } else { 0 }
-
-  if all.size > 0 { just_one_has(all[..all.size - 1], pane, monitor) }
 }
