@@ -1,15 +1,17 @@
 # panes
 
 Compiles a nested window layout into a table of screen sizes, with a simple formula for each pane's
-edges in each range, and draws the result for your monitors.
+edges in each range, and draws the result for your monitors. It can spread one layout over a desk of
+them, and list the windows for a script to move.
 
     stet release -o out/panes    # builds it
     out/panes table examples/desk.layout
     out/panes draw examples/desk.layout wide=3440x1440 main=2560x1440 portrait=1080x1920 laptop=1440x900
+    out/panes place examples/monitors.layout main=2560x1440+0+0 left=1080x1920-1080-240
 
 The file may be `-`, for standard input. The exit code is 1 for a mistake in the layout or a monitor
-that's too small, 2 for a bad command line or an unreadable file, and 3 if output was lost. If a
-pipe's reader stops early, as `head` does, it ends quietly with 141.
+that's too small (on a desk, only the main one), 2 for a bad command line or an unreadable file, and
+3 if output was lost. If a pipe's reader stops early, as `head` does, it ends quietly with 141.
 
 ## An example
 
@@ -93,7 +95,45 @@ editor  0  0  1000   200     tabs: notes
 ```
 
 The picture is roughly to scale. It leaves out the gaps, except where that would squeeze out a pane
-in another row or column. The figures are exact. Each monitor gets the whole layout by itself.
+in another row or column. The figures are exact. Without a desk, each monitor gets the whole layout by
+itself, and `monitor=` has no effect.
+
+## A desk
+
+A desk is one or more monitors with names and positions, as `NAME=WxH+X+Y`. Either `+` may be `-`,
+and names are spelled as panes' are. The first monitor is the *main* one. Monitors may touch or lie
+apart, but can't overlap or have the same name.
+
+`place` takes a desk, and prints a line for each pane, in the layout's order: pane, monitor, x, y,
+width and height. x and y include the monitor's position. A tab has its host's figures, and then
+`tab` and its host.
+
+```
+$ out/panes place examples/monitors.layout laptop=1440x900+0+500 right=1280x500+80+0
+files laptop 0 500 286 876
+editor laptop 294 500 1146 876
+terminal right 80 0 792 500
+call right 880 0 480 500
+chat right 880 0 480 500 tab call
+status laptop 0 1376 1440 24
+```
+
+`table FILE MONITORS...` takes a desk too, and so does `draw` if any monitor has a position. For each
+monitor they print its region, and then its share's table or drawing, measured from its own corner.
+One that's empty or dropped gets only `left (1080x1920) has no panes`.
+
+- **A pane goes** to the first monitor in its own `monitor=` list that's on the desk. Failing that, it
+  tries the lists of the groups around it, innermost first, and then goes to the main monitor.
+- **A monitor's share** is the layout with the other monitors' panes taken out, as collapsing would
+  take them out, though they don't become its tabs. The rules for sizes, regions, collapsing and hosts
+  apply to each share by itself. Rows and columns keep the names that they have in the whole layout.
+- **A monitor that's too small** for its share, even fully collapsed, is dropped as if it were
+  unplugged, and the panes are shared out again. If several are, the last on the command line goes,
+  and then the rest are looked at again. Each gets a warning, after those about the whole layout:
+  `panes: warning: beamer (800x600) is too small for its panes, which need 1000x1`. That doesn't
+  change the exit code.
+- **The main monitor is never dropped.** If it's too small for its final share, nothing is printed on
+  standard output, and the error gives that share's need.
 
 ## Layout files
 
@@ -109,6 +149,7 @@ Settings go after the name, or before the `{`. A name is made of ASCII letters, 
 | `width=N`, `height=N` | any | A fixed size, which is both of those | |
 | `gap=N` | row, column | The pixels between its visible children | 0 |
 | `priority=N` | pane | It may collapse into a tab. A lower number collapses sooner | never collapses |
+| `monitor=A,B` | any | The monitors that it asks for on a desk, best first, with no spaces | its group's |
 
 Numbers and screen sizes go up to 2147483647, and a pane can be inside up to 199 rows and columns.
 
@@ -184,10 +225,24 @@ Proved, for every layout and every screen size:
   than their own maximums. Each one's figures are what its group needs, and the lower maximum that it
   declares.
 
-Apart from the names, the proofs start at the tree that was read from the file. Apart from that
-sentence and the marks' words, they stop at the formulas, rectangles and figures that are worked out,
-before these are written as text or printed. They're about the answers that are computed. That
-there's always an answer, with no crash, is only tested, as is the rest:
+Proved, for every layout and every desk on which it's placed:
+
+- No two of the desk's monitors overlap, or have the same name.
+- Each pane is on exactly one monitor, as a window or as a tab of a window there. That's the one that
+  the `monitor=` lists pick from among those that weren't dropped.
+- A share is what collapsing the other monitors' panes would leave. Its table and its windows are
+  worked out as a whole layout's are, so all of the above is true of it. A single monitor's share is
+  the whole layout.
+- `place` has one entry for each pane, in the layout's order. It's the window that the share's
+  formulas give for the pane or its host, moved by the monitor's position. Each lies wholly within its
+  monitor, and no two windows overlap.
+- The main monitor is never dropped. Which others are is only tested.
+
+Apart from the names, the proofs start at the tree that was read from the file, and at the monitors
+that were read from the command line. Apart from the table's opening sentence and the marks' words, they
+stop at the formulas, rectangles and figures that are worked out, before these are written as text or
+printed. They're about the answers that are computed. That there's always an answer, with no crash,
+is only tested, as is the rest:
 
 - The printed formulas, which are put in their lowest terms. On random layouts they're worked out
   from their text, and compared with a plain model, and with the figures that `draw` lists.
@@ -200,9 +255,13 @@ there's always an answer, with no crash, is only tested, as is the rest:
   compared with the model's.
 - The picture: on random layouts, each window has a box of its own, on the right side of the others,
   and a gap is only drawn if it has to be.
+- Which monitors are dropped, their order and their warnings, when the main one is too small, and
+  what's printed for a desk. On random desks, `place` is compared with the model, and with the printed
+  tables and drawings. A desk of one monitor is compared with the same layout without `monitor=`.
+  Which desks are refused, and the names of a share's rows and columns, are tested by examples.
 - Reading layouts. On random files, no pane or group is lost or moved, and the output and messages
   are the same with any mix of line ends. Settings, monitors, the messages and the exit codes are
   tested by examples.
 
-`stet prove --list-claims` lists the claims. The main ones are in src/plan.stet, and the rules for
-sizes are in src/fairness.stet.
+`stet prove --list-claims` lists the claims. The main ones are in src/plan.stet, the rules for
+sizes are in src/fairness.stet, and those for desks are in src/spreading.stet and src/spots.stet.
