@@ -1,8 +1,10 @@
 # Notes
 
 ## Open questions about the spec
-- Should a desk take a layout that no one screen could hold, even fully collapsed, if each share fits
-  its monitor? For now it's refused, as it is without a desk, since it could never gather on one.
+- Should `host=` win even when the pane that it names has no room for the tab's minimum, and another
+  visible pane has? The ticket doesn't lift rule 8, so for now that's a wish that can't be met:
+  `pane chat min-width=300 priority=1 host=dock` stays out of a 64-pixel dock while the editor has
+  room. If no pane has room, the wish is met.
 
 ## Rules that must always hold
 On a desk, rules 1 and 3 to 9 are about each monitor's share by itself.
@@ -26,6 +28,11 @@ On a desk, rules 1 and 3 to 9 are about each monitor's share by itself.
     monitors' positions.
 13. With a single monitor, I get just what the whole layout gives at that size, whatever `monitor=`
     says.
+14. A layout that no one screen could hold is refused, on a desk too. It must always be able to gather
+    on one monitor.
+15. `host=` never moves or resizes a window, and never changes which panes collapse, their order, or
+    which monitor a pane is on.
+16. A pane without `host=` gets the host that it would get if no pane had one.
 
 ## Other rules
 - A pane's maximum across its row or column holds that whole group back, even if its neighbors could
@@ -53,3 +60,8 @@ On a desk, rules 1 and 3 to 9 are about each monitor's share by itself.
 - Warnings are printed before the table or the drawings. A monitor that's too small isn't a refusal,
   so its error follows them. A warning that can't be written doesn't change the exit code.
 - A pane can't be named `row`, `column` or `pane`, and no two panes can have the same name.
+- A collapsed pane is a tab of the pane that its `host=` names, if that's visible on the same monitor
+  and rule 8 allows it. Otherwise the wish is passed over without a message, and the named pane's own
+  `host=` isn't followed.
+- `host=` names one other pane, anywhere in the file. Any other value is a mistake, even if nothing
+  would collapse. The names are looked up last, so any other mistake in the file is reported first.
