@@ -64,4 +64,4 @@ On a desk, rules 1 and 3 to 9 are about each monitor's share by itself.
   and rule 8 allows it. Otherwise the wish is passed over without a message, and the named pane's own
   `host=` isn't followed.
 - `host=` names one other pane, anywhere in the file. Any other value is a mistake, even if nothing
-  would collapse. The names are looked up last, so any other mistake in the file is reported first.
+  would collapse. A name that no pane has is only reported once the whole file has been read.

@@ -19,7 +19,8 @@ pub table Axis | dimension: Str | variable: Str | group_word: Str | start_edge: 
 pub data Limits { min: Length = 1, max: Length? = none } where min <= (max else max_pixels)
 
 // A pane with a higher priority is more important. One with no priority never collapses.
-pub data Pane { name: Text, priority: Priority? = none }
+// `wish` is its `host=`, the name of the pane that it would rather be a tab of.
+pub data Pane { name: Text, priority: Priority? = none, wish: Text? = none }
 
 pub fn Pane.importance(self) -> Int { @priority else (max_pixels + 1) }
 

@@ -607,3 +607,28 @@ test "place gives the windows of the printed tables and drawings, moved" (seed: 
     }
   })
 }
+
+const work = """
+  row gap=10 \{
+    pane editor weight=2 min-width=600
+    pane browser min-width=500 priority=2
+    pane chat min-width=300 priority=1 host=browser
+  }
+  """
+
+test "a mistake in host= exits with 1, even if nothing would collapse" with scenarios {
+  with_tool(() => {
+    command = each("place - laptop=2560x1440+0+0", "table -", "draw - 1440x900")
+    expect run_command(command, input: work.replace("=browser", "=brwoser")) == CommandResult {
+      exit_code: 1,
+      stderr: "panes: -:4:43: there's no pane named brwoser to be the host\n",
+    }
+
+    expect run_command(command, input: work.replace("=browser", "=chat"))
+      == CommandResult { exit_code: 1, stderr: "panes: -:4:43: chat can't be its own host\n" }
+    on_column = `row { pane editor column host=editor { pane chat priority=1 } }`
+    result = run_command(command, input: on_column)
+    expect (result.exit_code, result.stdout) == (1, "")
+    expect result.stderr.starts_with("panes: -:1:26: a column has no setting host")
+  })
+}

@@ -6,6 +6,7 @@ pub const word_bytes =
   ascii_set_where(c => c is 'a'..='z' | 'A'..='Z' | '0'..='9' | '-' | '_' | '.')
 
 const list_bytes = ascii_set_where(c => word_bytes.has(c) or c == ',')
+const value_ends = ascii_set_where(c => c.is_space() or c is '#' | '=' | '{' | '}')
 
 table Setting | word: Str    | lowest: Int | on_pane: Bool | on_group: Bool {
   weight      | "weight"     | 1           | true          | true
@@ -18,18 +19,31 @@ table Setting | word: Str    | lowest: Int | on_pane: Bool | on_group: Bool {
   priority    | "priority"   | 0           | true          | false
   gap         | "gap"        | 0           | false         | true
   monitor     | "monitor"    | 0           | true          | true
+  host        | "host"       | 0           | true          | false
 }
 
-// `monitor` is a list of names, and each of the others is a number.
-type Settings { numbers: Map<Setting, Int> = Map(), monitors: List<Text> = [] }
+// The name after a `host=`, and its offset.
+data Wish { name: Text, offset: Size }
+
+// `monitor` is a list of names, `host` is one name, and each of the others is a number.
+type Settings { numbers: Map<Setting, Int> = Map(), monitors: List<Text> = [], wish: Wish? = none }
 
 fn Settings.get(self, setting: Setting) -> Int? { @numbers.get(setting) }
 
 fn Settings.has(self, setting: Setting) -> Bool {
-  if setting == :monitor { not @monitors.is_empty() } else { @numbers.has(setting) }
+  match setting {
+    :monitor => not @monitors.is_empty()
+    :host => @wish is not none
+    else => @numbers.has(setting)
+  }
 }
 
-type Parser { input: Scanner, lines: scan.LineIndex, names: Set<Text> = Set() }
+type Parser {
+  input: Scanner,
+  lines: scan.LineIndex,
+  names: Set<Text> = Set(),
+  wishes: List<Wish> = [],
+}
 
 pub fn parse(text: Str) -> Node fails ParseError {
   // Panes are collapsed and hosted by name, so one that shared a name could be lost.
@@ -48,6 +62,11 @@ pub fn parse(text: Str) -> Node fails ParseError {
 
   if parser.input.skip_to_token() is not none {
     fail parser.input.error("expected the end of the file, after the outermost row, column or pane")
+  }
+
+  // A host may come later in the file than its tab, so these had to wait.
+  if parser.wishes.first_where(each => not parser.names.has(each.name)) is some(wish) {
+    fail parser.input.error_at(wish.offset, "there's no pane named {wish.name} to be the host")
   }
 
   root
@@ -115,7 +134,16 @@ fn Parser.pane(edit self, start: Size) -> Node {
 
   @names.add(name)
   settings = @settings("pane", setting => setting.on_pane)
-  @build_node(:pane(Pane { name, priority: settings.get(:priority) }), settings, start)
+  if settings.wish is some(wish) {
+    if wish.name == name {
+      fail @input.error_at(wish.offset, "{name} can't be its own host")
+    }
+
+    @wishes.push(wish)
+  }
+
+  pane = Pane { name, priority: settings.get(:priority), wish: settings.wish?.name }
+  @build_node(:pane(pane), settings, start)
 }
 
 // Reads each `name=value` that comes next.
@@ -137,10 +165,10 @@ fn Parser.settings(edit self, owner: Str, is_allowed: fn(Setting) -> Bool) -> Se
 
     if settings.has(setting) { fail @input.error_at(start, "{word} is given twice") }
     if not @input.eat_token("=") { fail @input.error("expected = after {word}") }
-    if setting == :monitor {
-      settings.monitors = @monitor_names()
-    } else {
-      settings.numbers[setting] = @number(setting)
+    match setting {
+      :monitor => settings.monitors = @monitor_names()
+      :host => settings.wish = @wish()
+      else => settings.numbers[setting] = @number(setting)
     }
   }
 }
@@ -161,6 +189,25 @@ fn Parser.monitor_names(edit self) -> List<Text> {
   }
 
   names
+}
+
+// Reads more than a word's bytes, so that a message can repeat the whole of a misspelled name.
+fn Parser.wish(edit self) -> Wish {
+  after_equals = @input.offset()
+  _ = @input.skip_to_token()
+  offset = @input.offset()
+  name = "{@input.eat_until_one_of(value_ends)}"
+  if name.has(',') or @input.eat_token(",") {
+    fail @input.error_at(offset, "host takes one pane's name, and not a list")
+  }
+
+  // If the name was left out, what was read is the start of the next setting, pane or group.
+  if name is "row" | "column" | "pane" or (not name.is_empty() and @input.eat_token("=")) {
+    fail @input.error_at(after_equals, "expected a pane's name after host=, and not {name}")
+  }
+
+  if name.is_empty() { fail @input.error_at(after_equals, "host has an empty name") }
+  Wish { name, offset }
 }
 
 fn Parser.number(edit self, setting: Setting) -> Int {

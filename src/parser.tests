@@ -66,6 +66,49 @@ test "a list of monitors has no spaces, and comes once" {
   expect problem("pane a monitor=b monitor=c") == "1:18: monitor is given twice"
 }
 
+fn wishes(text: Str) -> Text {
+  parse(text).panes().filter_map(pane => "{pane.name}>{try pane.wish}").join(" ")
+}
+
+test "a host may be earlier or later, in any group, shared or mutual" {
+  expect wishes(`row { pane a host=c column { pane b host = c pane c host=a} pane d }`)
+    == "a>c b>c c>a"
+  expect wishes("row \{ pane host host=DP-1._#note\n weight=2 pane DP-1._ host=host }")
+    == "host>DP-1._ DP-1._>host"
+}
+
+test "the first host that's no pane's name is repeated in full" {
+  name = each("c", "B", "bb", "b/c", "bé", `"b"`)
+  expect problem("row \{\n pane a host={name}\n pane b host=d }")
+    == "2:14: there's no pane named {name} to be the host"
+}
+
+test "a host is one other pane" {
+  expect problem(`row { pane a host=a pane b }`) == "1:19: a can't be its own host"
+  expect problem(
+    "row \{ pane a host={each("b,c", "b, c", "b ,c", "b,b", "b,", ",")} pane b pane c }"
+  ) == "1:19: host takes one pane's name, and not a list"
+}
+
+test "a host that's left out doesn't swallow what follows" {
+  expect problem("row \{ pane b pane a host={each("", " }", "}", "#b\n}", "=b }")}")
+    == "1:26: host has an empty name"
+  (rest, word) = each(
+    ("\npane b", "pane"),
+    (` row { pane b }`, "row"),
+    ("column", "column"),
+    (" weight=2", "weight"),
+  )
+  expect problem("row \{ pane weight pane a host={rest} }")
+    == "1:31: expected a pane's name after host=, and not {word}"
+}
+
+test "host is given once, and only on a pane" {
+  expect problem(`row { pane a host=b host=b pane b }`) == "1:21: host is given twice"
+  group = each("row", "column")
+  expect problem("{group}\nhost=a \{ pane a }").starts_with("2:1: a {group} has no setting host")
+}
+
 test "a file from Windows is read" {
   expect parse("\u{feff}row \{\r\n  pane a\r\n}\r\n") == parse("row \{ pane a }")
 }
