@@ -19,6 +19,8 @@ const overruled_table: Str = embed "../test/overruled.table"
 const monitors_layout: Str = embed "../examples/monitors.layout"
 const desk_drawing: Str = embed "../test/desk.drawing"
 const desk_table: Str = embed "../test/desk.table"
+const work_drawing: Str = embed "../test/work.drawing"
+const work_table: Str = embed "../test/work.table"
 
 fn with_tool(scene: fn()) {
   scenarios.run(main, autostart: false, files: [("notes", notes), ("desk", monitors_layout)], scene)
@@ -630,5 +632,59 @@ test "a mistake in host= exits with 1, even if nothing would collapse" with scen
     result = run_command(command, input: on_column)
     expect (result.exit_code, result.stdout) == (1, "")
     expect result.stderr.starts_with("panes: -:1:26: a column has no setting host")
+  })
+}
+
+test "table, draw and place all show chat as a tab of the browser that it names" with scenarios {
+  with_tool(() => {
+    lines = """
+      editor laptop 0 0 770 800
+      browser laptop 780 0 500 800
+      chat laptop 780 0 500 800 tab browser
+
+      """
+    expect run_command("place - laptop=1280x800+0+0", input: work)
+      == CommandResult { stdout: lines }
+    expect run_command("table -", input: work) == CommandResult { stdout: work_table }
+    expect run_command("draw - laptop=1280x200{each("", "+0+0")}", input: work)
+      == CommandResult { stdout: work_drawing }
+  })
+}
+
+test "a wish for a pane on another monitor is passed over without a message" with scenarios {
+  with_tool(() => {
+    layout = work.replace("priority=2", "priority=2 monitor=left")
+    lines = """
+      editor small 0 0 800 600
+      browser left -1080 -240 1080 1920
+      chat small 0 0 800 600 tab editor
+
+      """
+    expect run_command("place - small=800x600+0+0 left=1080x1920-1080-240", input: layout)
+      == CommandResult { stdout: lines }
+  })
+}
+
+test "several panes may name one host, and a visible pane's wish does nothing" with scenarios {
+  with_tool(() => {
+    layout = `
+      column {
+        row {
+          pane notes min-width=300 priority=1 host=terminal
+          pane editor min-width=800 min-height=400 host=terminal
+          pane mail min-width=400 priority=2 host=terminal
+        }
+        pane terminal height=200 priority=3 host=mail
+      }
+      `
+    lines = """
+      notes laptop 0 668 1024 200 tab terminal
+      editor laptop 0 100 1024 568
+      mail laptop 0 668 1024 200 tab terminal
+      terminal laptop 0 668 1024 200
+
+      """
+    expect run_command("place - laptop=1024x768+0+100", input: layout)
+      == CommandResult { stdout: lines }
   })
 }

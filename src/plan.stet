@@ -135,7 +135,8 @@ pub fn Plan.tabs(self, region: Region) -> List<Tab> {
   }
 
   claim every tab in result {
-    tab.has_most_room(@largest_windows(region)) and tab.fits_if_it_can(@largest_windows(region))
+    tab.has_the_right_host(@largest_windows(region))
+      and tab.fits_if_it_can(@largest_windows(region))
   }
 
   // The windows that the hosts are chosen from are the table's, on the region's largest screen.

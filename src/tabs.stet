@@ -14,10 +14,25 @@ spec fn Tab.fits_in(self, area: Rectangle) -> Bool {
 }
 
 // The host is one of the windows, and none of them offers more room.
-pub spec fn Tab.has_most_room(self, all: [Window]) -> Bool {
+spec fn Tab.has_most_room(self, all: [Window]) -> Bool {
   any host in all {
     host.name == @host and every other in all { @room_in(other.area) <= @room_in(host.area) }
   }
+}
+
+// The pane that its `host=` names is one of the windows, and either has room for the tab's minimum,
+// or none of them has.
+spec fn Tab.can_have_its_wish(self, all: [Window]) -> Bool {
+  any wished in all {
+    @pane.wish == wished.name
+      and (@fits_in(wished.area) or every other in all { not @fits_in(other.area) })
+  }
+}
+
+// The host is one of the windows: the one that was wished for, or failing that the roomiest.
+pub spec fn Tab.has_the_right_host(self, all: [Window]) -> Bool {
+  (any window in all { window.name == @host })
+    and if @can_have_its_wish(all) { @pane.wish == @host } else { @has_most_room(all) }
 }
 
 // If any of the windows has room for the tab's minimum, then its host has.
@@ -35,13 +50,16 @@ data Site { pane: Pane, width: Limits, height: Limits, path: List<Int> }
 
 data Candidate { area: Rectangle, site: read Site }
 
-// Gives each collapsed pane to the window that offers it the most room. A tie goes to the innermost
-// group around the tab, then to the most important pane, and then to the first of `windows`.
+// Gives each collapsed pane to the window that it wishes for, or failing that, to the one that
+// offers it the most room. A tie goes to the innermost group around the tab, then to the most
+// important pane, and then to the first of `windows`.
 pub fn place(whole: Node, collapsed: [Pane], windows: [Window]) -> List<Tab> {
   proved require every window in windows { window.has_its_minimum() }
   claim result.map(tab => tab.pane) == collapsed
   claim every tab in result { declares(whole, tab.pane.name, tab.width, tab.height) }
-  claim every tab in result { tab.has_most_room(windows) and tab.fits_if_it_can(windows) }
+  claim every tab in result {
+    tab.has_the_right_host(windows) and tab.fits_if_it_can(windows)
+  }
 
   sites = Map.of(sites_in(whole, []), site => (copy site.pane.name, site))
   candidates = windows.map(window => Candidate { area: window.area, site: sites[window.name] })
@@ -55,13 +73,23 @@ pub fn place(whole: Node, collapsed: [Pane], windows: [Window]) -> List<Tab> {
       )
     ) else panic("the last pane stays visible")
 
-    Tab { pane, width: site.width, height: site.height, host: best.site.pane.name }
+    // A wish doesn't keep a tab from its minimum, if another window has room for that.
+    wished = candidates.first_where(
+      each => pane.wish == each.site.pane.name
+        and (site.has_room_in(each.area) or not site.has_room_in(best.area))
+    )
+
+    Tab { pane, width: site.width, height: site.height, host: (wished else best).site.pane.name }
   })
 }
 
 // How many pixels of the pane's minimum rectangle fit in this area.
 fn Site.room_in(self, area: Rectangle) -> Int {
   min(area.width(), @width.min) * min(area.height(), @height.min)
+}
+
+fn Site.has_room_in(self, area: Rectangle) -> Bool {
+  area.width() >= @width.min and area.height() >= @height.min
 }
 
 fn sites_in(node: Node, path: [Int]) -> List<Site> {

@@ -107,3 +107,48 @@ test "the largest minimums are compared to the pixel" {
     `)
     == ["c>b"]
 }
+
+test "a wish outranks a nearer and more important pane, until its own pane collapses" {
+  expect hosts(`row { pane a priority=2 column { pane b pane c priority=1 host=a } }`)
+    == ["", "c>a", "c>b a>b"]
+}
+
+test "a collapsed host's own wish isn't followed" {
+  expect hosts(`row { pane a pane b pane c priority=2 host=b pane d priority=1 host=c }`)
+    == ["", "d>c", "d>a c>b"]
+}
+
+test "two panes may name each other" {
+  expect hosts(`row { pane a pane b priority=2 host=c pane c priority=1 host=b }`)
+    == ["", "c>b", "c>a b>a"]
+}
+
+test "a wish is passed over if only another pane has room, and one pixel decides" {
+  (group, size) = each(("row", "width"), ("column", "height"))
+  layout = `
+    GROUP {
+      pane editor min-SIZE=800
+      pane dock SIZE=64
+      pane clock min-SIZE=64 priority=1 host=dock
+      pane chat min-SIZE=65 priority=2 host=dock
+    }
+    `
+  expect hosts(layout.replace("GROUP", group).replace("SIZE", size))
+    == ["", "clock>dock", "clock>dock chat>editor"]
+}
+
+test "if no pane has room, a wish is met, though another pane offers more" {
+  expect hosts(`row { pane a pane b pane dock width=64 pane chat width=900 priority=1 host=dock }`)
+    == ["", "chat>dock"]
+}
+
+test "a wish is judged in each region, on its largest screen" {
+  expect hosts(`
+    row {
+      pane editor weight=3 min-width=720
+      pane call min-width=480
+      pane chat min-width=520 min-height=200 priority=1 host=call
+    }
+    `)
+    == ["", "chat>editor", "chat>call"]
+}
