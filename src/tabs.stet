@@ -79,8 +79,23 @@ pub fn place(whole: Node, collapsed: [Pane], windows: [Window]) -> List<Tab> {
         and (site.has_room_in(each.area) or not site.has_room_in(best.area))
     )
 
+    spec usual = Tab { pane, width: site.width, height: site.height, host: best.site.pane.name }
+    prove usual.has_most_room(windows) and usual.fits_if_it_can(windows)
+    prove every window in windows {
+      if usual.fits_in(window.area) { usual.fits_in(best.area) }
+    } by {
+      more_room_fits_too(usual, window.area, best.area)
+    }
+
+    prove (wished is not none) == usual.can_have_its_wish(windows)
     Tab { pane, width: site.width, height: site.height, host: (wished else best).site.pane.name }
   })
+}
+
+proof fn more_room_fits_too(tab: Tab, area: Rectangle, roomier: Rectangle) {
+  require roomier.left <= roomier.right, roomier.top <= roomier.bottom
+  require tab.fits_in(area), tab.room_in(area) <= tab.room_in(roomier)
+  claim tab.fits_in(roomier)
 }
 
 // How many pixels of the pane's minimum rectangle fit in this area.
