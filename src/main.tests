@@ -3,7 +3,7 @@ import random
 import server/scenarios { CommandResult, run_command, start_command }
 import ./model {
   Display, Spread, expected_places, expected_warnings, random_desk, random_desk_layout,
-  random_layout,
+  random_layout, wish_of, with_wishes,
 }
 
 const notes: Str = embed "../examples/notes.layout"
@@ -286,7 +286,7 @@ test "a lone CR counts as one line in a message, and so does CR LF" with scenari
 // A random layout's lines, with comments and empty lines among them.
 fn commented_lines(seed: u32) -> List<Text> {
   var rng = random.new(seed), lines = List<Text>()
-  for line in random_desk_layout(seed).lines() {
+  for line in with_wishes(random_desk_layout(seed), seed).lines() {
     lines.push(if rng.chance(0.3) { "{line} # pane ghost" } else { "{line}" })
     while rng.chance(0.3) {
       lines.push(if rng.chance(0.5) { "" } else { "#" })
@@ -399,7 +399,8 @@ test "a desk that's refused exits with 2, and gets its error alone" with scenari
 test "a layout that no one screen could hold is refused on a desk too" with scenarios {
   with_tool(() => {
     layout = `row { pane a width=2147483647 pane b monitor=b }`
-    expect run_command("draw - a=2147483647x1+0+0 b=1x1+0+1", input: layout)
+    command = each("draw", "table", "place")
+    expect run_command("{command} - a=2147483647x1+0+0 b=1x1+0+1", input: layout)
       == run_command("table -", input: layout)
   })
 }
@@ -521,7 +522,8 @@ fn arguments(monitors: [Display]) -> Text {
 
 test "place prints what the model does, on random desks" (seed: u32) with scenarios {
   with_tool(() => {
-    (layout, monitors) = (random_desk_layout(seed), random_desk(seed))
+    (plain, monitors) = (random_desk_layout(seed), random_desk(seed))
+    layout = each(plain, with_wishes(plain, seed))
     root = parser.parse(layout)
     (lines, errors) = expected_places(root, monitors)
     first = expected_warnings(root).map(warning => "panes: warning: {warning}\n").join("")
@@ -572,7 +574,8 @@ fn moved_lines(monitor: Display, edges: Map<Text, List<Int>>, tabs: [(Text, Text
 test "place gives the windows of the printed tables and drawings, moved" (seed: u32)
     with scenarios {
   with_tool(() => {
-    (layout, monitors) = (random_desk_layout(seed), random_desk(seed))
+    (plain, monitors) = (random_desk_layout(seed), random_desk(seed))
+    layout = each(plain, with_wishes(plain, seed))
     placed = run_command("place - {arguments(monitors)}", input: layout)
     tabled = run_command("table - {arguments(monitors)}", input: layout)
     drawn = run_command("draw - {arguments(monitors)}", input: layout)
@@ -686,5 +689,36 @@ test "several panes may name one host, and a visible pane's wish does nothing" w
       """
     expect run_command("place - laptop=1024x768+0+100", input: layout)
       == CommandResult { stdout: lines }
+  })
+}
+
+// The output of `table` or `place`, less the hosts and figures of the tabs that have a wish in
+// `root`.
+fn without_wished_hosts(output: Str, root: Node) -> List<Text> {
+  output.lines().map(line => {
+    var words = line.replace(",", "").words().map(word => "{word}")
+    if words is [pane, monitor, _, _, _, _, "tab", _] and wish_of(root, pane) is not none {
+      return "{pane} {monitor} tab"
+    }
+
+    for at in 1..words.size {
+      is_tab = words[at] == "in" and words[at - 1].starts_with("p")
+      if is_tab and wish_of(root, words[at - 1]) is not none { words[at + 1] = "?" }
+    }
+
+    words.join(" ")
+  })
+}
+
+test "host= changes nothing but the hosts of the panes that have it" (seed: u32) with scenarios {
+  with_tool(() => {
+    (plain, monitors) = (random_desk_layout(seed), arguments(random_desk(seed)))
+    wishing = with_wishes(plain, seed)
+    root = parser.parse(wishing)
+    for command in ["table -", "table - {monitors}", "place - {monitors}"] {
+      (before, after) = (run_command(command, input: plain), run_command(command, input: wishing))
+      expect (after.exit_code, after.stderr) == (before.exit_code, before.stderr)
+      expect without_wished_hosts(after.stdout, root) == without_wished_hosts(before.stdout, root)
+    }
   })
 }

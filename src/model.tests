@@ -60,6 +60,25 @@ pub fn random_desk_layout(seed: u32) -> Text {
   file
 }
 
+// The same random layout, in which about half of the panes name another as their host.
+pub fn with_wishes(layout: Str, seed: u32) -> Text {
+  var rng = random.new(seed +% 3), file = ""
+  names = layout.lines().filter_map(line => line.strip_prefix("pane ")?.cut(' ').0)
+  for line in layout.lines() {
+    others = names.filter(name => not line.starts_with("pane {name} "))
+    has_wish = line.starts_with("pane ") and not others.is_empty() and rng.chance(0.5)
+    file.add(if has_wish { "{line} host={others[rng.below(others.size)]}\n" } else { "{line}\n" })
+  }
+
+  file
+}
+
+// The name in the named pane's `host=`.
+pub fn wish_of(root: Node, name: Str) -> Text? {
+  :pane(pane) = outward_from(root, name)[0].content else panic("it's a pane")
+  pane.wish
+}
+
 // The monitor that the named pane goes to. The first of `monitors` is the main one.
 pub fn expected_home(root: Node, name: Str, monitors: [Text]) -> Text {
   wishes = outward_from(root, name).flat_map(node => copy node.monitors)
@@ -312,6 +331,12 @@ fn Model.is_wholly_pinned(self, node: Node, axis: Axis) -> Bool {
 
 fn Model.host(self, root: Node, tab: Str, edges: Map<Text, List<Int>>) -> Text {
   (width, height) = minimum_of(root, tab)
+  roomy = edges.filter_map((name, sides) => {
+    if sides[1] - sides[0] >= width and sides[3] - sides[2] >= height { copy name } else { none }
+  })
+
+  allowed = if roomy.is_empty() { edges.keys() } else { roomy }
+  if wish_of(root, tab) is some(wish) and allowed.has(wish) { return wish }
   var room = Map<Text, Int>()
   for name, sides in edges {
     room[name] = min(sides[1] - sides[0], width) * min(sides[3] - sides[2], height)

@@ -4,6 +4,7 @@ import random
 import ./drawing
 import ./model {
   Placed, Spread, expected_nodes, expected_tabs, expected_windows, minimum_of, random_layout, whole,
+  with_wishes,
 }
 import ./parser { parse }
 import ./regions { Screen }
@@ -318,8 +319,13 @@ test "a pane is only over its maximum where the table calls it stretched" (seed:
   }
 }
 
+fn with_and_without_wishes(seed: u32) -> Node {
+  layout = random_layout(seed)
+  parse(each(layout, with_wishes(layout, seed)))
+}
+
 test "a tab has its minimum on its region's largest screen, if any pane has room" (seed: u32) {
-  root = parse(random_layout(seed))
+  root = with_and_without_wishes(seed)
   table = read_table(root)
   for region in table {
     edges = look_up(table, region.widths.last, region.heights.last) else panic("it's in the table")
@@ -335,14 +341,14 @@ test "a tab has its minimum on its region's largest screen, if any pane has room
 }
 
 test "the table's tabs and their hosts are the model's" (seed: u32) {
-  root = parse(random_layout(seed))
+  root = with_and_without_wishes(seed)
   for region in read_table(root) {
     expect region.tabs == expected_tabs(root, region.widths.last, region.heights.last)
   }
 }
 
 test "the drawing has the table's tabs, at each corner of a region" (seed: u32) {
-  root = parse(random_layout(seed))
+  root = with_and_without_wishes(seed)
   compiled = plan.compile(root)
   for region in read_table(root) {
     for width in [region.widths.first, region.widths.last] {

@@ -84,3 +84,21 @@ done
 sed '1s/^column/column monitor=far/' deep > asking
 "$PROGRAM" place asking main=1x1+0+0 far=2147483647x2147483647-2147483647+2147483647 > placed
 test "$(grep -c '^p[0-9]* far ' placed)" = 200
+
+# The row of 200 again, where each pane names the next as its host, and the last names the first.
+# That moves no window, and on the widest screen with a tab, p0 is in p1.
+awk '/^pane/ { $0 = $0 " host=p" ++i % 200 } { print }' wide > wishing
+"$PROGRAM" table wide | sed -n '/^Region 1:/,$p' > expected
+"$PROGRAM" table wishing > table
+sed -n '/^Region 1:/,$p' table | cmp - expected
+grep -q '^2 .* p0 in p1$' table
+
+# 999 panes all name the last one in the file, though the editor is nearer.
+awk 'BEGIN {
+  print "row { column { pane editor"
+  for (i = 0; i < 999; i++) printf "pane p%d min-height=900 priority=1 host=last\n", i
+  print "} pane last }"
+}' > crowd
+
+"$PROGRAM" place crowd main=1440x900+0+0 > placed
+test "$(grep -c '^p[0-9]* main 720 0 720 900 tab last$' placed)" = 999
