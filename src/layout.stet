@@ -19,8 +19,11 @@ pub table Axis | dimension: Str | variable: Str | group_word: Str | start_edge: 
 pub data Limits { min: Length = 1, max: Length? = none } where min <= (max else max_pixels)
 
 // A pane with a higher priority is more important. One with no priority never collapses.
-// `wish` is its `host=`, the name of the pane that it would rather be a tab of.
-pub data Pane { name: Text, priority: Priority? = none, wish: Text? = none }
+// `wish` is its `host=`, the name of the pane that it would rather be a tab of. It's
+// Frozen to keep a Pane small, since every arrangement has a copy of every pane.
+pub data Pane { name: Text, priority: Priority? = none, wish: Frozen<Text>? = none }
+
+pub fn Pane.wishes_for(self, name: Str) -> Bool { @wish is some(wish) and wish.value == name }
 
 pub fn Pane.importance(self) -> Int { @priority else (max_pixels + 1) }
 

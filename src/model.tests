@@ -76,7 +76,7 @@ pub fn with_wishes(layout: Str, seed: u32) -> Text {
 // The name in the named pane's `host=`.
 pub fn wish_of(root: Node, name: Str) -> Text? {
   :pane(pane) = outward_from(root, name)[0].content else panic("it's a pane")
-  pane.wish
+  pane.wish?.value
 }
 
 // The monitor that the named pane goes to. The first of `monitors` is the main one.

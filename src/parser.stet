@@ -142,7 +142,12 @@ fn Parser.pane(edit self, start: Size) -> Node {
     @wishes.push(wish)
   }
 
-  pane = Pane { name, priority: settings.get(:priority), wish: settings.wish?.name }
+  pane = Pane {
+    name,
+    priority: settings.get(:priority),
+    wish: settings.wish.map(wish => Frozen.of(wish.name)),
+  }
+
   @build_node(:pane(pane), settings, start)
 }
 

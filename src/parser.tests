@@ -67,7 +67,7 @@ test "a list of monitors has no spaces, and comes once" {
 }
 
 fn wishes(text: Str) -> Text {
-  parse(text).panes().filter_map(pane => "{pane.name}>{try pane.wish}").join(" ")
+  parse(text).panes().filter_map(pane => "{pane.name}>{try pane.wish?.value}").join(" ")
 }
 
 test "a host may be earlier or later, in any group, shared or mutual" {
