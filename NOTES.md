@@ -60,8 +60,5 @@ On a desk, rules 1 and 3 to 9 are about each monitor's share by itself.
 - Warnings are printed before the table or the drawings. A monitor that's too small isn't a refusal,
   so its error follows them. A warning that can't be written doesn't change the exit code.
 - A pane can't be named `row`, `column` or `pane`, and no two panes can have the same name.
-- A collapsed pane is a tab of the pane that its `host=` names, if that's visible on the same monitor
-  and rule 8 allows it. Otherwise the wish is passed over without a message, and the named pane's own
-  `host=` isn't followed.
-- `host=` names one other pane, anywhere in the file. Any other value is a mistake, even if nothing
-  would collapse. A name that no pane has is only reported once the whole file has been read.
+- `host=` names one other pane. Any other value is a mistake, even if nothing would collapse. A name
+  that no pane has is only reported once the whole file has been read, and only the first such name.

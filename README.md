@@ -134,6 +134,8 @@ One that's empty or dropped gets only `left (1080x1920) has no panes`.
   change the exit code.
 - **The main monitor is never dropped.** If it's too small for its final share, nothing is printed on
   standard output, and the error gives that share's need.
+- **A layout that no one screen could hold** is refused on a desk too, even if each share would fit,
+  since it must always be able to gather on one monitor.
 
 ## Layout files
 
@@ -149,6 +151,7 @@ Settings go after the name, or before the `{`. A name is made of ASCII letters, 
 | `width=N`, `height=N` | any | A fixed size, which is both of those | |
 | `gap=N` | row, column | The pixels between its visible children | 0 |
 | `priority=N` | pane | It may collapse into a tab. A lower number collapses sooner | never collapses |
+| `host=NAME` | pane | The one other pane, anywhere in the file, that it becomes a tab of when it collapses | the pane with the most room |
 | `monitor=A,B` | any | The monitors that it asks for on a desk, best first, with no spaces | its group's |
 
 Numbers and screen sizes go up to 2147483647, and a pane can be inside up to 199 rows and columns.
@@ -172,8 +175,12 @@ Numbers and screen sizes go up to 2147483647, and a pane can be inside up to 199
 - **Panes collapse** one at a time, lowest priority first, until the rest fit in both width and
   height. On a tie, the later one in the file goes first. The last pane always stays. There's one
   order for the whole layout, so a minor pane may collapse though it frees none of the missing space.
-- **A collapsed pane** becomes a tab of the visible pane that offers it the most room, anywhere in
-  the layout. The room is the lesser of that pane's width and the tab's minimum width, times the
+- **A collapsed pane with `host=`** becomes a tab of the pane that it names. The wish is passed over,
+  without a message, if that pane has collapsed too or is on another monitor. It's also passed over
+  if, on the region's largest screen, that pane has no room for the tab's minimum and another has.
+  The named pane's own `host=` isn't followed. A name that no other pane has is a mistake.
+- **Any other collapsed pane** becomes a tab of the visible pane that offers it the most room, anywhere
+  in the layout. The room is the lesser of that pane's width and the tab's minimum width, times the
   lesser of its height and the tab's minimum height. Sizes are taken in pixels, on the region's
   largest screen. A tie goes to the innermost row or column around the tab, then to the most
   important pane, and then to the earliest in the file.
@@ -216,8 +223,10 @@ Proved, for every layout and every screen size:
   place, its gaps, its weight and its limits.
 - No two panes of a file have the same name. Every pane is visible or is a tab, and never both. Each
   tab has one host in a region, which is visible, and a monitor gets its region's tabs.
-- Among the windows that the formulas give for a region's largest screen, none offers a tab more
-  room than its host does. If any of them has room for the tab's minimum, the host has.
+- Among the windows that the formulas give for a region's largest screen, if any has room for a tab's
+  minimum, its host has, whatever `host=` says. A tab is in the pane that its `host=` names whenever
+  that's one of those windows, and either it has that room or none has. For every other tab, none of
+  them offers more room than its host does.
 - A size is in exactly one region if it's at least as wide and as high as the smallest screen that
   the table's opening sentence names, and otherwise in none. Within its region it's in exactly one
   range of widths, and one of heights.
@@ -251,6 +260,8 @@ is only tested, as is the rest:
   pane or group, wherever the file's lines break.
 - How ties between hosts go, and the printed tabs. The table's hosts are compared with the model's,
   and the drawing's with the table's.
+- That `host=` changes nothing but its own pane's host. On random layouts and desks, `table` and
+  `place` are compared with what they print without it.
 - The printed warnings: their words, their order, and that each comes once. On random layouts they're
   compared with the model's.
 - The picture: on random layouts, each window has a box of its own, on the right side of the others,

@@ -92,6 +92,7 @@ pub fn place(whole: Node, collapsed: [Pane], windows: [Window]) -> List<Tab> {
   })
 }
 
+// An area that offers as much room as one that holds the tab's minimum holds it too.
 proof fn more_room_fits_too(tab: Tab, area: Rectangle, roomier: Rectangle) {
   require roomier.left <= roomier.right, roomier.top <= roomier.bottom
   require tab.fits_in(area), tab.room_in(area) <= tab.room_in(roomier)
