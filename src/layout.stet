@@ -23,8 +23,6 @@ pub data Limits { min: Length = 1, max: Length? = none } where min <= (max else 
 // Frozen to keep a Pane small, since every arrangement has a copy of every pane.
 pub data Pane { name: Text, priority: Priority? = none, wish: Frozen<Text>? = none }
 
-pub fn Pane.wishes_for(self, name: Str) -> Bool { @wish is some(wish) and wish.value == name }
-
 pub fn Pane.importance(self) -> Int { @priority else (max_pixels + 1) }
 
 // A row or a column. Its children follow each other along `axis`, and span it the other way.

@@ -24,7 +24,7 @@ spec fn Tab.has_most_room(self, all: [Window]) -> Bool {
 // or none of them has.
 spec fn Tab.can_have_its_wish(self, all: [Window]) -> Bool {
   any wished in all {
-    @pane.wishes_for(wished.name)
+    @pane.wish?.value == wished.name
       and (@fits_in(wished.area) or every other in all { not @fits_in(other.area) })
   }
 }
@@ -32,7 +32,7 @@ spec fn Tab.can_have_its_wish(self, all: [Window]) -> Bool {
 // The host is one of the windows: the one that was wished for, or failing that the roomiest.
 pub spec fn Tab.has_the_right_host(self, all: [Window]) -> Bool {
   (any window in all { window.name == @host })
-    and if @can_have_its_wish(all) { @pane.wishes_for(@host) } else { @has_most_room(all) }
+    and if @can_have_its_wish(all) { @pane.wish?.value == @host } else { @has_most_room(all) }
 }
 
 // If any of the windows has room for the tab's minimum, then its host has.
@@ -75,7 +75,7 @@ pub fn place(whole: Node, collapsed: [Pane], windows: [Window]) -> List<Tab> {
 
     // A wish doesn't keep a tab from its minimum, if another window has room for that.
     wished = candidates.first_where(
-      each => pane.wishes_for(each.site.pane.name)
+      each => pane.wish?.value == each.site.pane.name
         and (site.has_room_in(each.area) or not site.has_room_in(best.area))
     )
 
