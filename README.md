@@ -199,60 +199,56 @@ Numbers and screen sizes go up to 2147483647, and a pane can be inside up to 199
 
 Proved, for every layout and every screen size:
 
-- In each range, the formulas make the visible panes and the gaps fill every row and column, and the
-  screen, to the exact pixel. So do the windows worked out for a monitor, and each of their edges is
-  what its formula gives, in the range that has that monitor's size.
-- No visible pane is below its minimum. A monitor's windows are all on the screen, and no two
-  overlap.
-- Before rounding, sizes follow the weights, except for children that are held at a limit. A child
-  only passes its maximum when all those along its group have reached theirs, or when it has to span
-  its group or the screen. Along a group, the excess is shared by weight among the least fixed
-  children. These rules allow just one answer, so any formulas that follow them give the same
-  pixels. A row's or a column's limits here include those of what's inside it.
-- Along a row or column, something wholly fixed has just the pixels that it and its contents need,
-  unless everything else along it is wholly fixed too.
-- No limit takes effect partway through a range. Each range ends with its region, or just before a
-  size at which, by its formulas, something leaves its minimum or reaches its maximum.
-- Whatever a range marks as held at a minimum or a maximum has just that size throughout it, and
-  whatever it marks as stretched has at least its maximum. The words for those marks name the right
-  limit, and its size.
+- The visible panes and the gaps fill every row and column, and the screen, to the exact pixel.
+- No visible pane is below its minimum or off the screen, and no two overlap.
+- A monitor gets the windows and the tabs that the table gives for its size.
+- A screen that's at least as wide and as high as the table's "smallest supported screen" is in
+  exactly one region, one range of widths and one range of heights. Any other is in none.
+- Before rounding, sizes follow the weights, except for children that are held at a limit. A row's or
+  a column's limits include those of what's inside it.
+- A child only passes its maximum when it has to span its group or the screen, or when all those along
+  its group have reached theirs. The least fixed of them then share the excess by weight.
+- Those two rules allow just one answer for each size.
+- Along a row or column, something wholly fixed only stretches if everything else along it is wholly
+  fixed too.
+- No limit takes effect partway through a range. A range only ends with its region, or where something
+  leaves its minimum or reaches its maximum.
+- What's said to stay at a minimum or a maximum has just that size throughout the range. What's said
+  to stretch has at least its maximum.
 - Only panes with a priority collapse, and never while a less important one is visible. On a tie the
-  later one goes first. No more collapse than it takes, in that order, for the rest to fit, and panes
-  that are said not to fit couldn't be laid out in that room in any way.
+  later one goes first. Collapsing stops as soon as there's any way for the rest to fit.
 - Collapsing only takes out those panes, and the groups that they leave empty. All else keeps its
-  place, its gaps, its weight and its limits.
-- No two panes of a file have the same name. Every pane is visible or is a tab, and never both. Each
-  tab has one host in a region, which is visible, and a monitor gets its region's tabs.
-- Among the windows that the formulas give for a region's largest screen, if any has room for a tab's
-  minimum, its host has, whatever `host=` says. A tab is in the pane that its `host=` names whenever
-  that's one of those windows, and either it has that room or none has. For every other tab, none of
-  them offers more room than its host does.
-- A size is in exactly one region if it's at least as wide and as high as the smallest screen that
-  the table's opening sentence names, and otherwise in none. Within its region it's in exactly one
-  range of widths, and one of heights.
-- For width and for height, there are as many warnings as there are rows and columns that need more
-  than their own maximums. Each one's figures are what its group needs, and the lower maximum that it
-  declares.
+  order, its gaps, its weight and its limits.
+- No two panes have the same name. Each is either visible or a tab of one visible pane, which is the
+  same throughout a region.
+- Hosts follow three rules. "Room" in them is room on the region's largest screen, so on your own
+  monitor a tab may be below its minimum even though another pane could hold it.
+  - If any visible pane has room for a tab's minimum, the tab is in such a pane, whatever `host=` says.
+  - A tab is in the pane that its `host=` names if that pane is visible, unless it lacks that room and
+    another pane has it.
+  - Any other tab is in a pane that offers it the most room.
+- There are as many warnings about maximums as there are maximums that rows and columns can't keep to,
+  and each one's figures are right. They're about the whole layout with every pane visible, even on a
+  desk, where a share may need less.
 
 Proved, for every layout and every desk on which it's placed:
 
 - No two of the desk's monitors overlap, or have the same name.
-- Each pane is on exactly one monitor, as a window or as a tab of a window there. That's the one that
-  the `monitor=` lists pick from among those that weren't dropped.
-- A share is what collapsing the other monitors' panes would leave. Its table and its windows are
-  worked out as a whole layout's are, so all of the above is true of it. A single monitor's share is
-  the whole layout.
+- Each pane is on exactly one monitor, as a window or as a tab of a window there. It's the monitor
+  that the `monitor=` lists pick from those that weren't dropped.
+- A share is what collapsing the other monitors' panes would leave, and the rules above for sizes,
+  ranges, collapsing and hosts hold for it. A single monitor's share is the whole layout.
 - `place` has one entry for each pane, in the layout's order. It's the window that the share's
   formulas give for the pane or its host, moved by the monitor's position. Each lies wholly within its
   monitor, and no two windows overlap.
 - The main monitor is never dropped. Which others are is only tested.
 
-Apart from the names, the proofs start at the tree that was read from the file, and at the monitors
-that were read from the command line. Apart from the table's opening sentence and the marks' words, they
-stop at the formulas, rectangles and figures that are worked out, before these are written as text or
-printed. They're about the answers that are computed. That there's always an answer, with no crash,
-is only tested, as is the rest:
+The proofs are about what's worked out, after the file and the command line have been read and before
+anything is printed. They don't rule out a crash. Of the reading, they only cover that names differ
+and monitors don't overlap. Of the text, they only cover the table's first sentence, and the words for
+staying at a limit or stretching. The rest is only tested:
 
+- That there's always an answer, with no crash.
 - The printed formulas, which are put in their lowest terms. On random layouts they're worked out
   from their text, and compared with a plain model, and with the figures that `draw` lists.
 - Which starred lines are printed, and for which pane or group: that each is true of the model's
