@@ -66,3 +66,84 @@ Each follows README.md or NOTES.md, but could hurt. The figures are from `place`
 
 5. **Should a `monitor=` name that differs only in case get a warning?** `monitor=hdmi-1` on a desk
    with `HDMI-1` sends the pane to the main monitor without a word, as if HDMI-1 were unplugged.
+
+## 2027-01-09, at d785ec6
+
+**One small bug, in the picture.** No figure in a table, a drawing or `place` was seen to be wrong.
+
+### The bug: `draw`'s picture can be far from scale
+    column {
+      row height=24 {
+        pane workspaces width=120  pane notifications width=40  pane bluetooth width=40
+        pane network width=40  pane battery width=40  pane title
+      }
+      row { pane editor  pane browser }
+    }
+
+`draw FILE laptop=1440x900` should show editor and browser about equally wide, since both are 720x876
+and README.md says that the picture is "roughly to scale". It draws editor 60 characters wide and
+browser 9. It also draws title, at 1,160 pixels, as wide as battery, at 40.
+
+One row is enough. With `portrait=1080x1920`, editor has 680 of these 1,080 pixels, so it should be
+much the widest box. It's the narrowest, at 8 characters against 14 and 10.
+
+    row { pane file-browser width=200  pane editor  pane terminal width=200 }
+
+### What I tried
+I kept to what the last review didn't compare.
+- 11,893 random layouts. I checked each starred line against the formulas for as long as it stands,
+  that none is missing where a range begins or a pane passes its maximum, and the warnings about
+  maximums. In 47,572 pictures, I checked the boxes' order, labels and scale, and the "over its maximum"
+  remarks. Only the scale was wrong. Now and then a pane that's said to stretch shares so little with
+  others that it gains no whole pixel, which I don't count as a bug.
+- The command line: missing arguments, odd positions, mixed kinds of monitor, names that aren't UTF-8,
+  a folder for a file, closed standard input, and a pipe that pauses inside a character or a CR LF.
+- Large shapes with limits both ways: a 20 by 20 grid, a tree of 256 panes and a spiral of 199. `place`
+  and `draw` took at most 0.3 s, and `table` 2.2 s.
+- The other gaps that README.md and NOTES.md name, below.
+
+### For the owner to decide
+These go on from the five above. Each follows README.md or NOTES.md, but could hurt. The figures are
+from `place` with `laptop=1440x900+0+0`, unless another monitor is given.
+
+6. **Should a tab take its minimum from its group?** Here chat is a tab of dock, at 48x900, beside an
+   editor of 1392x900. The column's 500 is why it collapsed, but doesn't count for its host. With the
+   dock last in the row, or the minimum on chat itself, it's in editor.
+
+       row {
+         pane dock width=48
+         pane editor min-width=1000
+         column min-width=500 { pane chat priority=1 }
+       }
+
+7. **Should a bar with only a minimum get tabs?** Here chat is a tab of status, at 1440x24, though it
+   asks for a height of 300. Unlike in case 1, giving both minimums doesn't help. With `height=24` on
+   status, it's in browser, at 720x876.
+
+       column {
+         pane status min-height=24
+         row weight=100 {
+           pane editor min-width=600
+           pane browser min-width=600
+           pane chat min-width=1300 min-height=300 priority=1
+         }
+       }
+
+8. **Should one pane's maximum hold back its neighbors?** On `main=2560x1440+0+0`, editor is only 270
+   high, and terminal 1,170.
+
+       column { row { pane editor  pane video max-height=270 }  pane terminal }
+
+9. **Should a pane collapse when that frees nothing that's missing?** On `wide=3440x900+0+0`, video is
+   too high, so chat is hidden too, with 2,440 pixels of width to spare. SPEC.md's "least important
+   collapses first" asks for this.
+
+       row { pane editor min-width=1000  pane video min-height=1000 priority=2  pane chat width=300 priority=1 }
+
+10. **Should a bar that's alone on a monitor fill it?** With `ext=2560x1440+1440+0` as well, status is
+    1440x900, without a message.
+
+        column { row monitor=ext { pane editor  pane browser }  pane status height=24 }
+
+11. **Should a mirrored monitor be refused?** `laptop=1920x1080+0+0 beamer=1920x1080+0+0` exits 2 and
+    places nothing, so a script that passes on the system's monitors fails whenever one is mirrored.
