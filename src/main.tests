@@ -21,6 +21,7 @@ const desk_drawing: Str = embed "../test/desk.drawing"
 const desk_table: Str = embed "../test/desk.table"
 const work_drawing: Str = embed "../test/work.drawing"
 const work_table: Str = embed "../test/work.table"
+const wish_table: Str = embed "../test/wish.table"
 
 fn with_tool(scene: fn()) {
   scenarios.run(main, autostart: false, files: [("notes", notes), ("desk", monitors_layout)], scene)
@@ -688,6 +689,69 @@ test "several panes may name one host, and a visible pane's wish does nothing" w
 
       """
     expect run_command("place - laptop=1024x768+0+100", input: layout)
+      == CommandResult { stdout: lines }
+  })
+}
+
+test "chat is a tab of the browser that it names, and not of a wider status bar" with scenarios {
+  with_tool(() => {
+    layout = `
+      column {
+        row {
+          pane editor min-width=500
+          pane browser min-width=400
+          pane mail min-width=400
+          pane chat min-width=700 priority=1 host=browser
+        }
+        pane status height=24
+      }
+      `
+    lines = """
+      editor laptop 0 0 500 876
+      browser laptop 500 0 470 876
+      mail laptop 970 0 470 876
+      chat laptop 500 0 470 876 tab browser
+      status laptop 0 876 1440 24
+
+      """
+    expect run_command("place - laptop=1440x900+0+0", input: layout)
+      == CommandResult { stdout: lines }
+  })
+}
+
+test "the table has a tab in the pane that it names, though only another has room" with scenarios {
+  with_tool(() => {
+    layout = `
+      row {
+        pane editor min-width=600
+        pane browser weight=2 min-width=700 max-width=780
+        pane chat min-width=800 priority=1 host=browser
+      }
+      `
+    expect run_command("table -", input: layout) == CommandResult { stdout: wish_table }
+  })
+}
+
+test "a tab can ask for a dock, and the other tabs still go where there's room" with scenarios {
+  with_tool(() => {
+    layout = `
+      row {
+        pane dock width=64
+        pane editor min-width=1200
+        pane timer min-width=300 priority=3 host=dock
+        pane chat min-width=300 priority=2 host=timer
+        pane mail min-width=300 priority=1
+      }
+      `
+    lines = """
+      dock laptop 0 0 64 900
+      editor laptop 64 0 1376 900
+      timer laptop 0 0 64 900 tab dock
+      chat laptop 64 0 1376 900 tab editor
+      mail laptop 64 0 1376 900 tab editor
+
+      """
+    expect run_command("place - laptop=1440x900+0+0", input: layout)
       == CommandResult { stdout: lines }
   })
 }
