@@ -139,6 +139,8 @@ pub fn Plan.tabs(self, region: Region) -> List<Tab> {
       and tab.fits_if_it_can(@largest_windows(region))
   }
 
+  claim every tab in result { tab.has_its_wish_if_visible(@largest_windows(region)) }
+
   // The windows that the hosts are chosen from are the table's, on the region's largest screen.
   claim every axis: Axis {
     follow_table(@largest_windows(region), @ranges(region, axis), axis, region.screens(axis).last)
@@ -225,6 +227,11 @@ pub fn Plan.desktop(self, screen: Screen) -> Desktop? {
 
   // Its tabs are the region's, which the table prints.
   claim if result is some(desktop) { desktop.tabs == @tabs(@regions[desktop.region]) }
+
+  // A tab is in the pane that its `host=` names, whenever that pane is on this screen.
+  claim if result is some(desktop) {
+    every tab in desktop.tabs { tab.has_its_wish_if_visible(desktop.windows) }
+  }
 
   // Every window is on the screen and has its minimum size, and no two overlap.
   claim if result is some(desktop) {

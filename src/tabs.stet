@@ -35,6 +35,13 @@ pub spec fn Tab.has_the_right_host(self, all: [Window]) -> Bool {
     and if @can_have_its_wish(all) { @pane.wish?.value == @host } else { @has_most_room(all) }
 }
 
+// If the pane that its `host=` names is one of the windows, then that's its host.
+pub spec fn Tab.has_its_wish_if_visible(self, all: [Window]) -> Bool {
+  every window in all {
+    if @pane.wish?.value == window.name { @host == window.name }
+  }
+}
+
 // If any of the windows has room for the tab's minimum, then its host has.
 pub spec fn Tab.fits_if_it_can(self, all: [Window]) -> Bool {
   if any window in all { @fits_in(window.area) } {
@@ -60,6 +67,8 @@ pub fn place(whole: Node, collapsed: [Pane], windows: [Window]) -> List<Tab> {
   claim every tab in result {
     tab.has_the_right_host(windows) and tab.fits_if_it_can(windows)
   }
+
+  claim every tab in result { tab.has_its_wish_if_visible(windows) }
 
   sites = Map.of(sites_in(whole, []), site => (copy site.pane.name, site))
   candidates = windows.map(window => Candidate { area: window.area, site: sites[window.name] })
