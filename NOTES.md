@@ -1,10 +1,7 @@
 # Notes
 
 ## Open questions about the spec
-- Should `host=` win even when the pane that it names has no room for the tab's minimum, and another
-  visible pane has? The ticket doesn't lift rule 8, so for now that's a wish that can't be met:
-  `pane chat min-width=300 priority=1 host=dock` stays out of a 64-pixel dock while the editor has
-  room. If no pane has room, the wish is met.
+None.
 
 ## Rules that must always hold
 On a desk, rules 1 and 3 to 9 are about each monitor's share by itself.
@@ -17,8 +14,8 @@ On a desk, rules 1 and 3 to 9 are about each monitor's share by itself.
    table and the drawing.
 6. Every supported screen size is in exactly one range of the table.
 7. The rectangles that are drawn for a monitor are the ones that the table's formulas give.
-8. If any visible pane has room for a tab's minimum on its region's largest screen, the tab is in
-   such a pane.
+8. A tab is always in the pane that its `host=` names, if that pane is visible on its monitor. Any
+   other tab is in a pane that has room for its minimum on its region's largest screen, if any has.
 9. Along a row or column, something wholly fixed only stretches if everything else along it is
    wholly fixed too.
 10. A layout gives the same output and messages whether its lines end with LF, CR LF, CR or a mix.

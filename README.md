@@ -175,10 +175,10 @@ Numbers and screen sizes go up to 2147483647, and a pane can be inside up to 199
 - **Panes collapse** one at a time, lowest priority first, until the rest fit in both width and
   height. On a tie, the later one in the file goes first. The last pane always stays. There's one
   order for the whole layout, so a minor pane may collapse though it frees none of the missing space.
-- **A collapsed pane with `host=`** becomes a tab of the pane that it names. The wish is passed over,
-  without a message, if that pane has collapsed too or is on another monitor. It's also passed over
-  if, on the region's largest screen, that pane has no room for the tab's minimum and another has.
-  The named pane's own `host=` isn't followed. A name that no other pane has is a mistake.
+- **A collapsed pane with `host=`** becomes a tab of the pane that it names, whatever that pane's
+  size. This can leave the tab below its minimum, though another pane has room. The wish is passed
+  over, without a message, only if that pane has collapsed too or is on another monitor. The named
+  pane's own `host=` isn't followed. A name that no other pane has is a mistake.
 - **Any other collapsed pane** becomes a tab of the visible pane that offers it the most room, anywhere
   in the layout. The room is the lesser of that pane's width and the tab's minimum width, times the
   lesser of its height and the tab's minimum height. Sizes are taken in pixels, on the region's
@@ -187,8 +187,9 @@ Numbers and screen sizes go up to 2147483647, and a pane can be inside up to 199
 - **A tab takes no space.** It shares its host's rectangle, and any tab bar is inside that.
 - **Each tab is placed by itself,** so a collapsing pane's tabs needn't follow it. A tab has one host
   throughout a region, but two regions that show the same panes may differ.
-- **A tab can still get less than its minimum.** There may be no visible pane with room for it, and a
-  host that has room on the region's largest screen may not on a smaller one.
+- **A tab can still get less than its minimum.** Its `host=` may name a smaller pane, there may be no
+  visible pane with room for it, and a host that has room on the region's largest screen may not on a
+  smaller one.
 - **A pane needs a minimum to be kept out of a bar.** Only its own minimums count, and not those of
   its row or column. With the default of 1, every pane has room for it, however thin.
 - **A bar needs a fixed size or a maximum to keep tabs out of it.** Hosts are judged on the region's
@@ -223,10 +224,9 @@ Proved, for every layout and every screen size:
   same throughout a region.
 - Hosts follow three rules. "Room" in them is room on the region's largest screen, so on your own
   monitor a tab may be below its minimum even though another pane could hold it.
-  - If any visible pane has room for a tab's minimum, the tab is in such a pane, whatever `host=` says.
-  - A tab is in the pane that its `host=` names if that pane is visible, unless it lacks that room and
-    another pane has it.
+  - A tab is in the pane that its `host=` names if that pane is visible, whatever its size.
   - Any other tab is in a pane that offers it the most room.
+  - So if any visible pane has room for such a tab's minimum, its host has.
 - There are as many warnings about maximums as there are maximums that rows and columns can't keep to,
   and each one's figures are right. They're about the whole layout with every pane visible, even on a
   desk, where a share may need less.

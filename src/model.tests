@@ -330,13 +330,8 @@ fn Model.is_wholly_pinned(self, node: Node, axis: Axis) -> Bool {
 }
 
 fn Model.host(self, root: Node, tab: Str, edges: Map<Text, List<Int>>) -> Text {
+  if wish_of(root, tab) is some(wish) and edges.has(wish) { return wish }
   (width, height) = minimum_of(root, tab)
-  roomy = edges.filter_map((name, sides) => {
-    if sides[1] - sides[0] >= width and sides[3] - sides[2] >= height { copy name } else { none }
-  })
-
-  allowed = if roomy.is_empty() { edges.keys() } else { roomy }
-  if wish_of(root, tab) is some(wish) and allowed.has(wish) { return wish }
   var room = Map<Text, Int>()
   for name, sides in edges {
     room[name] = min(sides[1] - sides[0], width) * min(sides[3] - sides[2], height)

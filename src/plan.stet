@@ -134,11 +134,7 @@ pub fn Plan.tabs(self, region: Region) -> List<Tab> {
     declares(@arrangements[0].root, tab.pane.name, tab.width, tab.height)
   }
 
-  claim every tab in result {
-    tab.has_the_right_host(@largest_windows(region))
-      and tab.fits_if_it_can(@largest_windows(region))
-  }
-
+  claim every tab in result { tab.has_the_right_host(@largest_windows(region)) }
   claim every tab in result { tab.has_its_wish_if_visible(@largest_windows(region)) }
 
   // The windows that the hosts are chosen from are the table's, on the region's largest screen.

@@ -4,7 +4,7 @@ import random
 import ./drawing
 import ./model {
   Placed, Spread, expected_nodes, expected_tabs, expected_windows, minimum_of, random_layout, whole,
-  with_wishes,
+  wish_of, with_wishes,
 }
 import ./parser { parse }
 import ./regions { Screen }
@@ -324,12 +324,17 @@ fn with_and_without_wishes(seed: u32) -> Node {
   parse(each(layout, with_wishes(layout, seed)))
 }
 
-test "a tab has its minimum on its region's largest screen, if any pane has room" (seed: u32) {
+test "a tab has its wish, or else room on its region's largest screen if it can" (seed: u32) {
   root = with_and_without_wishes(seed)
   table = read_table(root)
   for region in table {
     edges = look_up(table, region.widths.last, region.heights.last) else panic("it's in the table")
     for (name, host) in region.tabs {
+      if wish_of(root, name) is some(wish) and edges.has(wish) {
+        expect host == wish
+        continue
+      }
+
       (width, height) = minimum_of(root, name)
       roomy = edges.keys().filter(pane => {
         edges[pane][1] - edges[pane][0] >= width and edges[pane][3] - edges[pane][2] >= height

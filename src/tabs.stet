@@ -20,19 +20,11 @@ spec fn Tab.has_most_room(self, all: [Window]) -> Bool {
   }
 }
 
-// The pane that its `host=` names is one of the windows, and either has room for the tab's minimum,
-// or none of them has.
-spec fn Tab.can_have_its_wish(self, all: [Window]) -> Bool {
-  any wished in all {
-    @pane.wish?.value == wished.name
-      and (@fits_in(wished.area) or every other in all { not @fits_in(other.area) })
-  }
-}
-
-// The host is one of the windows: the one that was wished for, or failing that the roomiest.
+// The host is one of the windows: the one that was wished for, or failing that the roomiest, which
+// has room for the tab's minimum if any has.
 pub spec fn Tab.has_the_right_host(self, all: [Window]) -> Bool {
   (any window in all { window.name == @host })
-    and if @can_have_its_wish(all) { @pane.wish?.value == @host } else { @has_most_room(all) }
+    and (@pane.wish?.value == @host or (@has_most_room(all) and @fits_if_it_can(all)))
 }
 
 // If the pane that its `host=` names is one of the windows, then that's its host.
@@ -43,7 +35,7 @@ pub spec fn Tab.has_its_wish_if_visible(self, all: [Window]) -> Bool {
 }
 
 // If any of the windows has room for the tab's minimum, then its host has.
-pub spec fn Tab.fits_if_it_can(self, all: [Window]) -> Bool {
+spec fn Tab.fits_if_it_can(self, all: [Window]) -> Bool {
   if any window in all { @fits_in(window.area) } {
     any host in all { host.name == @host and @fits_in(host.area) }
   } else {
@@ -64,10 +56,7 @@ pub fn place(whole: Node, collapsed: [Pane], windows: [Window]) -> List<Tab> {
   proved require every window in windows { window.has_its_minimum() }
   claim result.map(tab => tab.pane) == collapsed
   claim every tab in result { declares(whole, tab.pane.name, tab.width, tab.height) }
-  claim every tab in result {
-    tab.has_the_right_host(windows) and tab.fits_if_it_can(windows)
-  }
-
+  claim every tab in result { tab.has_the_right_host(windows) }
   claim every tab in result { tab.has_its_wish_if_visible(windows) }
 
   sites = Map.of(sites_in(whole, []), site => (copy site.pane.name, site))
@@ -82,39 +71,16 @@ pub fn place(whole: Node, collapsed: [Pane], windows: [Window]) -> List<Tab> {
       )
     ) else panic("the last pane stays visible")
 
-    // A wish doesn't keep a tab from its minimum, if another window has room for that.
-    wished = candidates.first_where(
-      each => pane.wish?.value == each.site.pane.name
-        and (site.has_room_in(each.area) or not site.has_room_in(best.area))
-    )
-
+    wished = candidates.first_where(each => pane.wish?.value == each.site.pane.name)
     spec usual = Tab { pane, width: site.width, height: site.height, host: best.site.pane.name }
     prove usual.has_most_room(windows) and usual.fits_if_it_can(windows)
-    prove every window in windows {
-      if usual.fits_in(window.area) { usual.fits_in(best.area) }
-    } by {
-      more_room_fits_too(usual, window.area, best.area)
-    }
-
-    prove (wished is not none) == usual.can_have_its_wish(windows)
     Tab { pane, width: site.width, height: site.height, host: (wished else best).site.pane.name }
   })
-}
-
-// An area that offers as much room as one that holds the tab's minimum holds it too.
-proof fn more_room_fits_too(tab: Tab, area: Rectangle, roomier: Rectangle) {
-  require roomier.left <= roomier.right, roomier.top <= roomier.bottom
-  require tab.fits_in(area), tab.room_in(area) <= tab.room_in(roomier)
-  claim tab.fits_in(roomier)
 }
 
 // How many pixels of the pane's minimum rectangle fit in this area.
 fn Site.room_in(self, area: Rectangle) -> Int {
   min(area.width(), @width.min) * min(area.height(), @height.min)
-}
-
-fn Site.has_room_in(self, area: Rectangle) -> Bool {
-  area.width() >= @width.min and area.height() >= @height.min
 }
 
 fn sites_in(node: Node, path: [Int]) -> List<Site> {

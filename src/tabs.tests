@@ -123,7 +123,7 @@ test "two panes may name each other" {
     == ["", "c>b", "c>a b>a"]
 }
 
-test "a wish is passed over if only another pane has room, and one pixel decides" {
+test "a wish is met whether or not its pane has room, though another has" {
   (group, size) = each(("row", "width"), ("column", "height"))
   layout = `
     GROUP {
@@ -134,7 +134,7 @@ test "a wish is passed over if only another pane has room, and one pixel decides
     }
     `
   expect hosts(layout.replace("GROUP", group).replace("SIZE", size))
-    == ["", "clock>dock", "clock>dock chat>editor"]
+    == ["", "clock>dock", "clock>dock chat>dock"]
 }
 
 test "if no pane has room, a wish is met, though another pane offers more" {
@@ -142,7 +142,7 @@ test "if no pane has room, a wish is met, though another pane offers more" {
     == ["", "chat>dock"]
 }
 
-test "a wish is judged in each region, on its largest screen" {
+test "a wish is met in every region that shows its pane" {
   expect hosts(`
     row {
       pane editor weight=3 min-width=720
@@ -150,5 +150,5 @@ test "a wish is judged in each region, on its largest screen" {
       pane chat min-width=520 min-height=200 priority=1 host=call
     }
     `)
-    == ["", "chat>editor", "chat>call"]
+    == ["", "chat>call", "chat>call"]
 }
