@@ -3,7 +3,7 @@ import random
 import server/scenarios { CommandResult, run_command, start_command }
 import ./model {
   Display, Spread, expected_places, expected_warnings, random_desk, random_desk_layout,
-  random_layout, wish_of, with_wishes,
+  random_layout, wish_of, with_tight_main, with_wishes,
 }
 
 const notes: Str = embed "../examples/notes.layout"
@@ -619,6 +619,17 @@ test "place prints what the model does, on random desks" (seed: u32) with scenar
       exit_code: if lines == "" { 1 } else { 0 },
       stdout: lines,
       stderr: first + errors,
+    }
+  })
+}
+
+test "a layout that fits the main monitor alone is placed on any desk" (seed: u32) with scenarios {
+  with_tool(() => {
+    layout = random_desk_layout(seed)
+    monitors = with_tight_main(random_desk(seed), parser.parse(layout))
+    expect run_command("place - {arguments(monitors[..1])}", input: layout).exit_code == 0
+    for command in ["place", "draw", "table"] {
+      expect run_command("{command} - {arguments(monitors)}", input: layout).exit_code == 0
     }
   })
 }

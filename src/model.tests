@@ -104,6 +104,13 @@ pub fn random_desk(seed: u32) -> List<Display> {
   desk
 }
 
+// The same desk, with a main monitor that only just holds the whole layout. It grows to the left,
+// so that it stays clear of the others.
+pub fn with_tight_main(desk: [Display], root: Node) -> List<Display> {
+  (width, height) = Model { hidden: Set() }.smallest_screen(root)
+  [Display { ..desk[0], width, height, x: desk[0].x - width }] + desk[1..]
+}
+
 // What `place` prints on standard output, and on standard error after the layout's warnings.
 pub fn expected_places(root: Node, desk: [Display]) -> (Text, Text) {
   small = desk.filter(each => {
@@ -112,7 +119,8 @@ pub fn expected_places(root: Node, desk: [Display]) -> (Text, Text) {
   })
 
   last = small.last() else return (place_lines(root, desk), "")
-  need = share_model(root, desk, last).smallest_screen(root)
+  (width, height) = share_model(root, desk, last).smallest_screen(root)
+  need = "{width}x{height}"
   if last == desk[0] {
     return ("", "panes: the layout needs {need}, and doesn't fit {last.title()}\n")
   }
@@ -240,9 +248,9 @@ fn Model.stages(self, root: Node) -> List<Model> {
   [self] + next.stages(root)
 }
 
-fn Model.smallest_screen(self, root: Node) -> Text {
+fn Model.smallest_screen(self, root: Node) -> (Int, Int) {
   last = @stages(root).last() else panic("there's a stage")
-  "{last.least(root, :horizontal)}x{last.least(root, :vertical)}"
+  (last.least(root, :horizontal), last.least(root, :vertical))
 }
 
 // A region ends just short of the width that the stage before it needs, or else of its height.
