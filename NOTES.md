@@ -30,6 +30,8 @@ On a desk, rules 1 and 3 to 9 are about each monitor's share by itself.
 15. `host=` never moves or resizes a window, and never changes which panes collapse, their order, or
     which monitor a pane is on.
 16. A pane without `host=` gets the host that it would get if no pane had one.
+17. A layout that can be placed on my main monitor alone can be placed on any valid desk with that
+    main monitor.
 
 ## Other rules
 - A pane's maximum across its row or column holds that whole group back, even if its neighbors could

@@ -132,8 +132,17 @@ One that's empty or dropped gets only `left (1080x1920) has no panes`.
   and then the rest are looked at again. Each gets a warning, after those about the whole layout:
   `panes: warning: beamer (800x600) is too small for its panes, which need 1000x1`. That doesn't
   change the exit code.
-- **The main monitor is never dropped.** If it's too small for its final share, nothing is printed on
-  standard output, and the error gives that share's need.
+- **The main monitor is never dropped.** If it's then too small for its share, and every pane of that
+  share has a priority, the share's most important pane moves to the monitor that has the whole
+  layout's most important pane, whatever its `monitor=` says. That's repeated until the share fits or
+  is empty. No priority ranks above any, then the higher number, then the earlier in the file.
+- **A moved pane** joins that monitor's share at its own place in the layout, as a window or a tab by
+  the usual rules. Each move gets a warning, in order, after those about dropped monitors:
+  `panes: warning: video doesn't fit laptop (1440x900), and goes to ext`. That doesn't change the exit
+  code.
+- **Nothing moves** if the main monitor's share has a pane without a priority, or has the layout's
+  most important pane. If it's too small then, nothing is printed on standard output, and the error
+  gives that share's need. A layout that fits the main monitor alone is never refused in this way.
 - **A layout that no one screen could hold** is refused on a desk too, even if each share would fit,
   since it must always be able to gather on one monitor.
 
@@ -235,13 +244,13 @@ Proved, for every layout and every desk on which it's placed:
 
 - No two of the desk's monitors overlap, or have the same name.
 - Each pane is on exactly one monitor, as a window or as a tab of a window there. It's the monitor
-  that the `monitor=` lists pick from those that weren't dropped.
+  that it was moved to, or else the one that the `monitor=` lists pick from those that weren't dropped.
 - A share is what collapsing the other monitors' panes would leave, and the rules above for sizes,
   ranges, collapsing and hosts hold for it. A single monitor's share is the whole layout.
 - `place` has one entry for each pane, in the layout's order. It's the window that the share's
   formulas give for the pane or its host, moved by the monitor's position. Each lies wholly within its
   monitor, and no two windows overlap.
-- The main monitor is never dropped. Which others are is only tested.
+- The main monitor is never dropped. Which others are, and which panes move, is only tested.
 
 The proofs are about what's worked out, after the file and the command line have been read and before
 anything is printed. They don't rule out a crash. Of the reading, they only cover that names differ
@@ -262,9 +271,10 @@ staying at a limit or stretching. The rest is only tested:
   compared with the model's.
 - The picture: on random layouts, each window has a box of its own, on the right side of the others,
   and a gap is only drawn if it has to be.
-- Which monitors are dropped, their order and their warnings, when the main one is too small, and
-  what's printed for a desk. On random desks, `place` is compared with the model, and with the printed
-  tables and drawings. A desk of one monitor is compared with the same layout without `monitor=`.
+- Which monitors are dropped, which panes move and where, their order and their warnings, when the
+  main one is too small, and what's printed for a desk. On random desks, `place` is compared with the
+  model, and with the printed tables and drawings. A desk of one monitor is compared with the same
+  layout without `monitor=`, and a layout that only just fits the main monitor has to be placed.
   Which desks are refused, and the names of a share's rows and columns, are tested by examples.
 - Reading layouts. On random files, no pane or group is lost or moved, and the output and messages
   are the same with any mix of line ends. Settings, monitors, the messages and the exit codes are

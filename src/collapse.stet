@@ -130,6 +130,23 @@ fn Arrangement.next(self) -> Arrangement? {
   Arrangement { root, collapsed: copy @collapsed + [pane] }
 }
 
+// The pane that would be the last to collapse. On a tie, that's the earliest in the file.
+pub fn most_important(node: Node) -> Pane {
+  node.panes().max_by(pane => pane.importance()) else panic("a node has a pane")
+}
+
+// What's left once all but this pane have collapsed. Returns none if it isn't in this node.
+pub fn alone(node: Node, kept: Pane) -> Node? {
+  match node.content {
+    :pane(pane) => if pane.name == kept.name { node } else { none }
+    :group(group) => {
+      children = group.children.filter_map(child => alone(child, kept))
+      if children.is_empty() { return none }
+      Node { ..copy node, content: :group(Group { ..group, children }) }
+    }
+  }
+}
+
 pub spec fn remaining_panes(node: Node?) -> [Pane] {
   if node is some(rest) { panes_of(rest) } else { [] }
 }

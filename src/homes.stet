@@ -4,21 +4,25 @@ part proofs/homes
 import ./collapse { nothing_gone, remainder, remaining_panes }
 import ./layout { Group, Node, Pane, panes_of }
 
-// The names of the monitors that panes can go to.
-pub data Plugged { main: Text, names: Set<Text> }
+// The names of the monitors that panes can go to. `moved` gives the monitor for each pane that has
+// had to leave the main one.
+pub data Plugged { main: Text, names: Set<Text>, moved: Map<Text, Text> = Map() }
 
 pub spec data Home { pane: Pane, monitor: Text }
 
-// The first monitor in the node's own list that's plugged in, or else `outer`, which is where the
-// groups around it send their panes.
+// The monitor that a pane was moved to, or the first in the node's own list that's plugged in, or
+// else `outer`, which is where the groups around it send their panes.
 spec fn Plugged.home_of(self, node: Node, outer: Text) -> Text {
+  if node.content is :pane(pane) and @moved.has(pane.name) { return @moved[pane.name] }
   best = node.monitors.find_where(name => @names.has(name)) else return outer
   node.monitors[best]
 }
 
 // Where each of a node's panes goes, in the order of the file.
 pub spec fn Plugged.homes(self, node: Node, outer: Text) -> [Home] {
-  claim every home in result { home.monitor == outer or @names.has(home.monitor) }
+  claim every home in result {
+    home.monitor == outer or @names.has(home.monitor) or @moved.get(home.pane.name) == home.monitor
+  }
 
   monitor = @home_of(node, outer)
   match node.content {
@@ -88,5 +92,6 @@ fn Plugged.share_in(self, node: Node, monitor: Str, outer: Str) -> Node? {
 fn Plugged.choice(self, node: Node, outer: Str) -> Str {
   claim result == @home_of(node, outer)
 
+  if node.content is :pane(pane) and @moved.get(pane.name) is some(monitor) { return monitor }
   node.monitors.first_where(name => @names.has(name)) else outer
 }

@@ -70,7 +70,8 @@ fn misfit_failure(need: Screen, titles: Str) -> Failure {
   :too_small("the layout needs {need.text()}, and doesn't fit {titles}")
 }
 
-// Returns the whole layout and each monitor's share of it, and warns of those that are dropped.
+// Returns the whole layout and each monitor's share of it, and warns of the monitors that are
+// dropped and the panes that move.
 fn load_shares(file: cli.FileOrDash, words: [Text]) -> (Node, List<Share>) {
   given = parse_desk(words)
   root = copy load(file).arrangements[0].root
@@ -80,7 +81,13 @@ fn load_shares(file: cli.FileOrDash, words: [Text]) -> (Node, List<Share>) {
     io.print_error("panes: warning: {each.monitor.title()} {reason}")
   }
 
-  shares = spreading.shares(root, given, dropped) catch misfit {
+  moved = spreading.moves(root, given, dropped)
+  for pane, name in moved {
+    reason = "doesn't fit {given.monitors[0].title()}"
+    io.print_error("panes: warning: {pane} {reason}, and goes to {name}")
+  }
+
+  shares = spreading.shares(root, given, dropped, moved) catch misfit {
     fail misfit_failure(misfit.need, misfit.monitor.title())
   }
 

@@ -610,9 +610,10 @@ fn arguments(monitors: [Display]) -> Text {
 
 test "place prints what the model does, on random desks" (seed: u32) with scenarios {
   with_tool(() => {
-    (plain, monitors) = (random_desk_layout(seed), random_desk(seed))
+    plain = random_desk_layout(seed)
     layout = each(plain, with_wishes(plain, seed))
     root = parser.parse(layout)
+    monitors = each(random_desk(seed), with_tight_main(random_desk(seed), root))
     (lines, errors) = expected_places(root, monitors)
     first = expected_warnings(root).map(warning => "panes: warning: {warning}\n").join("")
     expect run_command("place - {arguments(monitors)}", input: layout) == CommandResult {

@@ -113,34 +113,55 @@ pub fn with_tight_main(desk: [Display], root: Node) -> List<Display> {
 
 // What `place` prints on standard output, and on standard error after the layout's warnings.
 pub fn expected_places(root: Node, desk: [Display]) -> (Text, Text) {
-  small = desk.filter(each => {
-    model = share_model(root, desk, each)
-    not model.visible_panes(root).is_empty() and model.fitted(root, each.width, each.height) is none
-  })
-
-  last = small.last() else return (place_lines(root, desk), "")
-  (width, height) = share_model(root, desk, last).smallest_screen(root)
-  need = "{width}x{height}"
-  if last == desk[0] {
-    return ("", "panes: the layout needs {need}, and doesn't fit {last.title()}\n")
-  }
-
+  names = desk.map(each => each.name)
+  panes = Model { hidden: Set() }.visible_panes(root).map(pane => pane.0)
+  homes = Map.of(panes, pane => (copy pane, expected_home(root, pane, names)))
+  last = desk[1..].last_where(each => unmet_need(root, homes, each) is not none)
+    else return places_after_moves(root, desk, homes)
+  need = unmet_need(root, homes, last) else panic("it's too small")
   (lines, errors) = expected_places(root, desk.filter(each => each != last))
   (lines, "panes: warning: {last.title()} is too small for its panes, which need {need}\n{errors}")
 }
 
-// The other monitors' panes are hidden from the start.
-fn share_model(root: Node, desk: [Display], monitor: Display) -> Model {
-  names = desk.map(each => each.name)
-  panes = Model { hidden: Set() }.visible_panes(root).map(pane => pane.0)
-  Model { hidden: Set.of(panes.filter(pane => expected_home(root, pane, names) != monitor.name)) }
+// `homes` gives each pane's monitor.
+fn places_after_moves(root: Node, desk: [Display], homes: Map<Text, Text>) -> (Text, Text) {
+  main = desk[0]
+  need = unmet_need(root, homes, main) else return (place_lines(root, desk, homes), "")
+  share = share_model(homes, main)
+  refuge = homes[Model { hidden: Set() }.last_to_collapse(root)]
+  if refuge == main.name or share.visible_panes(root).any(pane => pane.1 is none) {
+    return ("", "panes: the layout needs {need}, and doesn't fit {main.title()}\n")
+  }
+
+  pane = share.last_to_collapse(root)
+  var after = copy homes
+  after[pane] = refuge
+  (lines, errors) = places_after_moves(root, desk, after)
+  (lines, "panes: warning: {pane} doesn't fit {main.title()}, and goes to {refuge}\n{errors}")
 }
 
-fn place_lines(root: Node, desk: [Display]) -> Text {
-  lines = Model { hidden: Set() }.visible_panes(root).map(((pane, _)) => {
-    home = expected_home(root, pane, desk.map(each => each.name))
+// The first of the panes that are left when no more can collapse.
+fn Model.last_to_collapse(self, root: Node) -> Text {
+  (@stages(root).last() else panic("there's a stage")).visible_panes(root)[0].0
+}
+
+// What a monitor's share needs, if the monitor is too small for it.
+fn unmet_need(root: Node, homes: Map<Text, Text>, monitor: Display) -> Text? {
+  share = share_model(homes, monitor)
+  if share.visible_panes(root).is_empty() { return none }
+  (width, height) = share.smallest_screen(root)
+  if share.fitted(root, monitor.width, monitor.height) is none { "{width}x{height}" } else { none }
+}
+
+// The other monitors' panes are hidden from the start.
+fn share_model(homes: Map<Text, Text>, monitor: Display) -> Model {
+  Model { hidden: Set.of(homes.keys().filter(pane => homes[pane] != monitor.name)) }
+}
+
+fn place_lines(root: Node, desk: [Display], homes: Map<Text, Text>) -> Text {
+  lines = homes.map((pane, home) => {
     monitor = desk.first_where(each => each.name == home) else panic("it's on the desk")
-    share = share_model(root, desk, monitor)
+    share = share_model(homes, monitor)
     model = share.fitted(root, monitor.width, monitor.height) else panic("it fits")
     (width, height) = share.largest_in_region(root, monitor.width, monitor.height)
     is_tab = model.hidden.has(pane)

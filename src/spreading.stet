@@ -1,4 +1,5 @@
-// Spreads a layout over a desk, without the monitors that are too small for their panes.
+// Spreads a layout over a desk. A monitor that's too small for its panes is dropped, except for the
+// main one, whose panes may move.
 part proofs/spreading
 
 import ./collapse { Arrangement, remaining_panes, shows }
@@ -58,8 +59,8 @@ pub fn too_small(root: Node, desk: Desk) -> List<Misfit> {
   dropped
 }
 
-fn plugged_in(desk: Desk, dropped: [Misfit]) -> Plugged {
-  claim result.main == desk.monitors[0].name
+fn plugged_in(desk: Desk, dropped: [Misfit], take moved: Map<Text, Text> = Map()) -> Plugged {
+  claim result.main == desk.monitors[0].name and identical(result.moved, old moved)
   claim every name: Text {
     result.names.has(name)
       == ((any monitor in desk.monitors { monitor.name == name })
@@ -68,7 +69,7 @@ fn plugged_in(desk: Desk, dropped: [Misfit]) -> Plugged {
 
   var names = Set.of(desk.monitors.map(monitor => monitor.name))
   for misfit in dropped { names.swap_remove(misfit.monitor.name) }
-  Plugged { main: desk.monitors[0].name, names }
+  Plugged { main: desk.monitors[0].name, names, moved }
 }
 
 // This leaves out the main monitor, which is never dropped.
@@ -79,25 +80,61 @@ fn last_misfit(root: Node, desk: Desk, plugged: Plugged) -> Misfit? {
     if not plugged.names.has(monitor.name) { continue }
     share = plugged.share(root, monitor.name) else continue
     need = plan.compile(share).smallest_screen()
-    if monitor.screen.width < need.width or monitor.screen.height < need.height {
-      return Misfit { monitor, need }
-    }
+    if is_too_small(monitor.screen, need) { return Misfit { monitor, need } }
   }
 
   none
 }
 
-// Each monitor's share, in the desk's order. If `dropped` is what `too_small` returned, only the
-// main monitor can fail.
-pub fn shares(root: Node, desk: Desk, dropped: [Misfit]) -> List<Share> fails Misfit {
+fn is_too_small(screen: Screen, need: Screen) -> Bool {
+  screen.width < need.width or screen.height < need.height
+}
+
+// The panes that leave the main monitor, in order, each with the monitor that it goes to. They join
+// the layout's most important pane, where they can always collapse, so that monitor still fits.
+pub fn moves(root: Node, desk: Desk, dropped: [Misfit]) -> Map<Text, Text> {
+  claim every _, name in result {
+    any monitor in desk.monitors { monitor.name == name }
+  }
+
+  var plugged = plugged_in(desk, dropped)
+  (main, foremost) = (desk.monitors[0], collapse.most_important(root))
+  refuge = desk.monitors.first_where(
+    monitor => plugged.share(root, monitor.name) is some(share) and share.panes().has(foremost)
+  ) else panic("every pane goes to a monitor")
+  if refuge.name == main.name { return Map() }
+  while plugged.share(root, main.name) is some(share) and next_to_move(share, main) is some(pane) {
+    plugged.moved[pane.name] = refuge.name
+  }
+
+  plugged.moved
+}
+
+// If a share's most important pane has a priority, they all have, and can collapse into it. So its
+// need alone is the share's, which saves compiling the share again after each move.
+fn next_to_move(share: Node, main: DeskMonitor) -> Pane? {
+  pane = collapse.most_important(share)
+  if pane.priority is none { return none }
+  need = regions.smallest_screen(collapse.alone(share, pane) else panic("it's in the share"))
+  if is_too_small(main.screen, need) { pane } else { none }
+}
+
+// Each monitor's share, in the desk's order. If `dropped` and `moved` are what `too_small` and
+// `moves` returned, only the main monitor can fail.
+pub fn shares(root: Node, desk: Desk, dropped: [Misfit], moved: Map<Text, Text>) -> List<Share>
+    fails Misfit {
   proved require panes_of(root).all_distinct(pane => pane.name)
+  proved require every _, name in moved {
+    any monitor in desk.monitors { monitor.name == name }
+  }
+
   claim if succeeds {
     result.map(share => share.monitor) == desk.monitors and are_sound(result)
   }
 
   // Each pane is on just the monitor that it goes to, and so on exactly one.
   claim if succeeds {
-    every home in plugged_in(desk, dropped).homes(root, desk.monitors[0].name) {
+    every home in plugged_in(desk, dropped, moved).homes(root, desk.monitors[0].name) {
       every share in result {
         share.has(home.pane.name) == (share.monitor.name == home.monitor)
       }
@@ -111,14 +148,15 @@ pub fn shares(root: Node, desk: Desk, dropped: [Misfit]) -> List<Share> fails Mi
   // Each share is solved as if it were a whole layout.
   claim if succeeds {
     every share in result {
-      share == solve(share.monitor, plugged_in(desk, dropped).share(root, share.monitor.name))
+      share
+        == solve(share.monitor, plugged_in(desk, dropped, moved).share(root, share.monitor.name))
     }
   }
 
   // A single monitor gets the whole layout, whatever its panes ask for.
   claim if succeeds and desk.monitors.size == 1 { result[0] == solve(desk.monitors[0], root) }
 
-  plugged = plugged_in(desk, dropped)
+  plugged = plugged_in(desk, dropped, moved)
   all = desk.monitors.map(monitor => solve(monitor, plugged.share(root, monitor.name)))
   spec homes = plugged.homes(root, plugged.main)
   proof each_pane_has_a_home(plugged, root, plugged.main)

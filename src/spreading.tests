@@ -1,15 +1,18 @@
 import ./parser { parse }
 
-// Each dropped monitor and its need, and then each monitor's panes or the main one's need.
+// Each dropped monitor and its need, each move, and then each monitor's panes or the main one's
+// need.
 fn outcome(layout: Str, monitors: Str) -> List<Text> {
   (root, given) = (parse(layout), desk.parse(monitors.words().map(word => "{word}")))
   dropped = too_small(root, given)
-  drops = dropped.map(each => "drop {each.monitor.name} {each.need.text()}")
-  all = shares(root, given, dropped) catch misfit {
-    return drops + ["{misfit.monitor.name} needs {misfit.need.text()}"]
+  moved = moves(root, given, dropped)
+  steps = dropped.map(each => "drop {each.monitor.name} {each.need.text()}")
+    + moved.map((pane, name) => "move {pane} {name}")
+  all = shares(root, given, dropped, moved) catch misfit {
+    return steps + ["{misfit.monitor.name} needs {misfit.need.text()}"]
   }
 
-  drops + all.map(share => "{share.monitor.name}:{contents(share)}")
+  steps + all.map(share => "{share.monitor.name}:{contents(share)}")
 }
 
 fn contents(share: Share) -> Text {
@@ -41,7 +44,55 @@ test "a later monitor that did fit is dropped if it gains too much" {
 test "the main monitor is judged on its final share alone" {
   layout = `row { pane p min-width=9 priority=1 pane q min-width=7 monitor=a }`
   expect outcome(layout, "m=8x1+0+0 a=6x1+8+0") == ["drop a 7x1", "m: q p>q", "a:"]
-  expect outcome(layout, "m=8x1+0+0 a=7x1+8+0") == ["m needs 9x1"]
+  expect outcome(layout, "m=8x1+0+0 a=7x1+8+0") == ["move p a", "m:", "a: q p>q"]
+}
+
+test "one pixel either way decides whether a pane moves, and its groups' minimums count" {
+  layout = `
+    row gap=5 {
+      column min-height=6 { pane p min-width=8 priority=2 pane q priority=1 }
+      pane r monitor=a
+    }
+    `
+  expect outcome(layout, "m=8x6+0+0 a=1x1+99+0") == ["m: p q", "a: r"]
+  expect outcome(layout, "m=7x6+0+0 a=1x1+99+0") == ["move p a", "m: q", "a: r p>r"]
+  expect outcome(layout, "m=8x5+0+0 a=1x1+99+0") == ["move p a", "move q a", "m:", "a: r q>r p>r"]
+}
+
+test "on a tie, the earlier pane moves first, and the earlier one's monitor takes it" {
+  priority = each("", "priority=2")
+  layout = `
+    row {
+      pane p min-width=9 priority=1
+      pane q monitor=b PRIORITY
+      pane r min-width=9 priority=1
+      pane s monitor=a PRIORITY
+    }
+    `
+  expect outcome(layout.replace("PRIORITY", priority), "m=8x1+0+0 a=99x1+0+1 b=99x1+0+2")
+    == ["move p b", "move r b", "m:", "a: s", "b: p q r"]
+}
+
+test "a pane that's too large stays as a tab, if a more important one fits" {
+  layout = `row { pane p min-width=9 priority=1 pane q priority=2 pane r monitor=a }`
+  expect outcome(layout, "m=8x1+0+0 a=99x1+8+0") == ["m: q p>q", "a: r"]
+}
+
+test "nothing moves if the main monitor has the most important pane" {
+  layout = `row { pane p min-width=9 priority=1 pane q priority=1 monitor=a }`
+  expect outcome(layout, "m=8x1+0+0 a=99x1+8+0") == ["m needs 9x1"]
+}
+
+test "a moved pane can be a tab of the pane that it names, or host another" {
+  layout = `
+    row {
+      pane p min-width=9 priority=2 host=s
+      column monitor=a { pane q pane s }
+      pane r min-width=50 priority=1 host=p monitor=a
+    }
+    `
+  expect outcome(layout, "m=8x1+0+0 a=10x2+8+0") == ["move p a", "m:", "a: p q s r>p"]
+  expect outcome(layout, "m=8x1+0+0 a=9x2+8+0") == ["move p a", "m:", "a: q s r>q p>s"]
 }
 
 test "a share collapses by itself, and its tabs stay on its monitor" {

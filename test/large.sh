@@ -102,3 +102,15 @@ awk 'BEGIN {
 
 "$PROGRAM" place crowd main=1440x900+0+0 > placed
 test "$(grep -c '^p[0-9]* main 720 0 720 900 tab last$' placed)" = 999
+
+# 999 panes are each too wide for the main monitor, so they all move, the most important first.
+awk 'BEGIN {
+  print "row { pane editor monitor=ext"
+  for (i = 1; i <= 999; i++) printf "pane p%d min-width=2000 priority=%d\n", i, i
+  print "}"
+}' > moving
+
+"$PROGRAM" place moving main=1440x900+0+0 ext=1920x1080+1440+0 > placed 2> warnings
+test "$(grep -c '^p[0-9]* ext 1440 0 1920 1080 tab editor$' placed)" = 999
+awk 'BEGIN { for (i = 999; i > 0; i--) print "p" i, "ext" }' > expected
+awk '{ print $3, $NF }' warnings | cmp - expected
