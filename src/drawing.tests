@@ -116,10 +116,12 @@ test "a window is said to be over its maximum just when it is" (
   }
 }
 
+fn desktop_of(layout: Str, width: Int, height: Int) -> Desktop {
+  plan.compile(parse(layout)).desktop(Screen { width, height }) else panic("it's large enough")
+}
+
 fn strip_picture(layout: Str) -> Text {
-  screen = Screen { width: 1920, height: 200 }
-  desktop = plan.compile(parse(layout)).desktop(screen) else panic("it's large enough")
-  draw("", desktop).lines().filter(line => not line.is_ascii()).join("\n")
+  draw("", desktop_of(layout, 1920, 200)).lines().filter(line => not line.is_ascii()).join("\n")
 }
 
 test "a gap is left out, even where a pane in another row starts within it" {
@@ -141,4 +143,25 @@ test "a gap is drawn if a pane in another row lies wholly within it" {
     │                 c                 │ d  │                 e                  │
     └───────────────────────────────────┴────┴────────────────────────────────────┘
     """
+}
+
+test "two equal windows look equal, under a bar of small panes with long names" {
+  layout = `
+    column {
+      row height=24 {
+        pane workspaces width=120  pane notifications width=40  pane bluetooth width=40
+        pane network width=40  pane battery width=40  pane title
+      }
+      row { pane editor  pane browser }
+    }
+    `
+  picture = picture_in(draw("", desktop_of(layout, 1440, 900)))
+  expect box_around(picture, "editor").width() == box_around(picture, "browser").width()
+}
+
+test "on a portrait monitor, a window with 680 of the 1,080 pixels has about that share" {
+  layout = `row { pane file-browser width=200  pane editor  pane terminal width=200 }`
+  picture = picture_in(draw("", desktop_of(layout, 1080, 1920)))
+  cells = picture[0].size - 1
+  expect (box_around(picture, "editor").width() * 1080 - 680 * cells).abs() <= cells * 108
 }
