@@ -1,4 +1,5 @@
 // These tests read a drawing's text as a person would.
+import random
 import ./layout { Axis, Node }
 import ./model { random_layout }
 import ./parser { parse }
@@ -43,6 +44,15 @@ fn box_around(picture: [List<Char>], title: Str) -> Rectangle {
 
 fn is_line(c: Char) -> Bool { Int(c) > 127 }
 
+fn check_order(desktop: Desktop, boxes: [Rectangle]) {
+  for i, a in desktop.windows {
+    for j, b in desktop.windows {
+      if a.area.right <= b.area.left { expect boxes[i].right <= boxes[j].left }
+      if a.area.bottom <= b.area.top { expect boxes[i].bottom <= boxes[j].top }
+    }
+  }
+}
+
 test "each window has a box of its own, on the right side of every other" (
   seed: u32,
   extra_width: Extra,
@@ -50,13 +60,7 @@ test "each window has a box of its own, on the right side of every other" (
 ) {
   (desktop, text) = drawn(seed, extra_width, extra_height)
   picture = picture_in(text)
-  boxes = desktop.windows.map(window => box_around(picture, window.name))
-  for i, a in desktop.windows {
-    for j, b in desktop.windows {
-      if a.area.right <= b.area.left { expect boxes[i].right <= boxes[j].left }
-      if a.area.bottom <= b.area.top { expect boxes[i].bottom <= boxes[j].top }
-    }
-  }
+  check_order(desktop, desktop.windows.map(window => box_around(picture, window.name)))
 }
 
 // The pixels that the node's declared gaps take up along one axis.
@@ -164,4 +168,61 @@ test "on a portrait monitor, a window with 680 of the 1,080 pixels has about tha
   picture = picture_in(draw("", desktop_of(layout, 1080, 1920)))
   cells = picture[0].size - 1
   expect (box_around(picture, "editor").width() * 1080 - 680 * cells).abs() <= cells * 108
+}
+
+// A random layout whose panes' names have up to `longest` letters. Each starts with a character of
+// its own, so that it can be found even if it's cut short.
+fn with_long_names(seed: u32, longest: Int, has_gaps: Bool) -> Text {
+  var rng = random.new(seed +% 4), file = random_layout(seed)
+  for index, initial in "ABCDEFGHIJKLMNOPQRSTUVWXYZ_".char_list() {
+    file = file.replace("pane p{index + 1} ", "pane {initial}{"o".repeat(rng.below(longest))} ")
+  }
+
+  file.words().filter(word => has_gaps or not word.starts_with("gap=")).join(" ")
+}
+
+// As much of a pane's name as the picture has.
+fn title_in(picture: [List<Char>], name: Str) -> Text {
+  text = picture.flat_map(row => row.map(c => if is_line(c) { " " } else { "{c}" })).join("")
+  title = text.words().first_where(word => word[0] == name[0]) else panic("{name} isn't drawn")
+  expect name.starts_with(title)
+  title
+}
+
+// Widths are from one line to the next. A box may be out by a tenth of the picture, or else by just
+// what the gaps and the boxes with less than two cells account for, and one cell for rounding.
+fn check_scale(root: Node, desktop: Desktop, boxes: [Rectangle], cells: Int) {
+  pixels = desktop.screen.width
+  gaps = Set.of(gap_pixels(root, :horizontal, desktop)).size
+  thin = desktop.windows.count(window => window.area.width() * cells < 2 * pixels)
+  excused = if gaps + thin == 0 { 0 } else { gaps * cells + (2 * thin + 1) * pixels }
+  for index, window in desktop.windows {
+    error = (boxes[index].width() * pixels - window.area.width() * cells).abs()
+    expect 10 * error <= cells * pixels or error <= excused
+  }
+}
+
+test "however long the names are, each box is to scale and in order" (seed: u32, has_gaps: Bool) {
+  var rng = random.new(seed)
+  compiled = plan.compile(parse(with_long_names(seed, each(1, 12, 100), has_gaps)))
+  smallest = compiled.smallest_screen()
+  screen = Screen {
+    width: smallest.width + rng.below(300),
+    height: smallest.height + rng.below(300),
+  }
+
+  desktop = compiled.desktop(screen) else panic("it's large enough")
+  picture = picture_in(draw("", desktop))
+  titles = desktop.windows.map(window => title_in(picture, window.name))
+  boxes = titles.map(title => box_around(picture, title))
+  root = compiled.arrangement(compiled.regions[desktop.region]).root
+  check_order(desktop, boxes)
+  check_scale(root, desktop, boxes, picture[0].size - 1)
+
+  // A name is only cut once the picture has been widened, and then it fills its box.
+  for index, window in desktop.windows {
+    if titles[index] != window.name {
+      expect picture[0].size == 79 and titles[index].size == boxes[index].width() - 1
+    }
+  }
 }
