@@ -1,7 +1,7 @@
 // Draws labeled rectangles with box-drawing characters. The picture is roughly to scale, except
 // that a box is always large enough for its title, and neighbors share a line in place of a gap.
-import ./layout { Interval }
 import ./regions { Screen }
+import ./ruler { Ruler, Stretch, thinnest_box }
 import ./windows { Rectangle }
 
 const usual_columns = 78
@@ -9,9 +9,6 @@ const usual_rows = 22
 
 // The title is always shown, and as many of the details as fit. All of them are ASCII.
 pub data Figure { area: Rectangle, title: Text, details: List<Text> }
-
-// A figure along one axis, in pixels, with the fewest cells that it can be drawn in.
-data Stretch { start: Int, end: Int, min_cells: Int }
 
 // Each cell has a bit for each line that leaves its middle, and may have a letter.
 data Cell { arms: u8 = 0, letter: u8? = none }
@@ -30,68 +27,21 @@ pub fn render(screen: Screen, figures: [Figure]) -> Text {
   // A character is about twice as high as it's wide.
   width = min(usual_columns, 2 * usual_rows * screen.width / screen.height)
   height = min(usual_rows, usual_columns * screen.height / (2 * screen.width))
-  across = figures.map(each => Stretch {
-    start: each.area.left,
-    end: each.area.right,
-    min_cells: each.title.size + 3,
-  })
+  across = figures.map(each => Stretch { start: each.area.left, end: each.area.right })
+  downward = figures.map(each => Stretch { start: each.area.top, end: each.area.bottom })
+  columns = Ruler(across, screen.width).spread(width, figures.map(each => each.title.size + 3))
+  rows = Ruler(downward, screen.height).spread(height, List.filled(figures.size, thinnest_box))
 
-  downward =
-    figures.map(each => Stretch { start: each.area.top, end: each.area.bottom, min_cells: 2 })
-  columns = cells_of_edges(across, screen.width, width)
-  rows = cells_of_edges(downward, screen.height, height)
-
-  blank_row = List.filled(columns[screen.width] + 1, Cell {})
-  var canvas = Canvas { rows: List.filled(rows[screen.height] + 1, blank_row) }
-  for figure in figures {
-    box = Rectangle {
-      left: columns[figure.area.left],
-      top: rows[figure.area.top],
-      right: columns[figure.area.right],
-      bottom: rows[figure.area.bottom],
-    }
-
+  blank_row = List.filled(columns.cells + 1, Cell {})
+  var canvas = Canvas { rows: List.filled(rows.cells + 1, blank_row) }
+  for index, figure in figures {
+    (x, y) = (columns.each[index], rows.each[index])
+    box = Rectangle { left: x.start, top: y.start, right: x.end, bottom: y.end }
     canvas.outline(box)
     canvas.label(box, [figure.title] + figure.details)
   }
 
   canvas.text()
-}
-
-// Maps each edge's pixel to a cell, in order. All the edges in a gap go to one cell, unless that
-// would leave a figure with no room.
-fn cells_of_edges(stretches: [Stretch], pixels: Int, cells: Int) -> Map<Int, Int> {
-  var lines = stretches.map(each => each.start).sorted() + [pixels]
-  lines.dedup()
-  gaps = gaps_between(stretches)
-  var cell_at = Map<Int, Int>(), cell = 0, previous = 0, edges_in_cell = List<Int>()
-  for line in lines {
-    ending = stretches.filter(each => previous < each.end <= line)
-    is_in_same_gap = gaps.any(gap => gap.has(previous))
-    if not is_in_same_gap or ending.any(each => edges_in_cell.has(each.start)) {
-      edges_in_cell.clear()
-    }
-
-    edges_in_cell.append(ending.map(each => each.end) + [line])
-    cell = max(cell, line * cells / pixels)
-    for each in ending { cell = max(cell, cell_at[each.start] + each.min_cells) }
-    for edge in edges_in_cell { cell_at[edge] = cell }
-    previous = line
-  }
-
-  cell_at
-}
-
-// A figure's neighbor is the first one later in the file that starts past its end. A nearer one may
-// be in another group.
-fn gaps_between(stretches: [Stretch]) -> List<Interval> {
-  var gaps = List<Interval>()
-  for index, stretch in stretches {
-    neighbor = stretches[index + 1..].first_where(each => each.start >= stretch.end) else continue
-    gaps.push(Interval { first: stretch.end, last: neighbor.start - 1 })
-  }
-
-  gaps
 }
 
 fn Canvas.outline(edit self, box: Rectangle) {

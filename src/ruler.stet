@@ -1,0 +1,89 @@
+// Decides where a picture's lines go along one axis, in cells of one character.
+import ./layout { Interval }
+
+// From one of a box's lines to the other, a box with one character inside is two cells.
+pub const thinnest_box = 2
+
+// Where a window is in pixels, or where its box is in cells.
+pub data Stretch { start: Int, end: Int }
+
+pub fn Stretch.size(self) -> Int { @end - @start }
+
+// `ending` has the positions of the windows that end on it.
+data Line { pixel: Int, ending: List<Int> }
+
+// `line_at` gives the position in `lines` for each of the windows' edges.
+pub type Ruler { pixels: Int, windows: List<Stretch>, lines: List<Line>, line_at: Map<Int, Int> }
+
+// The picture's size from its first line to its last, and a box for each window.
+pub data Boxes { cells: Int, each: List<Stretch> }
+
+// The windows are in the order of the file. All the edges in a gap share one line, unless that
+// would leave a window with no room.
+pub fn Ruler.new(windows: [Stretch], pixels: Int) -> Ruler {
+  var starts = windows.map(window => window.start).sorted() + [pixels]
+  starts.dedup()
+  gaps = gaps_between(windows)
+  var lines = List<Line>(), line_at = Map<Int, Int>(), previous = 0
+  for pixel in starts {
+    var ending = List<Int>()
+    for index, window in windows {
+      if previous < window.end <= pixel { ending.push(index) }
+    }
+
+    is_in_same_gap = gaps.any(gap => gap.has(previous))
+    if not is_in_same_gap or ending.any(index => line_at[windows[index].start] == lines.size - 1) {
+      lines.push(Line { pixel, ending: [] })
+    }
+
+    for edge in ending.map(index => windows[index].end) + [pixel] { line_at[edge] = lines.size - 1 }
+    edit line = lines[lines.size - 1]
+    line.pixel = pixel
+    line.ending.append(ending)
+    previous = pixel
+  }
+
+  Ruler { pixels, windows: copy windows, lines, line_at }
+}
+
+// A window's neighbor is the first one later in the file that starts past its end. A nearer one may
+// be in another group.
+fn gaps_between(windows: [Stretch]) -> List<Interval> {
+  var gaps = List<Interval>()
+  for index, window in windows {
+    neighbor = windows[index + 1..].first_where(each => each.start >= window.end) else continue
+    gaps.push(Interval { first: window.end, last: neighbor.start - 1 })
+  }
+
+  gaps
+}
+
+// Scales the windows to `cells`. One that's below its entry in `min_cells` pushes the lines after
+// it along, which may make the picture larger.
+pub fn Ruler.spread(self, cells: Int, min_cells: [Int]) -> Boxes {
+  @boxes(@pushed_lines(cells, min_cells))
+}
+
+// Each line's cell.
+fn Ruler.pushed_lines(self, cells: Int, min_cells: [Int]) -> List<Int> {
+  var cell_of = List<Int>(), cell = 0
+  for line in @lines {
+    cell = max(cell, line.pixel * cells / @pixels)
+    for index in line.ending {
+      cell = max(cell, cell_of[@line_at[@windows[index].start]] + min_cells[index])
+    }
+
+    cell_of.push(cell)
+  }
+
+  cell_of
+}
+
+fn Ruler.boxes(self, cell_of: [Int]) -> Boxes {
+  each = @windows.map(window => Stretch {
+    start: cell_of[@line_at[window.start]],
+    end: cell_of[@line_at[window.end]],
+  })
+
+  Boxes { cells: cell_of[cell_of.size - 1], each }
+}
