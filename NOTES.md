@@ -1,7 +1,9 @@
 # Notes
 
 ## Open questions about the spec
-None.
+- Should a picture that's to scale be narrowed if its names take it past 79 characters? The ticket
+  widens a picture only that far, but also leaves alone any that's already close to scale. For now the
+  second wins: an editor beside a 48-pixel dock at the right of 1920x1080 is still 84 wide.
 
 ## Rules that must always hold
 On a desk, rules 1 and 3 to 9 are about each monitor's share by itself.
@@ -32,6 +34,8 @@ On a desk, rules 1 and 3 to 9 are about each monitor's share by itself.
 16. A pane without `host=` gets the host that it would get if no pane had one.
 17. A layout that can be placed on my main monitor alone can be placed on any valid desk with that
     main monitor.
+18. However long my panes' names are, they never put a box's width further from its share than a tenth
+    of the picture's width. A box is only further out if it would be as far out with no names at all.
 
 ## Other rules
 - A pane's maximum across its row or column holds that whole group back, even if its neighbors could
@@ -46,6 +50,10 @@ On a desk, rules 1 and 3 to 9 are about each monitor's share by itself.
   the same. "and up" means up to 2147483647.
 - A starred line stands until a later range of the region has another about the same pane or group.
   Nothing is said to grow from its minimum until it does.
+- If names would put a picture out of scale, it's widened only as far as it takes to fit them all with
+  a space on each side. Failing that, the spaces go, and then the longest names are cut first, with no
+  mark. Such a picture stays two characters inside the limit on scale, so that it keeps to it however
+  a box's lines are counted.
 - Without a desk, a monitor that's too small is named on standard error, and the others are still
   drawn. A monitor that's misspelled stops the command before anything is drawn.
 - A desk is checked before the layout is read, and only its first mistake is reported. Monitors that

@@ -94,9 +94,18 @@ pane    x  y  width  height
 editor  0  0  1000   200     tabs: notes
 ```
 
-The picture is roughly to scale. It leaves out the gaps, except where that would squeeze out a pane
-in another row or column. The figures are exact. Without a desk, each monitor gets the whole layout by
-itself, and `monitor=` has no effect.
+The figures are exact. Without a desk, each monitor gets the whole layout by itself, and `monitor=`
+has no effect. The picture is roughly to scale:
+
+- **A box's width** is its share of the picture's width, give or take a tenth of the picture's width.
+  Widths are measured from one line to the next.
+- **Only gaps and very thin boxes** can put it further out, and names never do. Gaps are left out,
+  except where that would squeeze out a pane in another row or column. Every box has at least one
+  character inside.
+- **To fit names,** a narrow picture is widened, up to 79 characters. A name that still doesn't fit is
+  cut short, and the list below the picture has it in full.
+- **A picture is only wider than 79** if it's this close to scale with every name in full, or if it
+  has too many boxes across to give each its one character.
 
 ## A desk
 
@@ -270,7 +279,8 @@ staying at a limit or stretching. The rest is only tested:
 - The printed warnings: their words, their order, and that each comes once. On random layouts they're
   compared with the model's.
 - The picture: on random layouts, each window has a box of its own, on the right side of the others,
-  and a gap is only drawn if it has to be.
+  and a gap is only drawn if it has to be. With names of up to 100 letters, each box's width is
+  measured against its limit, and a name is only cut in a picture that's 79 wide.
 - Which monitors are dropped, which panes move and where, their order and their warnings, when the
   main one is too small, and what's printed for a desk. On random desks, `place` is compared with the
   model, and with the printed tables and drawings. A desk of one monitor is compared with the same

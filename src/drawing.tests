@@ -168,6 +168,9 @@ test "on a portrait monitor, a window with 680 of the 1,080 pixels has about tha
   picture = picture_in(draw("", desktop_of(layout, 1080, 1920)))
   cells = picture[0].size - 1
   expect (box_around(picture, "editor").width() * 1080 - 680 * cells).abs() <= cells * 108
+
+  // It's widened to hold the longest name.
+  expect cells <= 78 and box_around(picture, "file-browser").left == 0
 }
 
 // A random layout whose panes' names have up to `longest` letters. Each starts with a character of
@@ -218,6 +221,12 @@ test "however long the names are, each box is to scale and in order" (seed: u32,
   root = compiled.arrangement(compiled.regions[desktop.region]).root
   check_order(desktop, boxes)
   check_scale(root, desktop, boxes, picture[0].size - 1)
+
+  // Names change no box's height.
+  short = copy desktop.windows.map(window => Window { ..window, name: window.name[..1] })
+  plain = picture_in(draw("", Desktop { ..desktop, windows: short }))
+  expect boxes.map(box => (box.top, box.bottom))
+    == short.map(window => box_around(plain, window.name)).map(box => (box.top, box.bottom))
 
   // A name is only cut once the picture has been widened, and then it fills its box.
   for index, window in desktop.windows {

@@ -1,13 +1,17 @@
 // Draws labeled rectangles with box-drawing characters. The picture is roughly to scale, except
-// that a box is always large enough for its title, and neighbors share a line in place of a gap.
+// that each box has at least one character inside, and neighbors share a line in place of a gap.
 import ./regions { Screen }
-import ./ruler { Ruler, Stretch, thinnest_box }
+import ./ruler { Boxes, Ruler, Stretch, thinnest_box }
 import ./windows { Rectangle }
 
 const usual_columns = 78
 const usual_rows = 22
 
-// The title is always shown, and as many of the details as fit. All of them are ASCII.
+// Where there's a choice, boxes stay this far inside the limit on their scale. They then keep to it
+// for a reader who counts the characters inside a box, and not from one line to the next.
+const spare_cells = 2
+
+// The title is shown, cut short if need be, with as many of the details as fit. All are ASCII.
 pub data Figure { area: Rectangle, title: Text, details: List<Text> }
 
 // Each cell has a bit for each line that leaves its middle, and may have a letter.
@@ -29,7 +33,7 @@ pub fn render(screen: Screen, figures: [Figure]) -> Text {
   height = min(usual_rows, usual_columns * screen.height / (2 * screen.width))
   across = figures.map(each => Stretch { start: each.area.left, end: each.area.right })
   downward = figures.map(each => Stretch { start: each.area.top, end: each.area.bottom })
-  columns = Ruler(across, screen.width).spread(width, figures.map(each => each.title.size + 3))
+  columns = fit_titles(Ruler(across, screen.width), width, figures.map(each => each.title.size))
   rows = Ruler(downward, screen.height).spread(height, List.filled(figures.size, thinnest_box))
 
   blank_row = List.filled(columns.cells + 1, Cell {})
@@ -38,10 +42,36 @@ pub fn render(screen: Screen, figures: [Figure]) -> Text {
     (x, y) = (columns.each[index], rows.each[index])
     box = Rectangle { left: x.start, top: y.start, right: x.end, bottom: y.end }
     canvas.outline(box)
-    canvas.label(box, [figure.title] + figure.details)
+    canvas.label(box, ["{figure.title.first_bytes(box.width() - 1)}"] + figure.details)
   }
 
   canvas.text()
+}
+
+// Gives the titles as much room as the scale allows. `letters` has each one's length.
+fn fit_titles(ruler: Ruler, width: Int, letters: [Int]) -> Boxes {
+  // At best, each has a space on both sides, and the picture grows by whatever that takes.
+  padded = letters.map(count => count + 3)
+  roomy = ruler.spread(width, padded)
+  if ruler.is_to_scale(roomy, spare: 0) { return roomy }
+
+  // A wider picture has more room at the same scale.
+  for cells in width..=usual_columns {
+    if fitted(ruler, cells, padded) is some(boxes) { return boxes }
+  }
+
+  // The spaces go next, and then the longest titles' last letters.
+  for most in reverse 2..usual_columns {
+    cut = letters.map(count => min(count, most) + 1)
+    if fitted(ruler, usual_columns, cut) is some(boxes) { return boxes }
+  }
+
+  ruler.bare(usual_columns)
+}
+
+fn fitted(ruler: Ruler, cells: Int, min_cells: [Int]) -> Boxes? {
+  boxes = ruler.squeeze(cells, min_cells)
+  if boxes.cells == cells and ruler.is_to_scale(boxes, spare_cells) { boxes } else { none }
 }
 
 fn Canvas.outline(edit self, box: Rectangle) {

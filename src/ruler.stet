@@ -64,6 +64,44 @@ pub fn Ruler.spread(self, cells: Int, min_cells: [Int]) -> Boxes {
   @boxes(@pushed_lines(cells, min_cells))
 }
 
+// As `spread` does, but lines are then pushed back from the far end. So the picture is only larger
+// than `cells` if the minimums alone need more.
+pub fn Ruler.squeeze(self, cells: Int, min_cells: [Int]) -> Boxes {
+  var cell_of = @pushed_lines(cells, min_cells), cell = max(cells, @spread(0, min_cells).cells)
+  for position, line in reverse @lines {
+    cell = min(cell, cell_of[position])
+    cell_of[position] = cell
+    for index in line.ending {
+      edit start = cell_of[@line_at[@windows[index].start]]
+      start = min(start, cell - min_cells[index])
+    }
+  }
+
+  @boxes(cell_of)
+}
+
+// The boxes as they'd be with no names to fit. Only gaps and very thin windows put them out of
+// scale.
+pub fn Ruler.bare(self, cells: Int) -> Boxes {
+  @squeeze(cells, List.filled(@windows.size, thinnest_box))
+}
+
+// Whether each box is within a tenth of the picture of its share, with `spare` cells left over. It
+// may be further out if it would be anyway with no names, and not just by rounding.
+pub fn Ruler.is_to_scale(self, boxes: Boxes, spare: Int) -> Bool {
+  bare = @bare(boxes.cells)
+  limit = boxes.cells * @pixels / 10 - spare * @pixels
+  every index in 0..@windows.size {
+    (error, bare_error) = (@error(boxes, index), @error(bare, index))
+    error <= limit or (error <= bare_error and bare_error >= @pixels)
+  }
+}
+
+// How far a box's size is from its window's share, in units that make one cell `pixels`.
+fn Ruler.error(self, boxes: Boxes, index: Int) -> Int {
+  (boxes.each[index].size() * @pixels - @windows[index].size() * boxes.cells).abs()
+}
+
 // Each line's cell.
 fn Ruler.pushed_lines(self, cells: Int, min_cells: [Int]) -> List<Int> {
   var cell_of = List<Int>(), cell = 0

@@ -114,3 +114,15 @@ awk 'BEGIN {
 test "$(grep -c '^p[0-9]* ext 1440 0 1920 1080 tab editor$' placed)" = 999
 awk 'BEGIN { for (i = 999; i > 0; i--) print "p" i, "ext" }' > expected
 awk '{ print $3, $NF }' warnings | cmp - expected
+
+# 1,000 thin panes with names of 1,000 letters each get one character, and the list has them in full.
+awk 'BEGIN {
+  for (i = 0; i < 1000; i++) name = name "n"
+  print "row { pane editor"
+  for (i = 0; i < 1000; i++) printf "pane %s%d width=1\n", name, i
+  print "}"
+}' > wordy
+
+"$PROGRAM" draw wordy 2147483647x2147483647 > drawn
+test "$(grep -o '│n' drawn | wc -l)" -eq 1000
+test "$(grep -c '^n\{1000\}[0-9]' drawn)" = 1000
