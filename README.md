@@ -249,6 +249,10 @@ Proved, for every layout and every screen size:
   and each one's figures are right. They're about the whole layout with every pane visible, even on a
   desk, where a share may need less.
 
+Proved, for every layout and every valid desk:
+
+- A layout that can be placed on the main monitor alone can be placed on the desk.
+
 Proved, for every layout and every desk on which it's placed:
 
 - No two of the desk's monitors overlap, or have the same name.
@@ -259,11 +263,12 @@ Proved, for every layout and every desk on which it's placed:
 - `place` has one entry for each pane, in the layout's order. It's the window that the share's
   formulas give for the pane or its host, moved by the monitor's position. Each lies wholly within its
   monitor, and no two windows overlap.
-- The main monitor is never dropped. Which others are, and which panes move, is only tested.
+- The main monitor is never dropped, and no pane moves if it holds its share. Which other monitors are
+  dropped, and which panes move where, is only tested.
 
 The proofs are about what's worked out, after the file and the command line have been read and before
 anything is printed. They don't rule out a crash. Of the reading, they only cover that names differ
-and monitors don't overlap. Of the text, they only cover the table's first sentence, and the words for
+and monitors don't overlap or pass the largest size. Of the text, they only cover the table's first sentence, and the words for
 staying at a limit or stretching. The rest is only tested:
 
 - That there's always an answer, with no crash.

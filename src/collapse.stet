@@ -1,5 +1,5 @@
 // Collapses panes into tabs, one at a time, from the least important up.
-part proofs/collapse
+part proofs/collapse, proofs/core
 
 import ./layout { Axis, Group, Limits, Node, Pane, declares, largest, needed, panes_of }
 
@@ -78,6 +78,10 @@ pub spec fn Arrangement.is_fully_collapsed(self) -> Bool {
     or every pane in panes { pane.name == panes[0].name }
 }
 
+pub spec fn has_distinct_names(node: Node) -> Bool {
+  panes_of(node).all_distinct(pane => pane.name)
+}
+
 // The first arrangement shows every pane, and each of the others has one more collapsed.
 pub fn arrangements(root: Node) -> List<Arrangement> {
   claim result.size > 0 and result[0].root == root
@@ -87,6 +91,10 @@ pub fn arrangements(root: Node) -> List<Arrangement> {
   claim every each in result { each.is_what_remains_of(root) }
   claim every i in 1..result.size { result[i].comes_after(result[i - 1]) }
   claim result[result.size - 1].is_fully_collapsed()
+  claim if has_distinct_names(root) { result[result.size - 1].root == core(root) } by {
+    ends_at_the_core(result[result.size - 1], root)
+  }
+
   claim every j in 0..result.size {
     every i in 0..j { needs_no_more(result[j].root, result[i].root) }
   }
@@ -94,6 +102,8 @@ pub fn arrangements(root: Node) -> List<Arrangement> {
   proof nothing_gone(root)
   var all = List<Arrangement>(), current = Arrangement { root, collapsed: [] }
   loop {
+    invariant if has_distinct_names(root) { keeps_what_lasts(current.root, root) }
+
     all.push(current)
     current = current.next() else return all
   }
@@ -107,6 +117,10 @@ fn Arrangement.next(self) -> Arrangement? {
 
   claim if result is some(after) { keeps_limits(after.root, @root) } else { @is_fully_collapsed() }
   claim if result is some(after) { after.comes_after(self) }
+  claim if result is some(after) and has_distinct_names(@root) {
+    keeps_what_lasts(after.root, @root)
+  }
+
   claim if result is some(after) and @respects_priorities() { after.respects_priorities() }
   claim if result is some(after) and @repeats_no_pane() { after.repeats_no_pane() }
   claim every whole: Node {
@@ -124,7 +138,12 @@ fn Arrangement.next(self) -> Arrangement? {
   prove every whole: Node {
     if @is_what_remains_of(whole) { remainder(whole, @collapsed + [pane]) == root }
   } by {
-    one_more_gone(whole, @collapsed, pane)
+    more_gone(whole, @collapsed, [pane])
+  }
+
+  prove if has_distinct_names(@root) { keeps_what_lasts(root, @root) } by {
+    least_does_not_last(panes_of(@root), pane)
+    foremost_stays(panes_of(@root), [pane])
   }
 
   Arrangement { root, collapsed: copy @collapsed + [pane] }
@@ -132,15 +151,31 @@ fn Arrangement.next(self) -> Arrangement? {
 
 // The pane that would be the last to collapse. On a tie, that's the earliest in the file.
 pub fn most_important(node: Node) -> Pane {
+  claim result == foremost(panes_of(node)) by { foremost_is_first_max(panes_of(node)) }
+
   node.panes().max_by(pane => pane.importance()) else panic("a node has a pane")
 }
 
 // What's left once all but this pane have collapsed. Returns none if it isn't in this node.
 pub fn alone(node: Node, kept: Pane) -> Node? {
+  claim every gone: [Pane] {
+    if are_all_but(gone, kept, node) { result == remainder(node, gone) }
+  }
+
   match node.content {
     :pane(pane) => if pane.name == kept.name { node } else { none }
     :group(group) => {
-      children = group.children.filter_map(child => alone(child, kept))
+      var children = List<Node>()
+      for index, child in group.children {
+        invariant every gone: [Pane] {
+          if are_all_but(gone, kept, node) {
+            children == group.children[..index].filter_map(each => remainder(each, gone))
+          }
+        }
+
+        if alone(child, kept) is some(rest) { children.push(rest) }
+      }
+
       if children.is_empty() { return none }
       Node { ..copy node, content: :group(Group { ..group, children }) }
     }

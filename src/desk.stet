@@ -50,6 +50,7 @@ fn DeskMonitor.overlaps(self, other: DeskMonitor) -> Bool {
 // The first monitor is the main one.
 pub type Desk { pub readonly monitors: List<DeskMonitor> } where monitors.size > 0
   claim are_separate(@monitors)
+  claim every each in @monitors { each.screen.is_possible() }
 
 pub type DeskError { pub readonly message: Text }
 

@@ -1,12 +1,16 @@
 // Decides which monitor each pane goes to, and cuts a monitor's share out of the layout.
 part proofs/homes
 
-import ./collapse { nothing_gone, remainder, remaining_panes }
+import ./collapse { has_distinct_names, nothing_gone, remainder, remaining_panes }
 import ./layout { Group, Node, Pane, panes_of }
 
 // The names of the monitors that panes can go to. `moved` gives the monitor for each pane that has
 // had to leave the main one.
 pub data Plugged { main: Text, names: Set<Text>, moved: Map<Text, Text> = Map() }
+
+pub fn Plugged.after(self, take moved: Map<Text, Text>) -> Plugged {
+  Plugged { ..copy self, moved }
+}
 
 pub spec data Home { pane: Pane, monitor: Text }
 
@@ -42,6 +46,15 @@ pub spec fn are_the_others(gone: [Pane], homes: [Home], monitor: Str) -> Bool {
   }
 }
 
+pub spec fn panes_not_on(homes: [Home], monitor: Str) -> [Pane] {
+  homes.filter(home => home.monitor != monitor).map(home => home.pane)
+}
+
+// The panes that go to other monitors.
+pub spec fn Plugged.others(self, root: Node, monitor: Str) -> [Pane] {
+  panes_not_on(@homes(root, @main), monitor)
+}
+
 // The layout less the other monitors' panes. Returns none if no pane goes to this one.
 pub fn Plugged.share(self, root: Node, monitor: Str) -> Node? {
   claim remaining_panes(result) == panes_on(@homes(root, @main), monitor)
@@ -51,10 +64,16 @@ pub fn Plugged.share(self, root: Node, monitor: Str) -> Node? {
     if are_the_others(gone, @homes(root, @main), monitor) { result == remainder(root, gone) }
   }
 
+  claim if has_distinct_names(root) { result == remainder(root, @others(root, monitor)) }
+  claim if has_distinct_names(root) and result is some(rest) { has_distinct_names(rest) } by {
+    collapse.what_remains(root, @others(root, monitor))
+  }
+
   claim if every home in @homes(root, @main) { home.monitor == monitor } { result == root } by {
     nothing_gone(root)
   }
 
+  proof names_decide(self, root)
   @share_in(root, monitor, @main)
 }
 
@@ -63,6 +82,9 @@ fn Plugged.share_in(self, node: Node, monitor: Str, outer: Str) -> Node? {
   claim every gone: [Pane] {
     if are_the_others(gone, @homes(node, outer), monitor) { result == remainder(node, gone) }
   }
+
+  spec all = @homes(node, outer)
+  claim if go_by_name(all) { result == remainder(node, panes_not_on(all, monitor)) }
 
   home = @choice(node, outer)
   match node.content {
@@ -80,6 +102,11 @@ fn Plugged.share_in(self, node: Node, monitor: Str, outer: Str) -> Node? {
           }
         }
 
+        invariant if go_by_name(all) {
+          children == done.filter_map(each => remainder(each, panes_not_on(all, monitor)))
+        }
+
+        proof others_of_a_child(self, child, home, all, monitor)
         if @share_in(child, monitor, home) is some(rest) { children.push(rest) }
       }
 

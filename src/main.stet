@@ -2,6 +2,7 @@
 import cli
 import io
 import system
+import ./collapse { has_distinct_names }
 import ./desk { Desk }
 import ./drawing
 import ./layout { Node, max_pixels }
@@ -11,7 +12,7 @@ import ./plan { Plan }
 import ./regions { Screen }
 import ./report
 import ./spots
-import ./spreading { Share, Solution }
+import ./spreading { Share, Solution, are_sound }
 import ./warnings
 
 // Compiles a window layout into formulas for each range of screen sizes.
@@ -73,6 +74,8 @@ fn misfit_failure(need: Screen, titles: Str) -> Failure {
 // Returns the whole layout and each monitor's share of it, and warns of the monitors that are
 // dropped and the panes that move.
 fn load_shares(file: cli.FileOrDash, words: [Text]) -> (Node, List<Share>) {
+  claim if succeeds { has_distinct_names(result.0) and are_sound(result.1) }
+
   given = parse_desk(words)
   root = copy load(file).arrangements[0].root
   dropped = spreading.too_small(root, given)

@@ -1,6 +1,6 @@
 // A compiled layout. A region's formulas are worked out when they're asked for, since a large
 // layout has far more of them than one monitor needs.
-import ./collapse { Arrangement, keeps_limits, shows }
+import ./collapse { Arrangement, core, has_distinct_names, keeps_limits, shows }
 import ./fairness { keeps_fixed_sizes, rules_decide, rules_keep_fixed_sizes }
 import ./layout { Axis, Node, declares, needed, panes_of }
 import ./regions { Region, Screen }
@@ -46,6 +46,9 @@ pub fn compile(root: Node) -> Plan {
   // Collapsing leaves the other panes, and the rows and columns around them, as they were declared.
   claim every each in result.arrangements { each.is_what_remains_of(root) }
   claim result.arrangements[result.arrangements.size - 1].is_fully_collapsed()
+  claim if has_distinct_names(root) {
+    result.arrangements[result.arrangements.size - 1].root == core(root)
+  }
 
   // A screen that some arrangement fits is in exactly one region, and any other is in none.
   claim every screen: Screen {

@@ -1,11 +1,14 @@
 // Spreads a layout over a desk. A monitor that's too small for its panes is dropped, except for the
 // main one, whose panes may move.
-part proofs/spreading
+part proofs/spreading, proofs/moves
 
-import ./collapse { Arrangement, remaining_panes, shows }
+import ./collapse {
+  Arrangement, core, foremost, has_distinct_names, is_among, lasts, less, remainder,
+  remaining_panes, shows,
+}
 import ./desk { Desk, DeskMonitor, are_separate }
 import ./homes { Home, Plugged, each_pane_has_a_home, panes_on }
-import ./layout { Limits, Node, Pane, declares, panes_of }
+import ./layout { Limits, Node, Pane, declares, needed, panes_of }
 import ./plan { Desktop, Plan }
 import ./regions { Screen }
 import ./windows { Frame, are_tidy }
@@ -46,9 +49,28 @@ pub spec fn are_sound(all: [Share]) -> Bool {
   are_separate(all.map(share => share.monitor)) and every share in all { share.is_tidy() }
 }
 
+// The screen is large enough for the share, once that has collapsed as far as it can.
+spec fn can_hold(screen: Screen, share: Node?) -> Bool {
+  root = share else return true
+  core(root) is some(least)
+    and needed(least, :horizontal) <= screen.width
+    and needed(least, :vertical) <= screen.height
+}
+
+spec fn holds_its_share(monitor: DeskMonitor, plugged: Plugged, root: Node) -> Bool {
+  opaque
+  can_hold(monitor.screen, remainder(root, plugged.others(root, monitor.name)))
+}
+
 // The monitors to treat as unplugged, in the order in which they're dropped.
 pub fn too_small(root: Node, desk: Desk) -> List<Misfit> {
+  proved require has_distinct_names(root)
   claim every each in result { each.is_true() and desk.monitors[1..].has(each.monitor) }
+  claim every monitor in desk.monitors[1..] {
+    holds_its_share(monitor, plugged_in(desk, result), root)
+  } by {
+    unplugged_is_empty(root, plugged_in(desk, result), monitor.name)
+  }
 
   var dropped = List<Misfit>()
 
@@ -59,8 +81,8 @@ pub fn too_small(root: Node, desk: Desk) -> List<Misfit> {
   dropped
 }
 
-fn plugged_in(desk: Desk, dropped: [Misfit], take moved: Map<Text, Text> = Map()) -> Plugged {
-  claim result.main == desk.monitors[0].name and identical(result.moved, old moved)
+fn plugged_in(desk: Desk, dropped: [Misfit]) -> Plugged {
+  claim result.main == desk.monitors[0].name and result.moved.is_empty()
   claim every name: Text {
     result.names.has(name)
       == ((any monitor in desk.monitors { monitor.name == name })
@@ -69,14 +91,24 @@ fn plugged_in(desk: Desk, dropped: [Misfit], take moved: Map<Text, Text> = Map()
 
   var names = Set.of(desk.monitors.map(monitor => monitor.name))
   for misfit in dropped { names.swap_remove(misfit.monitor.name) }
-  Plugged { main: desk.monitors[0].name, names, moved }
+  Plugged { main: desk.monitors[0].name, names }
 }
 
 // This leaves out the main monitor, which is never dropped.
 fn last_misfit(root: Node, desk: Desk, plugged: Plugged) -> Misfit? {
+  proved require has_distinct_names(root)
   claim if result is some(misfit) { misfit.is_true() and desk.monitors[1..].has(misfit.monitor) }
+  claim every monitor in desk.monitors[1..] {
+    if result is none and plugged.names.has(monitor.name) {
+      holds_its_share(monitor, plugged, root)
+    }
+  }
 
-  for monitor in reverse desk.monitors[1..] {
+  for at, monitor in reverse desk.monitors[1..] {
+    invariant every later in desk.monitors[1..][at..] {
+      if plugged.names.has(later.name) { holds_its_share(later, plugged, root) }
+    }
+
     if not plugged.names.has(monitor.name) { continue }
     share = plugged.share(root, monitor.name) else continue
     need = plan.compile(share).smallest_screen()
@@ -93,28 +125,74 @@ fn is_too_small(screen: Screen, need: Screen) -> Bool {
 // The panes that leave the main monitor, in order, each with the monitor that it goes to. They join
 // the layout's most important pane, where they can always collapse, so that monitor still fits.
 pub fn moves(root: Node, desk: Desk, dropped: [Misfit]) -> Map<Text, Text> {
+  proved require has_distinct_names(root)
   claim every _, name in result {
     any monitor in desk.monitors { monitor.name == name }
   }
 
+  // If the main monitor could hold the whole layout, it then holds its share.
+  claim if can_hold(desk.monitors[0].screen, root) {
+    holds_its_share(desk.monitors[0], plugged_in(desk, dropped).after(result), root)
+  }
+
+  // Nothing moves if it holds its share already.
+  claim if holds_its_share(desk.monitors[0], plugged_in(desk, dropped), root) { result.is_empty() }
+
+  // No move makes another monitor too small.
+  claim every monitor in desk.monitors[1..] {
+    if holds_its_share(monitor, plugged_in(desk, dropped), root) {
+      holds_its_share(monitor, plugged_in(desk, dropped).after(result), root)
+    }
+  }
+
   var plugged = plugged_in(desk, dropped)
-  (main, foremost) = (desk.monitors[0], collapse.most_important(root))
+  spec before = plugged
+  (main, first) = (desk.monitors[0], collapse.most_important(root))
   refuge = desk.monitors.first_where(
-    monitor => plugged.share(root, monitor.name) is some(share) and share.panes().has(foremost)
+    monitor => plugged.share(root, monitor.name) is some(share) and share.panes().has(first)
   ) else panic("every pane goes to a monitor")
-  if refuge.name == main.name { return Map() }
+  prove before.homes(root, main.name).has(Home { pane: first, monitor: refuge.name })
+  proof lasting_share_fits(root, before, main, first)
+  prove identical(before, before.after(before.moved))
+  if refuge.name == main.name { return plugged.moved }
   while plugged.share(root, main.name) is some(share) and next_to_move(share, main) is some(pane) {
+    invariant plugged.main == before.main and identical(plugged.names, before.names)
+    invariant every _, name in plugged.moved { name == refuge.name }
+    invariant are_from_main(plugged.moved, before, root)
+    invariant if holds_its_share(main, before, root) { identical(plugged, before) }
+
+    proof is_from_main(root, before, plugged, pane)
     plugged.moved[pane.name] = refuge.name
   }
 
+  proof lasting_share_fits(root, plugged, main, first)
+  proof panes_are_at_home(root, plugged, main.name)
+  prove holds_its_share(main, plugged, root)
+    or foremost(panes_at(root, plugged, main.name))?.priority is none
+  prove every monitor in desk.monitors[1..] {
+    if holds_its_share(monitor, before, root) { holds_its_share(monitor, plugged, root) }
+  } by {
+    still_fits(root, before, plugged, first, refuge.name, monitor)
+  }
+
+  prove identical(plugged, before.after(plugged.moved))
   plugged.moved
 }
 
 // If a share's most important pane has a priority, they all have, and can collapse into it. So its
 // need alone is the share's, which saves compiling the share again after each move.
 fn next_to_move(share: Node, main: DeskMonitor) -> Pane? {
+  proved require has_distinct_names(share)
+  claim if result is some(pane) {
+    pane == foremost(panes_of(share)) and pane.priority is not none
+  }
+
+  claim (result is none)
+    == (foremost(panes_of(share))?.priority is none or can_hold(main.screen, share))
+
   pane = collapse.most_important(share)
   if pane.priority is none { return none }
+  proof collapse.only_the_foremost_lasts(share, pane)
   need = regions.smallest_screen(collapse.alone(share, pane) else panic("it's in the share"))
   if is_too_small(main.screen, need) { pane } else { none }
 }
@@ -123,7 +201,7 @@ fn next_to_move(share: Node, main: DeskMonitor) -> Pane? {
 // `moves` returned, only the main monitor can fail.
 pub fn shares(root: Node, desk: Desk, dropped: [Misfit], moved: Map<Text, Text>) -> List<Share>
     fails Misfit {
-  proved require panes_of(root).all_distinct(pane => pane.name)
+  proved require has_distinct_names(root)
   proved require every _, name in moved {
     any monitor in desk.monitors { monitor.name == name }
   }
@@ -134,7 +212,7 @@ pub fn shares(root: Node, desk: Desk, dropped: [Misfit], moved: Map<Text, Text>)
 
   // Each pane is on just the monitor that it goes to, and so on exactly one.
   claim if succeeds {
-    every home in plugged_in(desk, dropped, moved).homes(root, desk.monitors[0].name) {
+    every home in plugged_in(desk, dropped).after(moved).homes(root, desk.monitors[0].name) {
       every share in result {
         share.has(home.pane.name) == (share.monitor.name == home.monitor)
       }
@@ -148,15 +226,22 @@ pub fn shares(root: Node, desk: Desk, dropped: [Misfit], moved: Map<Text, Text>)
   // Each share is solved as if it were a whole layout.
   claim if succeeds {
     every share in result {
-      share
-        == solve(share.monitor, plugged_in(desk, dropped, moved).share(root, share.monitor.name))
+      share == solve(
+        share.monitor,
+        plugged_in(desk, dropped).after(moved).share(root, share.monitor.name),
+      )
     }
+  }
+
+  // It only fails if some monitor is too small for its share.
+  claim succeeds == every monitor in desk.monitors {
+    holds_its_share(monitor, plugged_in(desk, dropped).after(moved), root)
   }
 
   // A single monitor gets the whole layout, whatever its panes ask for.
   claim if succeeds and desk.monitors.size == 1 { result[0] == solve(desk.monitors[0], root) }
 
-  plugged = plugged_in(desk, dropped, moved)
+  plugged = plugged_in(desk, dropped).after(moved)
   all = desk.monitors.map(monitor => solve(monitor, plugged.share(root, monitor.name)))
   spec homes = plugged.homes(root, plugged.main)
   proof each_pane_has_a_home(plugged, root, plugged.main)
@@ -168,9 +253,28 @@ pub fn shares(root: Node, desk: Desk, dropped: [Misfit], moved: Map<Text, Text>)
   all
 }
 
+// A layout that can be placed on the main monitor alone can be placed on any desk that has it,
+// since each monitor holds its share, which is all that `shares` needs.
+pub proof fn more_monitors_refuse_nothing(root: Node, desk: Desk) {
+  require has_distinct_names(root)
+  claim if solve(desk.monitors[0], root) returns _ {
+    if too_small(root, desk) returns dropped {
+      if moves(root, desk, dropped) returns moved {
+        if plugged_in(desk, dropped) returns plugged {
+          every monitor in desk.monitors { holds_its_share(monitor, plugged.after(moved), root) }
+        }
+      }
+    }
+  }
+}
+
 fn solve(monitor: DeskMonitor, share: Node?) -> Share fails Misfit {
   claim if succeeds { result.monitor == monitor and result.is_tidy() }
   claim if succeeds { result.has_just(remaining_panes(share)) }
+  claim if share is some(root) and has_distinct_names(root) and monitor.screen.is_possible() {
+    succeeds == can_hold(monitor.screen, root)
+  }
+
   claim if share is some(root) {
     whole = plan.compile(root)
     match whole.desktop(monitor.screen) {

@@ -9,28 +9,28 @@ pub proof fn nothing_gone(node: Node) {
   }
 }
 
-// Taking out one more pane comes to the same as taking them all out at once.
-spec fn adds_up(node: Node, gone: [Pane], pane: Pane) -> Bool {
+// Taking out more panes comes to the same as taking them all out at once.
+spec fn adds_up(node: Node, gone: [Pane], more: [Pane]) -> Bool {
   match remainder(node, gone) {
-    some(rest) => remainder(node, gone + [pane]) == remainder(rest, [pane])
-    none => remainder(node, gone + [pane]) is none
+    some(rest) => remainder(node, gone + more) == remainder(rest, more)
+    none => remainder(node, gone + more) is none
   }
 }
 
-proof fn one_more_gone(node: Node, gone: [Pane], pane: Pane) {
-  claim adds_up(node, gone, pane)
+pub proof fn more_gone(node: Node, gone: [Pane], more: [Pane]) {
+  claim adds_up(node, gone, more)
 
   if node.content is :group(group) {
-    prove every child in group.children { adds_up(child, gone, pane) } by {
-      one_more_gone(child, gone, pane)
+    prove every child in group.children { adds_up(child, gone, more) } by {
+      more_gone(child, gone, more)
     }
 
-    one_more_gone_from_each(group.children, gone, pane)
+    more_gone_from_each(group.children, gone, more)
   }
 }
 
-proof fn one_more_gone_from_each(nodes: [Node], gone: [Pane], pane: Pane) {
-  require every node in nodes { adds_up(node, gone, pane) }
-  claim nodes.filter_map(node => remainder(node, gone)).filter_map(rest => remainder(rest, [pane]))
-    == nodes.filter_map(node => remainder(node, gone + [pane]))
+proof fn more_gone_from_each(nodes: [Node], gone: [Pane], more: [Pane]) {
+  require every node in nodes { adds_up(node, gone, more) }
+  claim nodes.filter_map(node => remainder(node, gone)).filter_map(rest => remainder(rest, more))
+    == nodes.filter_map(node => remainder(node, gone + more))
 }
