@@ -142,7 +142,6 @@ fn Arrangement.next(self) -> Arrangement? {
   }
 
   prove if has_distinct_names(@root) { keeps_what_lasts(root, @root) } by {
-    least_does_not_last(panes_of(@root), pane)
     foremost_stays(panes_of(@root), [pane])
   }
 

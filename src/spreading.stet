@@ -245,9 +245,6 @@ pub fn shares(root: Node, desk: Desk, dropped: [Misfit], moved: Map<Text, Text>)
   all = desk.monitors.map(monitor => solve(monitor, plugged.share(root, monitor.name)))
   spec homes = plugged.homes(root, plugged.main)
   proof each_pane_has_a_home(plugged, root, plugged.main)
-  prove every home in homes {
-    any share in all { share.monitor.name == home.monitor }
-  }
 
   proof each_is_at_home(all, homes, panes_of(root))
   all

@@ -59,15 +59,6 @@ pub proof fn foremost_stays(panes: [Pane], gone: [Pane]) {
   if panes.size > 0 { foremost_stays(panes[..panes.size - 1], gone) }
 }
 
-// The next pane to collapse isn't the most important, since ties go opposite ways for the two.
-proof fn least_does_not_last(panes: [Pane], least: Pane) {
-  require panes.all_distinct(pane => pane.name), any pane in panes { pane.name != least.name }
-  require panes.reversed().min_by(pane => pane.importance()) == least
-  claim foremost(panes) is some(first) and first.name != least.name
-
-  foremost_is_first_max(panes)
-}
-
 // Taking panes out leaves the others, in order, and they need no more room than before.
 pub proof fn what_remains(node: Node, gone: [Pane]) {
   claim remaining_panes(remainder(node, gone)) == less(panes_of(node), gone)
@@ -130,7 +121,6 @@ proof fn ends_at_the_core(last: Arrangement, whole: Node) {
 
   spec panes = panes_of(whole)
   what_remains(whole, last.collapsed)
-  prove every pane in panes { panes_of(last.root).has(pane) == lasts(pane, panes) }
   same_panes_gone(whole, last.collapsed, collapsible(panes))
 }
 

@@ -71,7 +71,6 @@ proof fn names_decide(plugged: Plugged, root: Node) {
   claim if has_distinct_names(root) { go_by_name(homes) }
 
   each_pane_has_a_home(plugged, root, plugged.main)
-  prove if has_distinct_names(root) { homes.all_distinct(home => home.pane.name) }
 }
 
 proof fn others_of_a_child(plugged: Plugged, child: Node, outer: Text, all: [Home], monitor: Str) {
