@@ -268,8 +268,8 @@ Proved, for every layout and every desk on which it's placed:
 
 The proofs are about what's worked out, after the file and the command line have been read and before
 anything is printed. They don't rule out a crash. Of the reading, they only cover that names differ
-and monitors don't overlap or pass the largest size. Of the text, they only cover the table's first sentence, and the words for
-staying at a limit or stretching. The rest is only tested:
+and monitors don't overlap or pass the largest size. Of the text, they only cover the table's first
+sentence, and the words for staying at a limit or stretching. The rest is only tested:
 
 - That there's always an answer, with no crash.
 - The printed formulas, which are put in their lowest terms. On random layouts they're worked out
