@@ -1,40 +1,29 @@
 # Notes
 
-## Open questions about the spec
-- Should a picture that's to scale be narrowed if its names take it past 79 characters? The ticket
-  widens a picture only that far, but also leaves alone any that's already close to scale. For now the
-  second wins: an editor beside a 48-pixel dock at the right of 1920x1080 is still 84 wide.
-
 ## Rules that must always hold
-On a desk, rules 1 and 3 to 9 are about each monitor's share by itself.
+On a desk, the rules about sizes, collapsing, ranges and hosts are about each monitor's share by itself.
 
 1. My panes and the gaps that I declared fill their container to the exact pixel.
-2. No two of my windows overlap.
+2. No two of my windows overlap, and every window lies wholly within its monitor.
 3. No pane that I can see is smaller than its minimum.
 4. A pane never collapses while a less important one is visible, or while everything fits.
-5. No pane gets lost: it's either visible, or a tab of exactly one visible pane, the same one in the
-   table and the drawing.
+5. No pane gets lost. On any desk it's on exactly one monitor, as a window or as a tab of exactly one
+   window there, the same one in the table and the drawing.
 6. Every supported screen size is in exactly one range of the table.
-7. The rectangles that are drawn for a monitor are the ones that the table's formulas give.
+7. The rectangles that `draw` shows are the ones that the table's formulas give, and so are those that
+   `place` lists, moved by their monitors' positions.
 8. A tab is always in the pane that its `host=` names, if that pane is visible on its monitor. Any
    other tab is in a pane that has room for its minimum on its region's largest screen, if any has.
-9. Along a row or column, something wholly fixed only stretches if everything else along it is
-   wholly fixed too.
-10. A layout gives the same output and messages whether its lines end with LF, CR LF, CR or a mix.
-11. On any desk, each of my panes is on exactly one monitor, as a window or as a tab of a window
-    there. Every window lies wholly within its monitor.
-12. The windows that `place` gives are those that the desk's tables and drawings give, moved by their
-    monitors' positions.
-13. With a single monitor, I get just what the whole layout gives at that size, whatever `monitor=`
-    says.
-14. A layout that no one screen could hold is refused, on a desk too. It must always be able to gather
-    on one monitor.
-15. `host=` never moves or resizes a window, and never changes which panes collapse, their order, or
-    which monitor a pane is on.
-16. A pane without `host=` gets the host that it would get if no pane had one.
-17. A layout that can be placed on my main monitor alone can be placed on any valid desk with that
+9. `host=` changes nothing but its own pane's host: no window's place, size or monitor, no other
+   tab's host, and not which panes collapse or in what order.
+10. Along a row or column, something wholly fixed only stretches if everything else along it is
+    wholly fixed too.
+11. A layout gives the same output and messages whether its lines end with LF, CR LF, CR or a mix.
+12. My layout can always gather on one monitor, where I get just what the whole layout gives at that
+    size, whatever `monitor=` says. So one that no screen could hold is refused, on a desk too.
+13. A layout that can be placed on my main monitor alone can be placed on any valid desk with that
     main monitor.
-18. However long my panes' names are, they never put a box's width further from its share than a tenth
+14. However long my panes' names are, they never put a box's width further from its share than a tenth
     of the picture's width. A box is only further out if it would be as far out with no names at all.
 
 ## Other rules
@@ -57,15 +46,16 @@ On a desk, rules 1 and 3 to 9 are about each monitor's share by itself.
 - Without a desk, a monitor that's too small is named on standard error, and the others are still
   drawn. A monitor that's misspelled stops the command before anything is drawn.
 - A desk is checked before the layout is read, and only its first mistake is reported. Monitors that
-  overlap are refused even if one of them would be empty or dropped.
-- A monitor that's dropped stays dropped, and its warning is printed even if the main monitor then
-  turns out to be too small.
+  overlap are refused even if one mirrors the other, or would be empty or dropped.
+- A monitor that's dropped stays dropped, even if it would fit once another had gone. Its warning is
+  printed even if the main monitor then turns out to be too small.
+- A bar that's alone on a monitor fills it, without a message.
 - Monitors' names are case-sensitive. A `monitor=` list may repeat a name, or have one that's on no
-  desk. One that starts with `-` has to follow `--` on the command line.
+  desk, and gets no warning for it. A name that starts with `-` has to follow `--` on the command line.
 - A monitor can be named `row`, `column` or `pane`, but a list that's just that word has to come
   straight after its `=`. After a space, the word starts what comes next, and the list is empty.
 - Warnings are printed before the table or the drawings. A monitor that's too small isn't a refusal,
   so its error follows them. A warning that can't be written doesn't change the exit code.
 - A pane can't be named `row`, `column` or `pane`, and no two panes can have the same name.
-- `host=` names one other pane. Any other value is a mistake, even if nothing would collapse. A name
-  that no pane has is only reported once the whole file has been read, and only the first such name.
+- A mistake in `host=` is refused even if nothing would collapse. A name that no pane has is only
+  reported once the whole file has been read, and only the first such name.
