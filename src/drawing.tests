@@ -1,7 +1,7 @@
 // These tests read a drawing's text as a person would.
 import random
 import ./layout { Axis, Node }
-import ./model { random_layout }
+import ./generators { random_layout }
 import ./parser { parse }
 import ./plan
 import ./regions { Screen }

@@ -1,4 +1,5 @@
-import ./model { expected_home, random_desk_layout }
+import ./generators { random_desk_layout }
+import ./model { expected_home }
 import ./parser { parse }
 
 // The first name is the main monitor's.

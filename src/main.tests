@@ -1,10 +1,10 @@
 // These tests run the real main on a simulated machine.
 import random
 import server/scenarios { CommandResult, run_command, start_command }
-import ./model {
-  Display, Spread, expected_places, expected_warnings, random_desk, random_desk_layout,
-  random_layout, wish_of, with_tight_main, with_wishes,
+import ./generators {
+  Variety, random_desk, random_desk_layout, random_layout, with_tight_main, with_wishes,
 }
+import ./model { Display, expected_places, expected_warnings, wish_of }
 
 const notes: Str = embed "../examples/notes.layout"
 const notes_table: Str = embed "../test/notes.table"
@@ -258,8 +258,8 @@ test "a layout or a command line that's refused gets its error alone" with scena
 test "every overruled maximum is warned of, in order, and nothing else is" (seed: u32)
     with scenarios {
   with_tool(() => {
-    for spread in [Spread.usual, :tight] {
-      layout = random_layout(seed, spread)
+    for variety in [Variety.usual, :tight] {
+      layout = random_layout(seed, variety)
       lines = expected_warnings(parser.parse(layout)).map(warning => "panes: warning: {warning}\n")
       for command in ["table -", "draw - 3000x900 4000x900"] {
         result = run_command(command, input: layout)

@@ -1,4 +1,5 @@
-import ./model { expected_windows, random_layout }
+import ./generators { random_layout }
+import ./model { expected_windows }
 import ./parser { parse }
 
 // Sizes around the sums of a random layout's limits.

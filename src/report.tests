@@ -2,9 +2,9 @@
 import big { Integer }
 import random
 import ./drawing
+import ./generators { Variety, random_layout, with_wishes }
 import ./model {
-  Placed, Spread, expected_nodes, expected_tabs, expected_windows, minimum_of, random_layout, whole,
-  wish_of, with_wishes,
+  Placed, expected_nodes, expected_tabs, expected_windows, minimum_of, whole, wish_of,
 }
 import ./parser { parse }
 import ./regions { Screen }
@@ -155,7 +155,7 @@ test "the printed smallest screen fits, and one pixel less doesn't" (seed: u32) 
 }
 
 test "every range after the first says which limit starts it" (seed: u32) {
-  for region in Spread.all.flat_map(spread => read_table(parse(random_layout(seed, spread)))) {
+  for region in Variety.all.flat_map(variety => read_table(parse(random_layout(seed, variety)))) {
     for range in region.ranges {
       sizes = if range.dimension == "width" { region.widths } else { region.heights }
       expect range.sizes.first == sizes.first or not range.notes.is_empty()
@@ -229,7 +229,9 @@ fn nodes_at(root: Node, region: PrintedRegion, axis: Axis, size: Int) -> List<Pl
 }
 
 test "each starred line is true of the model's sizes, and none is missing" (seed: u32) {
-  for spread in [Spread.usual, :tight] { check_starred_lines(parse(random_layout(seed, spread))) }
+  for variety in [Variety.usual, :tight] {
+    check_starred_lines(parse(random_layout(seed, variety)))
+  }
 }
 
 test "a pane that's released from its minimum isn't said to grow until it does" {
@@ -367,9 +369,9 @@ test "the drawing has the table's tabs, at each corner of a region" (seed: u32) 
 
 test "the drawing lists what the printed formulas give, at both ends of every range" (
   seed: u32,
-  spread: Spread,
+  variety: Variety,
 ) {
-  root = parse(random_layout(seed, spread))
+  root = parse(random_layout(seed, variety))
   compiled = plan.compile(root)
   table = read_table(root)
   for index, region in table {
