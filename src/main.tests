@@ -5,6 +5,7 @@ import ./generators {
   Variety, random_desk, random_desk_layout, random_layout, with_tight_main, with_wishes,
 }
 import ./model { Display, expected_places, expected_warnings, wish_of }
+import ./readers { look_up, read_drawn_edges, read_drawn_tabs, read_regions, read_sections }
 
 const notes: Str = embed "../examples/notes.layout"
 const notes_table: Str = embed "../test/notes.table"
@@ -650,15 +651,6 @@ test "a desk of one monitor gives what the layout does without monitor=" (seed: 
   })
 }
 
-// What's printed for each monitor, starting with its heading.
-fn sections(text: Str, monitors: [Display]) -> List<Text> {
-  starts = monitors.map(each => text.find_bytes(each.title()) else panic("it has no heading"))
-  List.filled_by(starts.size, index => {
-    end = if index + 1 < starts.size { starts[index + 1] - 1 } else { text.size }
-    "{text[starts[index]..end]}"
-  })
-}
-
 // The lines that `place` should have for these windows and tabs.
 fn moved_lines(monitor: Display, edges: Map<Text, List<Int>>, tabs: [(Text, Text)]) -> List<Text> {
   figures = Map.of(edges.keys(), pane => {
@@ -685,7 +677,8 @@ test "place gives the windows of the printed tables and drawings, moved" (seed: 
     }
 
     expect tabled.stderr == placed.stderr and drawn.stderr == placed.stderr
-    (tables, drawings) = (sections(tabled.stdout, monitors), sections(drawn.stdout, monitors))
+    (tables, drawings) =
+      (read_sections(tabled.stdout, monitors), read_sections(drawn.stdout, monitors))
     for index, each in monitors {
       (table, picture) = (tables[index], drawings[index])
       lines = placed.stdout.lines()
@@ -697,17 +690,16 @@ test "place gives the windows of the printed tables and drawings, moved" (seed: 
         continue
       }
 
-      regions = report.read_regions(table)
+      regions = read_regions(table)
       at = regions.find_where(
         region => region.widths.has(each.width) and region.heights.has(each.height)
       ) else panic("it's in the table")
       expect [table, picture].all(
         text => text.starts_with("{each.title()} is in region {at + 1}\n")
       )
-      edges = report.look_up(regions, each.width, each.height) else panic("it's in the table")
+      edges = look_up(regions, each.width, each.height) else panic("it's in the table")
       expect moved_lines(each, edges, regions[at].tabs).sorted() == lines
-      expect moved_lines(each, report.read_drawn_edges(picture), report.read_drawn_tabs(picture))
-          .sorted()
+      expect moved_lines(each, read_drawn_edges(picture), read_drawn_tabs(picture)).sorted()
         == lines
     }
   })
