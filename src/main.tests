@@ -11,11 +11,6 @@ const notes: Str = embed "../examples/notes.layout"
 const notes_table: Str = embed "../test/notes.table"
 const bar_drawing: Str = embed "../test/bar.drawing"
 const dock_table: Str = embed "../test/dock.table"
-const status_drawing: Str = embed "../test/status.drawing"
-const status_table: Str = embed "../test/status.table"
-const columns_table: Str = embed "../test/columns.table"
-const menu_drawing: Str = embed "../test/menu.drawing"
-const fixed_row_drawing: Str = embed "../test/fixed_row.drawing"
 const overruled_table: Str = embed "../test/overruled.table"
 const monitors_layout: Str = embed "../examples/monitors.layout"
 const desk_drawing: Str = embed "../test/desk.drawing"
@@ -25,7 +20,8 @@ const work_table: Str = embed "../test/work.table"
 const wish_table: Str = embed "../test/wish.table"
 const moved_drawing: Str = embed "../test/moved.drawing"
 
-fn with_tool(scene: fn()) {
+// Runs the real main on a simulated machine, which has two of the examples as files.
+pub fn with_tool(scene: fn()) {
   scenarios.run(main, autostart: false, files: [("notes", notes), ("desk", monitors_layout)], scene)
 }
 
@@ -33,16 +29,6 @@ test "the table is printed, from a file or from standard input" with scenarios {
   with_tool(() => {
     expect run_command("table notes") == CommandResult { stdout: notes_table }
     expect run_command("table -", input: notes) == CommandResult { stdout: notes_table }
-  })
-}
-
-test "the table says where a pane has to pass its maximum" with scenarios {
-  with_tool(() => {
-    expect run_command("table -", input: `row { pane a max-height=300 pane b }`).stdout.contains("""
-      height 300 and up
-          * the row on line 1 stretches from its maximum of 300, to fill the space
-          * a stretches from its maximum of 300, to fill the space
-      """)
   })
 }
 
@@ -85,15 +71,6 @@ test "each monitor's rectangles are drawn and listed" with scenarios {
       800x600 is in region 2
       """)
     expect result.stdout.ends_with("editor  0  0  800    600     tabs: notes\n")
-  })
-}
-
-test "a pane that's over its maximum is pointed out" with scenarios {
-  with_tool(() => {
-    pane = "pane a max-width=100 max-height=50"
-    expect not run_command("draw - 100x50", input: pane).stdout.contains("over")
-    expect run_command("draw - 101x51", input: pane).stdout
-      .ends_with("over its maximum width; over its maximum height\n")
   })
 }
 
@@ -140,75 +117,6 @@ test "a collapsed chat is a tab of the editor, and not of a 64-pixel dock" with 
       }
       `
     expect run_command("table -", input: layout) == CommandResult { stdout: dock_table }
-  })
-}
-
-test "a status bar keeps its 24 pixels below a row that's only partly fixed" with scenarios {
-  with_tool(() => {
-    layout = `column { row { pane video height=300 pane editor } pane status height=24 }`
-    expect run_command("draw - main=2560x1440", input: layout)
-      == CommandResult { stdout: status_drawing }
-  })
-}
-
-test "a partly fixed row is wholly fixed once its other pane has collapsed" with scenarios {
-  with_tool(() => {
-    layout = `
-      column {
-        row {
-          pane video height=300
-          pane editor min-width=800 priority=1
-        }
-        pane status height=24
-      }
-      `
-    expect run_command("table -", input: layout) == CommandResult { stdout: status_table }
-  })
-}
-
-test "partly fixed columns share what's left by weight, and a dock gets none" with scenarios {
-  with_tool(() => {
-    layout = `
-      row {
-        pane dock width=64
-        column weight=2 {
-          pane clock width=200
-          pane editor
-        }
-        column {
-          pane video width=400
-          pane chat
-        }
-      }
-      `
-    expect run_command("table -", input: layout) == CommandResult { stdout: columns_table }
-  })
-}
-
-test "a partly fixed bar stays a bar while something that isn't fixed can stretch" with scenarios {
-  with_tool(() => {
-    layout = `
-      column {
-        row { pane menu height=30 pane clock }
-        pane editor max-height=400
-        pane status height=24
-      }
-      `
-    expect run_command("draw - strip=1920x600", input: layout)
-      == CommandResult { stdout: menu_drawing }
-  })
-}
-
-test "a row that declares its height is wholly fixed, though its panes aren't" with scenarios {
-  with_tool(() => {
-    layout = `
-      column {
-        row height=30 { pane menu pane clock }
-        row { pane video height=300 pane editor }
-      }
-      `
-    expect run_command("draw - strip=1920x600", input: layout)
-      == CommandResult { stdout: fixed_row_drawing }
   })
 }
 
