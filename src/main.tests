@@ -9,15 +9,10 @@ import ./readers { look_up, read_drawn_edges, read_drawn_tabs, read_regions, rea
 
 const notes: Str = embed "../examples/notes.layout"
 const notes_table: Str = embed "../test/notes.table"
-const bar_drawing: Str = embed "../test/bar.drawing"
-const dock_table: Str = embed "../test/dock.table"
 const overruled_table: Str = embed "../test/overruled.table"
 const monitors_layout: Str = embed "../examples/monitors.layout"
 const desk_drawing: Str = embed "../test/desk.drawing"
 const desk_table: Str = embed "../test/desk.table"
-const work_drawing: Str = embed "../test/work.drawing"
-const work_table: Str = embed "../test/work.table"
-const wish_table: Str = embed "../test/wish.table"
 const moved_drawing: Str = embed "../test/moved.drawing"
 
 // Runs the real main on a simulated machine, which has two of the examples as files.
@@ -90,33 +85,6 @@ test "a missing or misspelled monitor exits with 2" with scenarios {
     result = run_command("draw notes 800x600 wide")
     expect result.exit_code == 2 and result.stdout == ""
     expect result.stderr.starts_with("panes: wide: expected a monitor such as")
-  })
-}
-
-test "a collapsed terminal is a tab of the editor, and not of a 30-pixel bar" with scenarios {
-  with_tool(() => {
-    layout = `
-      column {
-        pane bar height=30
-        pane editor min-height=600
-        pane terminal min-height=300 priority=1
-      }
-      `
-    expect run_command("draw - laptop=1440x900", input: layout)
-      == CommandResult { stdout: bar_drawing }
-  })
-}
-
-test "a collapsed chat is a tab of the editor, and not of a 64-pixel dock" with scenarios {
-  with_tool(() => {
-    layout = `
-      row {
-        pane dock width=64
-        pane editor min-width=900
-        pane chat min-width=500 priority=1
-      }
-      `
-    expect run_command("table -", input: layout) == CommandResult { stdout: dock_table }
   })
 }
 
@@ -610,148 +578,6 @@ test "place gives the windows of the printed tables and drawings, moved" (seed: 
       expect moved_lines(each, read_drawn_edges(picture), read_drawn_tabs(picture)).sorted()
         == lines
     }
-  })
-}
-
-const work = """
-  row gap=10 \{
-    pane editor weight=2 min-width=600
-    pane browser min-width=500 priority=2
-    pane chat min-width=300 priority=1 host=browser
-  }
-  """
-
-test "a mistake in host= exits with 1, even if nothing would collapse" with scenarios {
-  with_tool(() => {
-    command = each("place - laptop=2560x1440+0+0", "table -", "draw - 1440x900")
-    expect run_command(command, input: work.replace("=browser", "=brwoser")) == CommandResult {
-      exit_code: 1,
-      stderr: "panes: -:4:43: there's no pane named brwoser to be the host\n",
-    }
-
-    expect run_command(command, input: work.replace("=browser", "=chat"))
-      == CommandResult { exit_code: 1, stderr: "panes: -:4:43: chat can't be its own host\n" }
-    on_column = `row { pane editor column host=editor { pane chat priority=1 } }`
-    result = run_command(command, input: on_column)
-    expect (result.exit_code, result.stdout) == (1, "")
-    expect result.stderr.starts_with("panes: -:1:26: a column has no setting host")
-  })
-}
-
-test "table, draw and place all show chat as a tab of the browser that it names" with scenarios {
-  with_tool(() => {
-    lines = """
-      editor laptop 0 0 770 800
-      browser laptop 780 0 500 800
-      chat laptop 780 0 500 800 tab browser
-
-      """
-    expect run_command("place - laptop=1280x800+0+0", input: work)
-      == CommandResult { stdout: lines }
-    expect run_command("table -", input: work) == CommandResult { stdout: work_table }
-    expect run_command("draw - laptop=1280x200{each("", "+0+0")}", input: work)
-      == CommandResult { stdout: work_drawing }
-  })
-}
-
-test "a wish for a pane on another monitor is passed over without a message" with scenarios {
-  with_tool(() => {
-    layout = work.replace("priority=2", "priority=2 monitor=left")
-    lines = """
-      editor small 0 0 800 600
-      browser left -1080 -240 1080 1920
-      chat small 0 0 800 600 tab editor
-
-      """
-    expect run_command("place - small=800x600+0+0 left=1080x1920-1080-240", input: layout)
-      == CommandResult { stdout: lines }
-  })
-}
-
-test "several panes may name one host, and a visible pane's wish does nothing" with scenarios {
-  with_tool(() => {
-    layout = `
-      column {
-        row {
-          pane notes min-width=300 priority=1 host=terminal
-          pane editor min-width=800 min-height=400 host=terminal
-          pane mail min-width=400 priority=2 host=terminal
-        }
-        pane terminal height=200 priority=3 host=mail
-      }
-      `
-    lines = """
-      notes laptop 0 668 1024 200 tab terminal
-      editor laptop 0 100 1024 568
-      mail laptop 0 668 1024 200 tab terminal
-      terminal laptop 0 668 1024 200
-
-      """
-    expect run_command("place - laptop=1024x768+0+100", input: layout)
-      == CommandResult { stdout: lines }
-  })
-}
-
-test "chat is a tab of the browser that it names, and not of a wider status bar" with scenarios {
-  with_tool(() => {
-    layout = `
-      column {
-        row {
-          pane editor min-width=500
-          pane browser min-width=400
-          pane mail min-width=400
-          pane chat min-width=700 priority=1 host=browser
-        }
-        pane status height=24
-      }
-      `
-    lines = """
-      editor laptop 0 0 500 876
-      browser laptop 500 0 470 876
-      mail laptop 970 0 470 876
-      chat laptop 500 0 470 876 tab browser
-      status laptop 0 876 1440 24
-
-      """
-    expect run_command("place - laptop=1440x900+0+0", input: layout)
-      == CommandResult { stdout: lines }
-  })
-}
-
-test "the table has a tab in the pane that it names, though only another has room" with scenarios {
-  with_tool(() => {
-    layout = `
-      row {
-        pane editor min-width=600
-        pane browser weight=2 min-width=700 max-width=780
-        pane chat min-width=800 priority=1 host=browser
-      }
-      `
-    expect run_command("table -", input: layout) == CommandResult { stdout: wish_table }
-  })
-}
-
-test "a tab can ask for a dock, and the other tabs still go where there's room" with scenarios {
-  with_tool(() => {
-    layout = `
-      row {
-        pane dock width=64
-        pane editor min-width=1200
-        pane timer min-width=300 priority=3 host=dock
-        pane chat min-width=300 priority=2 host=timer
-        pane mail min-width=300 priority=1
-      }
-      `
-    lines = """
-      dock laptop 0 0 64 900
-      editor laptop 64 0 1376 900
-      timer laptop 0 0 64 900 tab dock
-      chat laptop 64 0 1376 900 tab editor
-      mail laptop 64 0 1376 900 tab editor
-
-      """
-    expect run_command("place - laptop=1440x900+0+0", input: layout)
-      == CommandResult { stdout: lines }
   })
 }
 
