@@ -118,6 +118,37 @@ test "a monitor that's too small is reported, and the others are drawn" with sce
   })
 }
 
+test "a monitor whose name has a space is drawn, after one that's too small" with scenarios {
+  with_tool(() => {
+    layout = `
+      row gap=10 {
+        pane editor min-width=600 max-width=900
+        pane notes min-width=300 max-width=400 max-height=200 priority=1
+      }
+      `
+    picture = """
+      left side (1920x300) is in region 1
+      ┌────────────────────────────────────────────────┬────────────────────────────┐
+      │                                                │                            │
+      │                     editor                     │           notes            │
+      │                    1205x300                    │          705x300           │
+      │                                                │                            │
+      │                                                │                            │
+      └────────────────────────────────────────────────┴────────────────────────────┘
+      pane    x     y  width  height
+      editor  0     0  1205   300     over its maximum width
+      notes   1215  0  705    300     over its maximum width; over its maximum height
+
+      """
+    expect run_command("draw - phone=599x900 'left side=1920x300'", input: layout)
+      == CommandResult {
+        exit_code: 1,
+        stdout: picture,
+        stderr: "panes: the layout needs 600x1, and doesn't fit phone (599x900)\n",
+      }
+  })
+}
+
 test "a missing or misspelled monitor exits with 2" with scenarios {
   with_tool(() => {
     expect run_command("draw notes").exit_code == 2

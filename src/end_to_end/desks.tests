@@ -50,6 +50,29 @@ test "a pane falls back on its second monitor, and a tab has its host's figures"
   })
 }
 
+test "a list's names are case-sensitive, and may be repeated, unplugged or a keyword"
+    with scenarios {
+  with_tool(() => {
+    layout = `
+      row {
+        pane editor
+        pane chat monitor=row
+        pane mail monitor=hdmi-1
+        pane notes monitor=gone,gone,HDMI-1
+      }
+      `
+    lines = """
+      editor laptop 0 0 720 900
+      chat row -800 0 800 600
+      mail laptop 720 0 720 900
+      notes HDMI-1 1440 0 1920 1080
+
+      """
+    command = "place - laptop=1440x900+0+0 row=800x600-800+0 HDMI-1=1920x1080+1440+0"
+    expect run_command(command, input: layout) == CommandResult { stdout: lines }
+  })
+}
+
 test "a window's position can be past the largest number that's given" with scenarios {
   with_tool(() => {
     most = "2147483647"
@@ -231,6 +254,31 @@ test "a dropped monitor's pane can make another monitor fit" with scenarios {
   })
 }
 
+test "a dropped monitor stays dropped, though it would fit once another has gone" with scenarios {
+  with_tool(() => {
+    layout = `
+      row {
+        pane editor min-width=600
+        pane video min-width=1600 priority=1 monitor=side
+        pane chat min-width=300 monitor=tiny,side
+      }
+      `
+    lines = """
+      editor laptop 0 0 720 900
+      video laptop 720 0 720 900 tab chat
+      chat laptop 720 0 720 900
+
+      """
+    warnings = """
+      panes: warning: side (1280x1024) is too small for its panes, which need 1600x1
+      panes: warning: tiny (200x200) is too small for its panes, which need 300x1
+
+      """
+    command = "place - laptop=1440x900+0+0 tiny=200x200+0+900 side=1280x1024+1440+0"
+    expect run_command(command, input: layout) == CommandResult { stdout: lines, stderr: warnings }
+  })
+}
+
 test "nothing is printed if the main monitor is too small for its final share" with scenarios {
   with_tool(() => {
     command = each("draw", "table", "place")
@@ -268,6 +316,38 @@ test "a layout that no one screen could hold is refused on a desk too" with scen
     command = each("draw", "table", "place")
     expect run_command("{command} - a=2147483647x1+0+0 b=1x1+0+1", input: layout)
       == run_command("table -", input: layout)
+  })
+}
+
+test "a layout that no one screen could hold is refused, though each share would fit"
+    with scenarios {
+  with_tool(() => {
+    layout = `
+      row {
+        pane wall width=2147483647
+        pane chat monitor=b
+      }
+      `
+    expect run_command("place - a=2147483647x900+0+0 b=800x600+0+900", input: layout)
+      == CommandResult {
+        exit_code: 1,
+        stderr: "panes: -: it needs 2147483648x1, and no screen is over 2147483647 pixels\n",
+      }
+  })
+}
+
+test "a list of monitors that's left out doesn't swallow the row after it" with scenarios {
+  with_tool(() => {
+    layout = `
+      row {
+        pane editor monitor=
+        row { pane chat }
+      }
+      `
+    expect run_command("table -", input: layout) == CommandResult {
+      exit_code: 1,
+      stderr: "panes: -:2:23: monitor has an empty name (write it as left or left,right)\n",
+    }
   })
 }
 

@@ -73,6 +73,37 @@ test "panes move to the most important pane's monitor, until the rest fit" with 
   })
 }
 
+test "moved panes become tabs by the usual rules, and a smaller one stays" with scenarios {
+  with_tool(() => {
+    layout = `
+      row {
+        pane video min-width=1600 priority=2 host=browser
+        column monitor=ext {
+          pane editor min-width=600
+          pane browser min-width=500
+        }
+        pane slides min-width=1500 priority=2
+        pane chat min-width=300 priority=1
+      }
+      `
+    lines = """
+      video ext 1440 360 1920 540 tab browser
+      editor ext 1440 -180 1920 540
+      browser ext 1440 360 1920 540
+      slides ext 1440 -180 1920 540 tab editor
+      chat laptop 0 0 1440 900
+
+      """
+    warnings = """
+      panes: warning: video doesn't fit laptop (1440x900), and goes to ext
+      panes: warning: slides doesn't fit laptop (1440x900), and goes to ext
+
+      """
+    command = "place - laptop=1440x900+0+0 ext=1920x1080+1440-180"
+    expect run_command(command, input: layout) == CommandResult { stdout: lines, stderr: warnings }
+  })
+}
+
 test "a dropped monitor's pane can move on, and is warned of after the monitor" with scenarios {
   with_tool(() => {
     layout = `
