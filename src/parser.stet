@@ -8,34 +8,43 @@ pub const word_bytes =
 const list_bytes = ascii_set_where(c => word_bytes.has(c) or c == ',')
 const value_ends = ascii_set_where(c => c.is_space() or c is '#' | '=' | '{' | '}')
 
-table Setting | word: Str    | lowest: Int | on_pane: Bool | on_group: Bool {
-  weight      | "weight"     | 1           | true          | true
-  width       | "width"      | 1           | true          | true
-  min_width   | "min-width"  | 1           | true          | true
-  max_width   | "max-width"  | 1           | true          | true
-  height      | "height"     | 1           | true          | true
-  min_height  | "min-height" | 1           | true          | true
-  max_height  | "max-height" | 1           | true          | true
-  priority    | "priority"   | 0           | true          | false
-  gap         | "gap"        | 0           | false         | true
-  monitor     | "monitor"    | 0           | true          | true
-  host        | "host"       | 0           | true          | false
+// What a setting takes after its `=`. A number has a lowest value.
+type Kind = number(Int) | monitor_list | pane_name
+
+table Setting | word: Str    | takes: Kind   | on_pane: Bool | on_group: Bool {
+  weight      | "weight"     | :number(1)    | true          | true
+  width       | "width"      | :number(1)    | true          | true
+  min_width   | "min-width"  | :number(1)    | true          | true
+  max_width   | "max-width"  | :number(1)    | true          | true
+  height      | "height"     | :number(1)    | true          | true
+  min_height  | "min-height" | :number(1)    | true          | true
+  max_height  | "max-height" | :number(1)    | true          | true
+  priority    | "priority"   | :number(0)    | true          | false
+  gap         | "gap"        | :number(0)    | false         | true
+  monitor     | "monitor"    | :monitor_list | true          | true
+  host        | "host"       | :pane_name    | true          | false
 }
 
 // The name after a `host=`, and its offset.
 data Wish { name: Text, offset: Size }
 
-// `monitor` is a list of names, `host` is one name, and each of the others is a number.
-type Settings { numbers: Map<Setting, Int> = Map(), monitors: List<Text> = [], wish: Wish? = none }
+type Value = number(Int) | monitor_list(List<Text>) | pane_name(Wish)
 
-fn Settings.get(self, setting: Setting) -> Int? { @numbers.get(setting) }
+// The settings that one pane, row or column was given.
+type Settings { values: Map<Setting, Value> = Map() }
 
-fn Settings.has(self, setting: Setting) -> Bool {
-  match setting {
-    :monitor => not @monitors.is_empty()
-    :host => @wish is not none
-    else => @numbers.has(setting)
-  }
+fn Settings.has(self, setting: Setting) -> Bool { @values.has(setting) }
+
+fn Settings.number(self, setting: Setting) -> Int? {
+  if @values.get(setting) is some(:number(number)) { number } else { none }
+}
+
+fn Settings.monitors(self) -> List<Text> {
+  if @values.get(:monitor) is some(:monitor_list(names)) { names } else { [] }
+}
+
+fn Settings.wish(self) -> Wish? {
+  if @values.get(:host) is some(:pane_name(wish)) { wish } else { none }
 }
 
 type Parser {
@@ -111,7 +120,7 @@ fn Parser.node(edit self) -> Node {
   if children.is_empty() { fail @input.error_at(start, "this {keyword} is empty") }
   group = Group {
     axis,
-    gap: settings.get(:gap) else 0,
+    gap: settings.number(:gap) else 0,
     line: @lines.line_at(start),
     offset: start,
     children,
@@ -134,7 +143,7 @@ fn Parser.pane(edit self, start: Size) -> Node {
 
   @names.add(name)
   settings = @settings("pane", setting => setting.on_pane)
-  if settings.wish is some(wish) {
+  if settings.wish() is some(wish) {
     if wish.name == name {
       fail @input.error_at(wish.offset, "{name} can't be its own host")
     }
@@ -144,8 +153,8 @@ fn Parser.pane(edit self, start: Size) -> Node {
 
   pane = Pane {
     name,
-    priority: settings.get(:priority),
-    wish: settings.wish.map(wish => Frozen.of(wish.name)),
+    priority: settings.number(:priority),
+    wish: settings.wish().map(wish => Frozen.of(wish.name)),
   }
 
   @build_node(:pane(pane), settings, start)
@@ -170,11 +179,15 @@ fn Parser.settings(edit self, owner: Str, is_allowed: fn(Setting) -> Bool) -> Se
 
     if settings.has(setting) { fail @input.error_at(start, "{word} is given twice") }
     if not @input.eat_token("=") { fail @input.error("expected = after {word}") }
-    match setting {
-      :monitor => settings.monitors = @monitor_names()
-      :host => settings.wish = @wish()
-      else => settings.numbers[setting] = @number(setting)
-    }
+    settings.values[setting] = @value(setting)
+  }
+}
+
+fn Parser.value(edit self, setting: Setting) -> Value {
+  match setting.takes {
+    :number(lowest) => :number(@number(setting, lowest))
+    :monitor_list => :monitor_list(@monitor_names())
+    :pane_name => :pane_name(@wish())
   }
 }
 
@@ -215,21 +228,18 @@ fn Parser.wish(edit self) -> Wish {
   Wish { name, offset }
 }
 
-fn Parser.number(edit self, setting: Setting) -> Int {
+fn Parser.number(edit self, setting: Setting, lowest: Int) -> Int {
   (digits, start) = @word()
-  if digits.to_int() is some(number) and setting.lowest <= number <= max_pixels { return number }
-  fail @input.error_at(
-    start,
-    "{setting.word} must be a whole number from {setting.lowest} to {max_pixels}",
-  )
+  if digits.to_int() is some(number) and lowest <= number <= max_pixels { return number }
+  fail @input.error_at(start, "{setting.word} must be a whole number from {lowest} to {max_pixels}")
 }
 
 fn Parser.build_node(self, take content: Content, settings: Settings, start: Size) -> Node {
   Node {
-    weight: settings.get(:weight) else 1,
+    weight: settings.number(:weight) else 1,
     width: @limits(settings, :width, :min_width, :max_width, start),
     height: @limits(settings, :height, :min_height, :max_height, start),
-    monitors: settings.monitors,
+    monitors: settings.monitors(),
     content,
   }
 }
@@ -242,7 +252,7 @@ fn Parser.limits(
   high: Setting,
   start: Size,
 ) -> Limits {
-  if settings.get(exact) is some(size) {
+  if settings.number(exact) is some(size) {
     if settings.has(low) or settings.has(high) {
       fail @input.error_at(start, "{exact.word} can't be used with {low.word} or {high.word}")
     }
@@ -250,10 +260,10 @@ fn Parser.limits(
     return Limits { min: size, max: size }
   }
 
-  smallest = settings.get(low) else 1
-  if settings.get(high) is some(largest) and largest < smallest {
+  smallest = settings.number(low) else 1
+  if settings.number(high) is some(largest) and largest < smallest {
     fail @input.error_at(start, "{low.word} is above {high.word}")
   }
 
-  Limits { min: smallest, max: settings.get(high) }
+  Limits { min: smallest, max: settings.number(high) }
 }
