@@ -95,6 +95,15 @@ fn Parser.word(edit self) -> (Text, Size) {
   (@input.eat_while(word_bytes), start)
 }
 
+fn is_keyword(word: Str) -> Bool { word is "row" | "column" | "pane" }
+
+// Whether the word that was just read as a name really starts the next setting, pane or group, so
+// that the name was left out. That's always a mistake, so it doesn't matter that this takes the
+// `=`.
+fn Parser.is_start_of_next(edit self, word: Str) -> Bool {
+  is_keyword(word) or (not word.is_empty() and @input.eat_token("="))
+}
+
 fn Parser.node(edit self) -> Node {
   max_depth 200  // Every later step recurses on the tree, so this protects the stack.
   claim if succeeds { @has_added(panes_of(result), old self) }
@@ -133,7 +142,7 @@ fn Parser.pane(edit self, start: Size) -> Node {
   claim if succeeds { @has_added(panes_of(result), old self) }
 
   (name, name_start) = @word()
-  if name.is_empty() or name is "row" | "column" | "pane" or @input.eat_token("=") {
+  if name.is_empty() or @is_start_of_next(name) {
     fail @input.error_at(name_start, "expected the pane's name")
   }
 
@@ -166,7 +175,7 @@ fn Parser.settings(edit self, owner: Str, is_allowed: fn(Setting) -> Bool) -> Se
   loop {
     before = copy @input
     (word, start) = @word()
-    if word is "" | "row" | "column" | "pane" {
+    if word.is_empty() or is_keyword(word) {
       @input = before
       return settings
     }
@@ -199,9 +208,9 @@ fn Parser.monitor_names(edit self) -> List<Text> {
   list = @input.eat_while(list_bytes)
   names = list.split(',').map(name => "{name}")
 
-  // If the list was left out, what was read is the start of the next setting, pane or group.
-  is_left_out =
-    start > after_equals and (list is "row" | "column" | "pane" or @input.eat_token("="))
+  // Unlike a pane, a monitor may have a keyword as its name, so a list that comes straight after
+  // the `=` is always taken as one.
+  is_left_out = start > after_equals and @is_start_of_next(list)
   if is_left_out or names.has("") {
     fail @input.error_at(after_equals, "monitor has an empty name (write it as left or left,right)")
   }
@@ -219,8 +228,7 @@ fn Parser.wish(edit self) -> Wish {
     fail @input.error_at(offset, "host takes one pane's name, and not a list")
   }
 
-  // If the name was left out, what was read is the start of the next setting, pane or group.
-  if name is "row" | "column" | "pane" or (not name.is_empty() and @input.eat_token("=")) {
+  if @is_start_of_next(name) {
     fail @input.error_at(after_equals, "expected a pane's name after host=, and not {name}")
   }
 
