@@ -1,7 +1,7 @@
 // Draws labeled rectangles with box-drawing characters. The picture is roughly to scale, except
 // that each box has at least one character inside, and neighbors share a line in place of a gap.
 import ./regions { Screen }
-import ./ruler { Boxes, Ruler, Stretch, thinnest_box }
+import ./ruler { Boxes, Ruler, Segment, thinnest_box }
 import ./windows { Rectangle }
 
 const usual_columns = 78
@@ -31,10 +31,11 @@ pub fn render(screen: Screen, figures: [Figure]) -> Text {
   // A character is about twice as high as it's wide.
   width = min(usual_columns, 2 * usual_rows * screen.width / screen.height)
   height = min(usual_rows, usual_columns * screen.height / (2 * screen.width))
-  across = figures.map(each => Stretch { start: each.area.left, end: each.area.right })
-  downward = figures.map(each => Stretch { start: each.area.top, end: each.area.bottom })
+  across = figures.map(each => Segment { start: each.area.left, end: each.area.right })
+  downward = figures.map(each => Segment { start: each.area.top, end: each.area.bottom })
   columns = fit_titles(Ruler(across, screen.width), width, figures.map(each => each.title.size))
-  rows = Ruler(downward, screen.height).spread(height, List.filled(figures.size, thinnest_box))
+  rows =
+    Ruler(downward, screen.height).scale_growing(height, List.filled(figures.size, thinnest_box))
 
   blank_row = List.filled(columns.cells + 1, Cell {})
   var canvas = Canvas { rows: List.filled(rows.cells + 1, blank_row) }
@@ -52,7 +53,7 @@ pub fn render(screen: Screen, figures: [Figure]) -> Text {
 fn fit_titles(ruler: Ruler, width: Int, letters: [Int]) -> Boxes {
   // At best, each has a space on both sides, and the picture grows by whatever that takes.
   padded = letters.map(count => count + 3)
-  roomy = ruler.spread(width, padded)
+  roomy = ruler.scale_growing(width, padded)
   if ruler.is_to_scale(roomy, spare: 0) { return roomy }
 
   // A wider picture has more room at the same scale.
@@ -70,7 +71,7 @@ fn fit_titles(ruler: Ruler, width: Int, letters: [Int]) -> Boxes {
 }
 
 fn fitted(ruler: Ruler, cells: Int, min_cells: [Int]) -> Boxes? {
-  boxes = ruler.squeeze(cells, min_cells)
+  boxes = ruler.scale_within(cells, min_cells)
   if boxes.cells == cells and ruler.is_to_scale(boxes, spare_cells) { boxes } else { none }
 }
 

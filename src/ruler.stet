@@ -5,22 +5,22 @@ import ./layout { Interval }
 pub const thinnest_box = 2
 
 // Where a window is in pixels, or where its box is in cells.
-pub data Stretch { start: Int, end: Int }
+pub data Segment { start: Int, end: Int }
 
-pub fn Stretch.size(self) -> Int { @end - @start }
+pub fn Segment.size(self) -> Int { @end - @start }
 
 // `ending` has the positions of the windows that end on it.
 data Line { pixel: Int, ending: List<Int> }
 
 // `line_at` gives the position in `lines` for each of the windows' edges.
-pub type Ruler { pixels: Int, windows: List<Stretch>, lines: List<Line>, line_at: Map<Int, Int> }
+pub type Ruler { pixels: Int, windows: List<Segment>, lines: List<Line>, line_at: Map<Int, Int> }
 
 // The picture's size from its first line to its last, and a box for each window.
-pub data Boxes { cells: Int, each: List<Stretch> }
+pub data Boxes { cells: Int, each: List<Segment> }
 
 // The windows are in the order of the file. All the edges in a gap share one line, unless that
 // would leave a window with no room.
-pub fn Ruler.new(windows: [Stretch], pixels: Int) -> Ruler {
+pub fn Ruler.new(windows: [Segment], pixels: Int) -> Ruler {
   var starts = windows.map(window => window.start).sorted() + [pixels]
   starts.dedup()
   gaps = gaps_between(windows)
@@ -48,7 +48,7 @@ pub fn Ruler.new(windows: [Stretch], pixels: Int) -> Ruler {
 
 // A window's neighbor is the first one later in the file that starts past its end. A nearer one may
 // be in another group.
-fn gaps_between(windows: [Stretch]) -> List<Interval> {
+fn gaps_between(windows: [Segment]) -> List<Interval> {
   var gaps = List<Interval>()
   for index, window in windows {
     neighbor = windows[index + 1..].first_where(each => each.start >= window.end) else continue
@@ -60,14 +60,15 @@ fn gaps_between(windows: [Stretch]) -> List<Interval> {
 
 // Scales the windows to `cells`. One that's below its entry in `min_cells` pushes the lines after
 // it along, which may make the picture larger.
-pub fn Ruler.spread(self, cells: Int, min_cells: [Int]) -> Boxes {
+pub fn Ruler.scale_growing(self, cells: Int, min_cells: [Int]) -> Boxes {
   @boxes(@pushed_lines(cells, min_cells))
 }
 
-// As `spread` does, but lines are then pushed back from the far end. So the picture is only larger
-// than `cells` if the minimums alone need more.
-pub fn Ruler.squeeze(self, cells: Int, min_cells: [Int]) -> Boxes {
-  var cell_of = @pushed_lines(cells, min_cells), cell = max(cells, @spread(0, min_cells).cells)
+// As `scale_growing` does, but lines are then pushed back from the far end. So the picture is only
+// larger than `cells` if the minimums alone need more.
+pub fn Ruler.scale_within(self, cells: Int, min_cells: [Int]) -> Boxes {
+  var cell_of = @pushed_lines(cells, min_cells)
+  var cell = max(cells, @scale_growing(0, min_cells).cells)
   for position, line in reverse @lines {
     cell = min(cell, cell_of[position])
     cell_of[position] = cell
@@ -83,7 +84,7 @@ pub fn Ruler.squeeze(self, cells: Int, min_cells: [Int]) -> Boxes {
 // The boxes as they'd be with no names to fit. Only gaps and very thin windows put them out of
 // scale.
 pub fn Ruler.bare(self, cells: Int) -> Boxes {
-  @squeeze(cells, List.filled(@windows.size, thinnest_box))
+  @scale_within(cells, List.filled(@windows.size, thinnest_box))
 }
 
 // Whether each box is within a tenth of the picture of its share, with `spare` cells left over. It
@@ -118,7 +119,7 @@ fn Ruler.pushed_lines(self, cells: Int, min_cells: [Int]) -> List<Int> {
 }
 
 fn Ruler.boxes(self, cell_of: [Int]) -> Boxes {
-  each = @windows.map(window => Stretch {
+  each = @windows.map(window => Segment {
     start: cell_of[@line_at[window.start]],
     end: cell_of[@line_at[window.end]],
   })
