@@ -87,15 +87,24 @@ pub fn Ruler.bare(self, cells: Int) -> Boxes {
   @scale_within(cells, List.filled(@windows.size, thinnest_box))
 }
 
-// Whether each box is within a tenth of the picture of its share, with `spare` cells left over. It
-// may be further out if it would be anyway with no names, and not just by rounding.
+// Whether each box is within a tenth of the picture of its share, with `spare` cells left over, or
+// else is further out through no fault of the names.
 pub fn Ruler.is_to_scale(self, boxes: Boxes, spare: Int) -> Bool {
   bare = @bare(boxes.cells)
-  limit = boxes.cells * @pixels / 10 - spare * @pixels
   every index in 0..@windows.size {
-    (error, bare_error) = (@error(boxes, index), @error(bare, index))
-    error <= limit or (error <= bare_error and bare_error >= @pixels)
+    @is_within_limit(boxes, index, spare) or @is_as_far_out_when_bare(boxes, bare, index)
   }
+}
+
+fn Ruler.is_within_limit(self, boxes: Boxes, index: Int, spare: Int) -> Bool {
+  tenth_of_picture = boxes.cells * @pixels / 10
+  @error(boxes, index) <= tenth_of_picture - spare * @pixels
+}
+
+// Less than a cell is only rounding, which excuses nothing.
+fn Ruler.is_as_far_out_when_bare(self, boxes: Boxes, bare: Boxes, index: Int) -> Bool {
+  one_cell = @pixels
+  @error(bare, index) >= max(@error(boxes, index), one_cell)
 }
 
 // How far a box's size is from its window's share, in units that make one cell `pixels`.
