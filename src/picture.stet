@@ -1,15 +1,14 @@
 // Draws labeled rectangles with box-drawing characters. The picture is roughly to scale, except
 // that each box has at least one character inside, and neighbors share a line in place of a gap.
 import ./regions { Screen }
-import ./ruler { Boxes, Ruler, Segment, thinnest_box }
+import ./ruler { Ruler, Segment, thinnest_box }
+import ./titles
 import ./windows { Rectangle }
 
+// Sizes are in cells, from one line to another. A picture has one more character than it has cells,
+// since both of its outer lines are drawn, so these are README.md's 79 characters across.
 const usual_columns = 78
 const usual_rows = 22
-
-// Where there's a choice, boxes stay this far inside the limit on their scale. They then keep to it
-// for a reader who counts the characters inside a box, and not from one line to the next.
-const spare_cells = 2
 
 // The title is shown, cut short if need be, with as many of the details as fit. All are ASCII.
 pub data Figure { area: Rectangle, title: Text, details: List<Text> }
@@ -33,7 +32,8 @@ pub fn render(screen: Screen, figures: [Figure]) -> Text {
   height = min(usual_rows, usual_columns * screen.height / (2 * screen.width))
   across = figures.map(each => Segment { start: each.area.left, end: each.area.right })
   downward = figures.map(each => Segment { start: each.area.top, end: each.area.bottom })
-  columns = fit_titles(Ruler(across, screen.width), width, figures.map(each => each.title.size))
+  letters = figures.map(each => each.title.size)
+  columns = titles.fit(Ruler(across, screen.width), letters, width, usual_columns)
   rows =
     Ruler(downward, screen.height).scale_growing(height, List.filled(figures.size, thinnest_box))
 
@@ -47,32 +47,6 @@ pub fn render(screen: Screen, figures: [Figure]) -> Text {
   }
 
   canvas.text()
-}
-
-// Gives the titles as much room as the scale allows. `letters` has each one's length.
-fn fit_titles(ruler: Ruler, width: Int, letters: [Int]) -> Boxes {
-  // At best, each has a space on both sides, and the picture grows by whatever that takes.
-  padded = letters.map(count => count + 3)
-  roomy = ruler.scale_growing(width, padded)
-  if ruler.is_to_scale(roomy, spare: 0) { return roomy }
-
-  // A wider picture has more room at the same scale.
-  for cells in width..=usual_columns {
-    if fitted(ruler, cells, padded) is some(boxes) { return boxes }
-  }
-
-  // The spaces go next, and then the longest titles' last letters.
-  for most in reverse 2..usual_columns {
-    cut = letters.map(count => min(count, most) + 1)
-    if fitted(ruler, usual_columns, cut) is some(boxes) { return boxes }
-  }
-
-  ruler.bare(usual_columns)
-}
-
-fn fitted(ruler: Ruler, cells: Int, min_cells: [Int]) -> Boxes? {
-  boxes = ruler.scale_within(cells, min_cells)
-  if boxes.cells == cells and ruler.is_to_scale(boxes, spare_cells) { boxes } else { none }
 }
 
 fn Canvas.outline(edit self, box: Rectangle) {
