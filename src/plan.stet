@@ -138,7 +138,6 @@ pub fn Plan.tabs(self, region: Region) -> List<Tab> {
   }
 
   claim every tab in result { tab.has_the_right_host(@largest_windows(region)) }
-  claim every tab in result { tab.has_its_wish_if_visible(@largest_windows(region)) }
 
   // The windows that the hosts are chosen from are the table's, on the region's largest screen.
   claim every axis: Axis {

@@ -20,10 +20,11 @@ spec fn Tab.has_most_room(self, all: [Window]) -> Bool {
   }
 }
 
-// The host is one of the windows: the one that was wished for, or failing that the roomiest, which
-// has room for the tab's minimum if any has.
+// The host is one of the windows. It's the one that was wished for if that's among them, and
+// otherwise the roomiest, which has room for the tab's minimum if any has.
 pub spec fn Tab.has_the_right_host(self, all: [Window]) -> Bool {
   (any window in all { window.name == @host })
+    and @has_its_wish_if_visible(all)
     and (@pane.wish?.value == @host or (@has_most_room(all) and @fits_if_it_can(all)))
 }
 
@@ -57,7 +58,6 @@ pub fn place(whole: Node, collapsed: [Pane], windows: [Window]) -> List<Tab> {
   claim result.map(tab => tab.pane) == collapsed
   claim every tab in result { declares(whole, tab.pane.name, tab.width, tab.height) }
   claim every tab in result { tab.has_the_right_host(windows) }
-  claim every tab in result { tab.has_its_wish_if_visible(windows) }
 
   sites = Map.of(sites_in(whole, []), site => (copy site.pane.name, site))
   candidates = windows.map(window => Candidate { area: window.area, site: sites[window.name] })
