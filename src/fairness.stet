@@ -3,7 +3,7 @@
 part proofs/fairness, proofs/fixity
 
 import ./formula { Formula }
-import ./layout { Axis, Fixity, Node, fixity_of, is_wholly_pinned, needed, usable }
+import ./layout { Axis, Fixity, Node, fixity_of, is_wholly_fixed, needed, usable }
 import ./sharing { State }
 import ./solver { Placement, rounding_scales }
 
@@ -171,14 +171,13 @@ pub spec fn keeps_fixed_sizes(placement: Placement, node: Node, axis: Axis, scre
   parts = placement.children
   parts.size == group.children.size
     and (every i, child in group.children { keeps_fixed_sizes(parts[i], child, axis, screen) })
-    and if group.axis == axis
-        and any child in group.children { not is_wholly_pinned(child, axis) } {
-          every i, child in group.children {
-            if is_wholly_pinned(child, axis) { parts[i].pixels(screen) == needed(child, axis) }
-          }
-        } else {
-          true
-        }
+    and if group.axis == axis and any child in group.children { not is_wholly_fixed(child, axis) } {
+      every i, child in group.children {
+        if is_wholly_fixed(child, axis) { parts[i].pixels(screen) == needed(child, axis) }
+      }
+    } else {
+      true
+    }
 }
 
 pub proof fn rules_keep_fixed_sizes(placement: Placement, node: Node, axis: Axis, screen: Int) {
@@ -192,10 +191,10 @@ pub proof fn rules_keep_fixed_sizes(placement: Placement, node: Node, axis: Axis
     }
 
     if group.axis == axis
-        and group.children.find_where(child => not is_wholly_pinned(child, axis)) is some(j) {
+        and group.children.find_where(child => not is_wholly_fixed(child, axis)) is some(j) {
       other = portion_of(parts[j], group.children[j], axis, screen)
       prove every i, child in group.children {
-        if is_wholly_pinned(child, axis) { parts[i].pixels(screen) == needed(child, axis) }
+        if is_wholly_fixed(child, axis) { parts[i].pixels(screen) == needed(child, axis) }
       } by {
         fixed_size_is_kept(parts[i], child, other, axis, screen)
       }

@@ -47,36 +47,40 @@ pub fn Node.limits(self, axis: Axis) -> Limits {
   }
 }
 
-// Whether the user pinned this node to one size. Limits that merely meet or conflict don't count.
-pub spec fn is_pinned(node: Node, axis: Axis) -> Bool {
+// It declares a fixed size, or its children fix its size: all of them along its own axis, or any
+// one across it. Limits that merely meet or conflict don't count.
+pub spec fn is_wholly_or_partly_fixed(node: Node, axis: Axis) -> Bool {
   node.limits(axis).max == node.limits(axis).min
     or (node.content is :group(group)
       and if group.axis == axis {
-        every child in group.children { is_pinned(child, axis) }
+        every child in group.children { is_wholly_or_partly_fixed(child, axis) }
       } else {
-        any child in group.children { is_pinned(child, axis) }
+        any child in group.children { is_wholly_or_partly_fixed(child, axis) }
       })
 }
 
 // It declares a fixed size, or it's a row or a column whose children are all wholly fixed.
-pub spec fn is_wholly_pinned(node: Node, axis: Axis) -> Bool {
+pub spec fn is_wholly_fixed(node: Node, axis: Axis) -> Bool {
   node.limits(axis).max == node.limits(axis).min
     or (node.content is :group(group)
-      and every child in group.children { is_wholly_pinned(child, axis) })
+      and every child in group.children { is_wholly_fixed(child, axis) })
 }
 
-fn Node.is_fixed(self, axis: Axis) -> Bool {
-  claim result == is_pinned(self, axis)
+fn Node.is_wholly_or_partly_fixed(self, axis: Axis) -> Bool {
+  claim result == is_wholly_or_partly_fixed(self, axis)
 
   declared = @limits(axis)
   if declared.max == declared.min { return true }
   :group(group) = @content else return false
-  if group.axis == axis { return group.children.all(child => child.is_fixed(axis)) }
-  group.children.any(child => child.is_fixed(axis))
+  if group.axis == axis {
+    return group.children.all(child => child.is_wholly_or_partly_fixed(axis))
+  }
+
+  group.children.any(child => child.is_wholly_or_partly_fixed(axis))
 }
 
 fn Node.is_wholly_fixed(self, axis: Axis) -> Bool {
-  claim result == is_wholly_pinned(self, axis)
+  claim result == is_wholly_fixed(self, axis)
 
   declared = @limits(axis)
   if declared.max == declared.min { return true }
@@ -92,15 +96,15 @@ pub table Fixity | rank: Int {
 }
 
 pub spec fn fixity_of(node: Node, axis: Axis) -> Fixity {
-  if is_wholly_pinned(node, axis) { return :wholly_fixed }
-  if is_pinned(node, axis) { :partly_fixed } else { :not_fixed }
+  if is_wholly_fixed(node, axis) { return :wholly_fixed }
+  if is_wholly_or_partly_fixed(node, axis) { :partly_fixed } else { :not_fixed }
 }
 
 pub fn Node.fixity(self, axis: Axis) -> Fixity {
   claim result == fixity_of(self, axis)
 
   if @is_wholly_fixed(axis) { return :wholly_fixed }
-  if @is_fixed(axis) { :partly_fixed } else { :not_fixed }
+  if @is_wholly_or_partly_fixed(axis) { :partly_fixed } else { :not_fixed }
 }
 
 pub spec fn panes_of(node: Node) -> [Pane] {
@@ -207,10 +211,10 @@ pub spec fn usable(node: Node, axis: Axis) -> Int? {
 }
 
 pub proof fn wholly_fixed_has_one_size(node: Node, axis: Axis) {
-  claim if is_wholly_pinned(node, axis) { usable(node, axis) == needed(node, axis) }
+  claim if is_wholly_fixed(node, axis) { usable(node, axis) == needed(node, axis) }
 
   if node.content is :group(group)
-      and every child in group.children { is_wholly_pinned(child, axis) } {
+      and every child in group.children { is_wholly_fixed(child, axis) } {
     prove every child in group.children { usable(child, axis) == needed(child, axis) } by {
       wholly_fixed_has_one_size(child, axis)
     }

@@ -256,18 +256,18 @@ fn Model.most(self, node: Node, axis: Axis) -> Int {
   max(min(declared(node, axis).1, inner), @least(node, axis))
 }
 
-fn Model.is_pinned(self, node: Node, axis: Axis) -> Bool {
+fn Model.is_wholly_or_partly_fixed(self, node: Node, axis: Axis) -> Bool {
   if declared(node, axis).0 == declared(node, axis).1 { return true }
   :group(group) = node.content else return false
   children = @shown(group.children)
-  pinned = children.count(child => @is_pinned(child, axis))
-  if group.axis == axis { pinned == children.size } else { pinned > 0 }
+  fixed = children.count(child => @is_wholly_or_partly_fixed(child, axis))
+  if group.axis == axis { fixed == children.size } else { fixed > 0 }
 }
 
-fn Model.is_wholly_pinned(self, node: Node, axis: Axis) -> Bool {
+fn Model.is_wholly_fixed(self, node: Node, axis: Axis) -> Bool {
   if declared(node, axis).0 == declared(node, axis).1 { return true }
   :group(group) = node.content else return false
-  @shown(group.children).all(child => @is_wholly_pinned(child, axis))
+  @shown(group.children).all(child => @is_wholly_fixed(child, axis))
 }
 
 fn Model.host(self, root: Node, tab: Str, edges: Map<Text, List<Int>>) -> Text {
@@ -339,9 +339,9 @@ fn Model.lay_out(
 fn Model.share(self, nodes: [Node], axis: Axis, room: Fraction) -> List<Fraction> {
   surplus = room.plus(whole(-nodes.sum(node => @most(node, axis))))
   if surplus.top >= 0 {
-    var takers = nodes.filter(node => not @is_pinned(node, axis))
+    var takers = nodes.filter(node => not @is_wholly_or_partly_fixed(node, axis))
     if takers.is_empty() {
-      takers = nodes.filter(node => not @is_wholly_pinned(node, axis))
+      takers = nodes.filter(node => not @is_wholly_fixed(node, axis))
     }
 
     if takers.is_empty() { takers = copy nodes }

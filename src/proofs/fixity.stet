@@ -10,7 +10,7 @@ proof fn fixed_size_is_kept(
 ) {
   require follows_rules(placement, node, axis, screen), other.fixity != :wholly_fixed
   require portion_of(placement, node, axis, screen).is_fair_to(other)
-  claim if is_wholly_pinned(node, axis) { placement.pixels(screen) == needed(node, axis) }
+  claim if is_wholly_fixed(node, axis) { placement.pixels(screen) == needed(node, axis) }
 
   layout.wholly_fixed_has_one_size(node, axis)
   solver.rounding_shifts(
