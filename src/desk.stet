@@ -1,6 +1,6 @@
 // A desk on the command line: monitors with names and positions, such as left=1080x1920-1080-240.
 import ./layout { max_pixels }
-import ./monitor { Monitor }
+import ./monitor
 import ./parser { word_bytes }
 import ./regions { Screen }
 import ./windows { Frame, Rectangle }
@@ -10,7 +10,7 @@ const signs = ascii_set("+-")
 // `x` and `y` are where its top left corner is on the desk.
 pub data DeskMonitor { name: Text, screen: Screen, x: Int, y: Int }
 
-pub fn DeskMonitor.title(self) -> Text { Monitor { name: @name, screen: @screen }.title() }
+pub fn DeskMonitor.title(self) -> Text { monitor.named_title(@name, @screen) }
 
 // Where a rectangle that's measured from this monitor's corner is on the desk.
 pub fn DeskMonitor.on_desk(self, area: Rectangle) -> Rectangle {
@@ -63,7 +63,7 @@ pub fn has_position(text: Str) -> Bool {
 pub fn parse(words: [Text]) -> Desk fails DeskError {
   require words.size > 0
 
-  monitors = words.map(word => parse_monitor(word) else fail misspelled(word))
+  monitors = words.map(word => parse_desk_monitor(word) else fail misspelled(word))
   for index, later in monitors {
     for earlier in monitors[..index] {
       if earlier.overlaps(later) {
@@ -87,7 +87,7 @@ fn misspelled(word: Str) -> DeskError {
   DeskError { message: "{word}: expected {example} ({rules})" }
 }
 
-fn parse_monitor(text: Str) -> DeskMonitor? {
+fn parse_desk_monitor(text: Str) -> DeskMonitor? {
   (name, some(geometry)) = text.cut('=') else return none
   if name.is_empty() or not name.bytes.all(byte => word_bytes.has(byte)) { return none }
   (screen, position) = try cut_size(geometry)

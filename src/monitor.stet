@@ -19,8 +19,11 @@ pub fn screen(text: Str) -> Screen? {
 fn length(digits: Str) -> Length? { Length.of(try digits.parse_digits(10)) }
 
 pub fn Monitor.title(self) -> Text {
-  if @name is some(name) { "{name} ({@screen.text()})" } else { @screen.text() }
+  if @name is some(name) { named_title(name, @screen) } else { @screen.text() }
 }
+
+// What the output calls a monitor that has a name, on a desk or not.
+pub fn named_title(name: Str, size: Screen) -> Text { "{name} ({size.text()})" }
 
 expect parse("1440x900") == Monitor { name: none, screen: Screen { width: 1440, height: 900 } }
 expect parse("left side=2147483647x1")?.title() == "left side (2147483647x1)"
