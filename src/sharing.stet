@@ -23,10 +23,10 @@ data Level { size: Int, weight: Weight } where size >= 0
 const ground = Level { size: 0, weight: 1 }
 
 // A child gets its base, and a part of the spare room that goes by this weight, which may be 0.
-data Share { base: Int, weight: Int, state: State }
+data Quota { base: Int, weight: Int, state: State }
 
-// A phase begins when the spare room comes to `level` for each unit of the shares' weights.
-data Phase { level: Level, shares: List<Share> }
+// A phase begins when the spare room comes to `level` for each unit of the quotas' weights.
+data Phase { level: Level, quotas: List<Quota> }
 
 // The children's sizes are numerators over the room's divisor times `factor`.
 pub data Split { factor: Int, sizes: List<Linear>, states: List<State>, last_screen: Int }
@@ -87,12 +87,12 @@ pub fn split(items: [Item], room: Linear, divisor: Integer, screen: Int, limit: 
   factor = phase.total_weight()
   unit = divisor.mul_int(factor)
   var sizes = List<Linear>()
-  for index, share in phase.shares {
+  for index, quota in phase.quotas {
     invariant sizes.size == index
     invariant every at: Int {
       sizes.sum(size => size.value(at))
-        == spare.value(at) * weights(phase.shares[..index])
-          + unit.value() * bases(phase.shares[..index])
+        == spare.value(at) * weights(phase.quotas[..index])
+          + unit.value() * bases(phase.quotas[..index])
     }
 
     invariant every i, size in sizes {
@@ -102,16 +102,16 @@ pub fn split(items: [Item], room: Linear, divisor: Integer, screen: Int, limit: 
     invariant every i, size in sizes {
       every at: Int {
         size.value(at)
-          == spare.value(at) * phase.shares[i].weight + unit.value() * phase.shares[i].base
+          == spare.value(at) * phase.quotas[i].weight + unit.value() * phase.quotas[i].base
       }
     }
 
-    proof share_covers_min(share, items[index], phase.level, spare.value(screen), unit.value())
-    sizes.push(spare.times(share.weight).shifted(unit.mul_int(share.base)))
+    proof quota_covers_min(quota, items[index], phase.level, spare.value(screen), unit.value())
+    sizes.push(spare.times(quota.weight).shifted(unit.mul_int(quota.base)))
   }
 
   states =
-    phase.shares.map(share => if spare.is_zero() { share.state.unstretched() } else { share.state })
+    phase.quotas.map(quota => if spare.is_zero() { quota.state.unstretched() } else { quota.state })
   answer = Split { factor, sizes, states, last_screen }
   prove every at: Int { answer.matches(phase, room.value(at), divisor.value(), at) }
   prove every at in screen..=last_screen { answer.is_right(items, divisor.value(), at) } by {
@@ -249,62 +249,62 @@ fn turning_levels(items: [Item]) -> List<Level> {
   levels
 }
 
-fn Item.share_at(self, level: Level) -> Share {
+fn Item.quota_at(self, level: Level) -> Quota {
   claim result.suits(self, level) and result.is_for(self, level.ratio())
   claim if result.weight == 0 { result.base >= @min }
   claim if level.size == 0 { result.base == @min and result.weight == 0 }
 
-  if not @can_grow() { return Share { base: @min, weight: 0, state: :fixed } }
+  if not @can_grow() { return Quota { base: @min, weight: 0, state: :fixed } }
   if level.is_below(Level { size: @min, weight: @weight }) {
-    return Share { base: @min, weight: 0, state: :at_min(@min) }
+    return Quota { base: @min, weight: 0, state: :at_min(@min) }
   }
 
   if @max is some(max) and not level.is_below(Level { size: max, weight: @weight }) {
-    return Share { base: max, weight: 0, state: :at_max(max) }
+    return Quota { base: max, weight: 0, state: :at_max(max) }
   }
 
-  Share { base: 0, weight: @weight, state: :free }
+  Quota { base: 0, weight: @weight, state: :free }
 }
 
 fn phase_at(items: [Item], level: Level) -> Phase {
   proved require items.size > 0
   claim result.suits(items) and result.is_at(items, level.ratio())
   claim if level.size == 0 {
-    result.level.size == 0 and bases(result.shares) == items.sum(item => item.min)
+    result.level.size == 0 and bases(result.quotas) == items.sum(item => item.min)
   }
 
-  shares = items.map(item => item.share_at(level))
-  if shares.any(share => share.weight > 0) { return Phase { level, shares } }
+  quotas = items.map(item => item.quota_at(level))
+  if quotas.any(quota => quota.weight > 0) { return Phase { level, quotas } }
 
   // No child can grow here. If there's a higher level, its phase begins at once and replaces this
   // one. Otherwise the room still has to be filled, so the children stretch past their maximums.
   lowest_rank =
     items.min_by(item => item.fixity.rank)?.fixity.rank else panic("a group has a child")
-  Phase { level: ground, shares: items.map(item => item.stretched_share(level, lowest_rank)) }
+  Phase { level: ground, quotas: items.map(item => item.stretched_quota(level, lowest_rank)) }
 }
 
 // A child only stretches if no other is less fixed.
-fn Item.stretched_share(self, level: Level, lowest_rank: Int) -> Share {
-  held = @share_at(level)
+fn Item.stretched_quota(self, level: Level, lowest_rank: Int) -> Quota {
+  held = @quota_at(level)
   if @fixity.rank > lowest_rank { return held }
-  Share { base: held.base, weight: @weight, state: :stretched(held.base) }
+  Quota { base: held.base, weight: @weight, state: :stretched(held.base) }
 }
 
 fn Phase.total_weight(self) -> Int {
-  claim result == weights(@shares)
+  claim result == weights(@quotas)
 
-  @shares.sum(share => share.weight)
+  @quotas.sum(quota => quota.weight)
 }
 
 // The room that's left after the bases, over the same divisor.
 fn Phase.spare(self, room: Linear, divisor: Integer) -> Linear {
   claim every at: Int {
-    result.value(at) == room.value(at) - divisor.value() * bases(@shares)
+    result.value(at) == room.value(at) - divisor.value() * bases(@quotas)
   }
 
   claim result.never_falls() == room.never_falls()
 
-  room.shifted(divisor.mul_int(-@shares.sum(share => share.base)))
+  room.shifted(divisor.mul_int(-@quotas.sum(quota => quota.base)))
 }
 
 // This is negative at the screen sizes at which the phase hasn't yet begun.

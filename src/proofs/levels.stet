@@ -62,8 +62,8 @@ proof fn lower_is_reached(items: [Item], low: Ratio, high: Ratio, room: Int, div
   total_rises(items, low, high)
 }
 
-// This is the child's share at that level.
-spec fn Share.is_for(self, item: Item, level: Ratio) -> Bool {
+// This is the child's quota at that level.
+spec fn Quota.is_for(self, item: Item, level: Ratio) -> Bool {
   if item.max == item.min {
     return @base == item.min and @weight == 0 and @state is :fixed
   }
@@ -79,8 +79,8 @@ spec fn Share.is_for(self, item: Item, level: Ratio) -> Bool {
   @base == 0 and @weight == item.weight and @state is :free
 }
 
-// The child can't grow at that level, and this is its share of whatever is left over.
-spec fn Share.is_stretched_for(self, item: Item, level: Ratio, lowest_rank: Int) -> Bool {
+// The child can't grow at that level, and this is its quota of whatever is left over.
+spec fn Quota.is_stretched_for(self, item: Item, level: Ratio, lowest_rank: Int) -> Bool {
   if item.fixity.rank > lowest_rank { return @is_for(item, level) and @weight == 0 }
   @weight == item.weight and @state == :stretched(@base) and item.is_held(@base, level)
 }
@@ -91,7 +91,7 @@ spec fn Item.is_held(self, pixels: Int, level: Ratio) -> Bool {
 }
 
 spec fn Phase.grows_at(self, items: [Item], level: Ratio) -> Bool {
-  @suits(items) and every index, share in @shares { share.is_for(items[index], level) }
+  @suits(items) and every index, quota in @quotas { quota.is_for(items[index], level) }
 }
 
 spec fn lowest_rank_of(items: [Item]) -> Int {
@@ -103,7 +103,7 @@ spec fn lowest_rank_of(items: [Item]) -> Int {
 spec fn Phase.stretches_at(self, items: [Item], level: Ratio) -> Bool {
   lowest_rank = lowest_rank_of(items)
   @suits(items)
-    and every index, share in @shares { share.is_stretched_for(items[index], level, lowest_rank) }
+    and every index, quota in @quotas { quota.is_stretched_for(items[index], level, lowest_rank) }
 }
 
 spec fn Phase.is_at(self, items: [Item], level: Ratio) -> Bool {
@@ -122,26 +122,26 @@ spec fn Ratio.is_outside(self, level: Ratio, next: Ratio?) -> Bool {
   not level.is_below(self) or (next is some(end) and not @is_below(end))
 }
 
-proof fn sizes_add_up(shares: [Share], items: [Item], level: Ratio, rate: Int) {
-  require shares.size == items.size
-  require every i, share in shares {
-    items[i].size_at(level) == share.base * level.bottom + share.weight * rate
+proof fn sizes_add_up(quotas: [Quota], items: [Item], level: Ratio, rate: Int) {
+  require quotas.size == items.size
+  require every i, quota in quotas {
+    items[i].size_at(level) == quota.base * level.bottom + quota.weight * rate
   }
 
   decreases items.size
   claim items.sum(item => item.size_at(level))
-    == bases(shares) * level.bottom + weights(shares) * rate
+    == bases(quotas) * level.bottom + weights(quotas) * rate
 
   if items.size > 0 {
-    sizes_add_up(shares[..items.size - 1], items[..items.size - 1], level, rate)
+    sizes_add_up(quotas[..items.size - 1], items[..items.size - 1], level, rate)
   }
 }
 
 // The level that this much room comes to, by the phase's formulas.
 spec fn Phase.level_in(self, room: Int, divisor: Int) -> Ratio {
-  require divisor > 0, weights(@shares) > 0
+  require divisor > 0, weights(@quotas) > 0
 
-  Ratio { top: room - divisor * bases(@shares), bottom: divisor * weights(@shares) }
+  Ratio { top: room - divisor * bases(@quotas), bottom: divisor * weights(@quotas) }
 }
 
 // What it takes to reach a level that's no further than the next turn.
@@ -153,12 +153,12 @@ proof fn reaching(phase: Phase, items: [Item], level: Ratio, next: Ratio, room: 
   }
 
   claim if phase.stretches_at(items, level) {
-    is_reached(items, next, room, divisor) == (room >= divisor * bases(phase.shares))
+    is_reached(items, next, room, divisor) == (room >= divisor * bases(phase.quotas))
   }
 
-  if phase.grows_at(items, level) { sizes_add_up(phase.shares, items, next, next.top) }
+  if phase.grows_at(items, level) { sizes_add_up(phase.quotas, items, next, next.top) }
 
-  if phase.stretches_at(items, level) { sizes_add_up(phase.shares, items, next, 0) }
+  if phase.stretches_at(items, level) { sizes_add_up(phase.quotas, items, next, 0) }
 }
 
 proof fn begins_when_reached(phase: Phase, items: [Item], level: Ratio, room: Int, divisor: Int) {
@@ -168,7 +168,7 @@ proof fn begins_when_reached(phase: Phase, items: [Item], level: Ratio, room: In
   reaching(phase, items, level, level, room, divisor)
 }
 
-spec fn Share.portion(self, item: Item, level: Ratio) -> Portion {
+spec fn Quota.portion(self, item: Item, level: Ratio) -> Portion {
   item.portion(level.top * @weight + level.bottom * @base, level.bottom, @state)
 }
 
@@ -176,8 +176,8 @@ spec fn Share.portion(self, item: Item, level: Ratio) -> Portion {
 spec fn Phase.is_right(self, items: [Item], room: Int, divisor: Int) -> Bool {
   if not @suits(items) or divisor <= 0 { return false }
   level = @level_in(room, divisor)
-  every i, a in @shares {
-    every j, b in @shares {
+  every i, a in @quotas {
+    every j, b in @quotas {
       a.portion(items[i], level).is_right_beside(b.portion(items[j], level))
     }
   }
@@ -186,22 +186,22 @@ spec fn Phase.is_right(self, items: [Item], room: Int, divisor: Int) -> Bool {
 spec fn Phase.meets_limit(self, items: [Item], room: Int, divisor: Int) -> Bool {
   if not @suits(items) or divisor <= 0 { return false }
   level = @level_in(room, divisor)
-  any i, a in @shares {
-    any j, b in @shares {
+  any i, a in @quotas {
+    any j, b in @quotas {
       a.portion(items[i], level).meets_limit_beside(b.portion(items[j], level))
     }
   }
 }
 
-proof fn one_level_is_fair(a: Share, a_item: Item, b: Share, b_item: Item, level: Ratio) {
+proof fn one_level_is_fair(a: Quota, a_item: Item, b: Quota, b_item: Item, level: Ratio) {
   require a.is_for(a_item, level), b.is_for(b_item, level)
   claim a.portion(a_item, level).is_right_beside(b.portion(b_item, level))
 }
 
 proof fn stretching_is_fair(
-  a: Share,
+  a: Quota,
   a_item: Item,
-  b: Share,
+  b: Quota,
   b_item: Item,
   level: Ratio,
   now: Ratio,
@@ -240,10 +240,10 @@ proof fn phase_is_right(
   reaching(phase, items, level, level, room, divisor)
   if next is some(end) { reaching(phase, items, level, end, room, divisor) }
   if phase.grows_at(items, level) {
-    prove every i, share in phase.shares { share.is_for(items[i], now) }
+    prove every i, quota in phase.quotas { quota.is_for(items[i], now) }
 
-    prove every i, a in phase.shares {
-      every j, b in phase.shares {
+    prove every i, a in phase.quotas {
+      every j, b in phase.quotas {
         a.portion(items[i], now).is_right_beside(b.portion(items[j], now))
       }
     } by {
@@ -251,8 +251,8 @@ proof fn phase_is_right(
     }
   } else {
     lowest_rank = lowest_rank_of(items)
-    prove every i, a in phase.shares {
-      every j, b in phase.shares {
+    prove every i, a in phase.quotas {
+      every j, b in phase.quotas {
         a.portion(items[i], now).is_right_beside(b.portion(items[j], now))
       }
     } by {
@@ -262,9 +262,9 @@ proof fn phase_is_right(
 }
 
 proof fn turn_is_a_limit(
-  a: Share,
+  a: Quota,
   a_item: Item,
-  b: Share,
+  b: Quota,
   b_item: Item,
   was: Ratio,
   turn: Ratio,
@@ -298,11 +298,11 @@ proof fn phase_ends(
   reaching(phase, items, level, next, before, divisor)
   reaching(phase, items, level, next, room, divisor)
   if items.find_where(item => item.turns_at(next)) is some(i)
-      and phase.shares.find_where(share => share.weight > 0) is some(j) {
+      and phase.quotas.find_where(quota => quota.weight > 0) is some(j) {
     turn_is_a_limit(
-      phase.shares[i],
+      phase.quotas[i],
       items[i],
-      phase.shares[j],
+      phase.quotas[j],
       items[j],
       phase.level_in(before, divisor),
       next,
@@ -350,18 +350,18 @@ proof fn steady_between_turns(levels: [Level], items: [Item], count: Int) {
 
 // The split has the phase's sizes and states, except that with no spare room nothing is stretched.
 spec fn Split.matches(self, phase: Phase, room: Int, divisor: Int, at: Int) -> Bool {
-  if divisor <= 0 or weights(phase.shares) <= 0 { return false }
+  if divisor <= 0 or weights(phase.quotas) <= 0 { return false }
   level = phase.level_in(room, divisor)
-  @sizes.size == phase.shares.size
-    and @states.size == phase.shares.size
+  @sizes.size == phase.quotas.size
+    and @states.size == phase.quotas.size
     and divisor * @factor == level.bottom
-    and every i, share in phase.shares {
-      @sizes[i].value(at) == level.top * share.weight + level.bottom * share.base
-        and (@states[i] == share.state
-          or (share.state is :stretched(most)
+    and every i, quota in phase.quotas {
+      @sizes[i].value(at) == level.top * quota.weight + level.bottom * quota.base
+        and (@states[i] == quota.state
+          or (quota.state is :stretched(most)
             and @states[i] == :at_max(most)
             and level.top == 0
-            and share.base == most))
+            and quota.base == most))
     }
 }
 
@@ -378,8 +378,8 @@ proof fn split_is_as_phase(
   claim if phase.meets_limit(items, room, divisor) { split.meets_limit(items, divisor, at) }
 
   level = phase.level_in(room, divisor)
-  prove every i, share in phase.shares {
+  prove every i, quota in phase.quotas {
     split.portion(items, i, divisor, at)
-      == Portion { ..share.portion(items[i], level), state: split.states[i] }
+      == Portion { ..quota.portion(items[i], level), state: split.states[i] }
   }
 }
