@@ -1,7 +1,10 @@
 // Collapses panes into tabs, one at a time, from the least important up.
 part proofs/collapse, proofs/core
 
-import ./layout { Axis, Group, Limits, Node, Pane, declares, largest, needed, panes_of }
+import ./layout {
+  Axis, Group, Limits, Node, Pane, declares, has_distinct_names, is_among, largest, needed,
+  panes_of,
+}
 
 // The tree of the panes that are visible, and the others in the order in which they collapsed.
 pub data Arrangement { root: Node, collapsed: List<Pane> }
@@ -16,15 +19,11 @@ pub spec fn Arrangement.respects_priorities(self) -> Bool {
   }
 }
 
-pub spec fn shows(node: Node, name: Str) -> Bool {
-  any pane in panes_of(node) { pane.name == name }
-}
+pub spec fn shows(node: Node, name: Str) -> Bool { is_among(name, panes_of(node)) }
 
 // Each of the layout's panes is visible or has collapsed.
 pub spec fn Arrangement.keeps_panes_of(self, whole: Node) -> Bool {
-  every pane in panes_of(whole) {
-    shows(@root, pane.name) or any tab in @collapsed { tab.name == pane.name }
-  }
+  every pane in panes_of(whole) { shows(@root, pane.name) or is_among(pane.name, @collapsed) }
 }
 
 // No pane has collapsed twice, or is visible as well.
@@ -48,7 +47,7 @@ pub spec fn keeps_limits(node: Node, whole: Node) -> Bool {
 // keeps its place, its axis, its gap, its weight and its limits.
 pub spec fn remainder(node: Node, gone: [Pane]) -> Node? {
   match node.content {
-    :pane(pane) => if any tab in gone { tab.name == pane.name } { none } else { node }
+    :pane(pane) => if is_among(pane.name, gone) { none } else { node }
     :group(group) => {
       children = group.children.filter_map(child => remainder(child, gone))
       if children.is_empty() { return none }
@@ -78,9 +77,27 @@ pub spec fn Arrangement.is_fully_collapsed(self) -> Bool {
     or every pane in panes { pane.name == panes[0].name }
 }
 
-pub spec fn has_distinct_names(node: Node) -> Bool {
-  panes_of(node).all_distinct(pane => pane.name)
+// The first of the panes that have the highest importance.
+pub spec fn foremost(panes: [Pane]) -> Pane? {
+  claim (result is none) == panes.is_empty()
+  claim if result is some(first) {
+    panes.has(first) and every pane in panes { pane.importance() <= first.importance() }
+  }
+
+  last = try panes.last()
+  best = foremost(panes[..panes.size - 1]) else return last
+  if last.importance() > best.importance() { last } else { best }
 }
+
+// Among these panes, this one never collapses.
+pub spec fn lasts(pane: Pane, panes: [Pane]) -> Bool {
+  panes.has(pane) and (pane.priority is none or foremost(panes) == pane)
+}
+
+pub spec fn collapsible(panes: [Pane]) -> [Pane] { panes.filter(pane => not lasts(pane, panes)) }
+
+// What's left of a node when no more of its panes can collapse.
+pub spec fn core(node: Node) -> Node? { remainder(node, collapsible(panes_of(node))) }
 
 // The first arrangement shows every pane, and each of the others has one more collapsed.
 pub fn arrangements(root: Node) -> List<Arrangement> {

@@ -1,8 +1,8 @@
 // Decides which monitor each pane goes to, and cuts a monitor's share out of the layout.
 part proofs/homes
 
-import ./collapse { has_distinct_names, nothing_gone, remainder, remaining_panes }
-import ./layout { Group, Node, Pane, panes_of }
+import ./collapse { nothing_gone, remainder, remaining_panes }
+import ./layout { Group, Node, Pane, has_distinct_names, is_among, panes_of }
 
 // The names of the monitors that panes can go to. `moved` gives the monitor for each pane that has
 // had to leave the main one.
@@ -41,9 +41,7 @@ pub spec fn panes_on(homes: [Home], monitor: Str) -> [Pane] {
 
 // Of the panes in `homes`, `gone` has just those that go to other monitors.
 pub spec fn are_the_others(gone: [Pane], homes: [Home], monitor: Str) -> Bool {
-  every home in homes {
-    (any pane in gone { pane.name == home.pane.name }) == (home.monitor != monitor)
-  }
+  every home in homes { is_among(home.pane.name, gone) == (home.monitor != monitor) }
 }
 
 pub spec fn panes_not_on(homes: [Home], monitor: Str) -> [Pane] {

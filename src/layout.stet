@@ -116,6 +116,15 @@ pub spec fn panes_of(node: Node) -> [Pane] {
   }
 }
 
+pub spec fn has_distinct_names(node: Node) -> Bool {
+  panes_of(node).all_distinct(pane => pane.name)
+}
+
+// One of these panes has this name.
+pub spec fn is_among(name: Str, panes: [Pane]) -> Bool {
+  any pane in panes { pane.name == name }
+}
+
 // The tree has a pane with this name and these limits.
 pub spec fn declares(node: Node, name: Text, width: Limits, height: Limits) -> Bool {
   match node.content {

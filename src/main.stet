@@ -2,10 +2,9 @@
 import cli
 import io
 import system
-import ./collapse { has_distinct_names }
 import ./desk { Desk }
 import ./drawing
-import ./layout { Node, max_pixels }
+import ./layout { Node, has_distinct_names, max_pixels }
 import ./monitor { Monitor }
 import ./parser
 import ./plan { Plan }

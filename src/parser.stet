@@ -1,6 +1,8 @@
 // Reads a layout file. README.md describes the syntax.
 import scan { ParseError, Scanner }
-import ./layout { Axis, Content, Group, Length, Limits, Node, Pane, max_pixels, panes_of }
+import ./layout {
+  Axis, Content, Group, Length, Limits, Node, Pane, has_distinct_names, max_pixels, panes_of,
+}
 
 pub const word_bytes =
   ascii_set_where(c => c is 'a'..='z' | 'A'..='Z' | '0'..='9' | '-' | '_' | '.')
@@ -56,7 +58,7 @@ type Parser {
 
 pub fn parse(text: Str) -> Node fails ParseError {
   // Panes are collapsed and hosted by name, so one that shared a name could be lost.
-  claim if succeeds { panes_of(result).all_distinct(pane => pane.name) }
+  claim if succeeds { has_distinct_names(result) }
 
   // To scan, only an LF ends a line.
   source = text.trim_prefix("\u{feff}").replace("\r\n", "\n").replace("\r", "\n")

@@ -1,7 +1,7 @@
 // Lists where each pane is on the desk, for a script that moves the windows.
 part proofs/spots
 
-import ./layout { Node, panes_of }
+import ./layout { Node, has_distinct_names, panes_of }
 import ./spreading { Share, are_sound }
 import ./windows { Rectangle, Window }
 
@@ -27,7 +27,7 @@ spec fn Spot.is_moved(self, window: Window, x: Int, y: Int) -> Bool {
 
 // A spot for each pane, in the order of the file.
 pub fn locate(whole: Node, shares: [Share]) -> List<Spot> {
-  proved require are_sound(shares), panes_of(whole).all_distinct(pane => pane.name)
+  proved require are_sound(shares), has_distinct_names(whole)
   claim result.map(spot => spot.pane) == panes_of(whole).map(pane => pane.name)
 
   // Each is what its monitor's table gives, moved by that monitor's position, and lies within it.

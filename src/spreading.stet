@@ -2,13 +2,10 @@
 // main one, whose panes may move.
 part proofs/spreading, proofs/moves
 
-import ./collapse {
-  Arrangement, core, foremost, has_distinct_names, is_among, lasts, less, remainder,
-  remaining_panes, shows,
-}
+import ./collapse { Arrangement, core, foremost, lasts, less, remainder, remaining_panes, shows }
 import ./desk { Desk, DeskMonitor, are_separate }
 import ./homes { Home, Plugged, each_pane_has_a_home, panes_on }
-import ./layout { Limits, Node, Pane, declares, needed, panes_of }
+import ./layout { Limits, Node, Pane, declares, has_distinct_names, is_among, needed, panes_of }
 import ./plan { Desktop, Plan }
 import ./regions { Screen }
 import ./windows { Frame, are_tidy }
@@ -30,9 +27,7 @@ pub spec fn Share.has(self, name: Text) -> Bool {
 }
 
 spec fn Share.has_just(self, panes: [Pane]) -> Bool {
-  every name: Text {
-    @has(name) == any pane in panes { pane.name == name }
-  }
+  every name: Text { @has(name) == is_among(name, panes) }
 }
 
 // Its windows are on the monitor and don't overlap, and each tab's host is one of them.

@@ -1,39 +1,13 @@
-// Terms and lemmas for what's left of a layout when no more of its panes can collapse.
+// Lemmas about what's left of a layout when no more of its panes can collapse.
 part of collapse
-
-// The first of the panes that have the highest importance.
-pub spec fn foremost(panes: [Pane]) -> Pane? {
-  claim (result is none) == panes.is_empty()
-  claim if result is some(first) {
-    panes.has(first) and every pane in panes { pane.importance() <= first.importance() }
-  }
-
-  last = try panes.last()
-  best = foremost(panes[..panes.size - 1]) else return last
-  if last.importance() > best.importance() { last } else { best }
-}
-
-// Among these panes, this one never collapses.
-pub spec fn lasts(pane: Pane, panes: [Pane]) -> Bool {
-  panes.has(pane) and (pane.priority is none or foremost(panes) == pane)
-}
-
-pub spec fn collapsible(panes: [Pane]) -> [Pane] { panes.filter(pane => not lasts(pane, panes)) }
-
-// What's left of a node when no more of its panes can collapse.
-pub spec fn core(node: Node) -> Node? { remainder(node, collapsible(panes_of(node))) }
 
 // Of the node's panes, `gone` has all but this one.
 pub spec fn are_all_but(gone: [Pane], kept: Pane, node: Node) -> Bool {
-  every pane in panes_of(node) { is_among(pane, gone) == (pane.name != kept.name) }
-}
-
-pub spec fn is_among(pane: Pane, panes: [Pane]) -> Bool {
-  any each in panes { each.name == pane.name }
+  every pane in panes_of(node) { is_among(pane.name, gone) == (pane.name != kept.name) }
 }
 
 pub spec fn less(panes: [Pane], gone: [Pane]) -> [Pane] {
-  panes.filter(pane => not is_among(pane, gone))
+  panes.filter(pane => not is_among(pane.name, gone))
 }
 
 spec fn keeps_what_lasts(part: Node, whole: Node) -> Bool {
@@ -52,7 +26,7 @@ proof fn foremost_is_first_max(panes: [Pane]) {
 
 // Taking other panes out doesn't change which is the most important.
 pub proof fn foremost_stays(panes: [Pane], gone: [Pane]) {
-  claim if foremost(panes) is some(first) and not is_among(first, gone) {
+  claim if foremost(panes) is some(first) and not is_among(first.name, gone) {
     foremost(less(panes, gone)) == first
   }
 
@@ -94,7 +68,7 @@ proof fn what_remains_of_each(nodes: [Node], gone: [Pane]) {
 }
 
 pub proof fn same_panes_gone(node: Node, a: [Pane], b: [Pane]) {
-  require every pane in panes_of(node) { is_among(pane, a) == is_among(pane, b) }
+  require every pane in panes_of(node) { is_among(pane.name, a) == is_among(pane.name, b) }
   claim remainder(node, a) == remainder(node, b)
 
   if node.content is :group(group) {

@@ -21,7 +21,7 @@ proof fn panes_are_at_home(root: Node, plugged: Plugged, monitor: Text) {
   claim homes.map(home => home.pane) == panes_of(root)
     and homes.all_distinct(home => home.pane.name)
   claim every home in homes {
-    is_among(home.pane, plugged.others(root, monitor)) == (home.monitor != monitor)
+    is_among(home.pane.name, plugged.others(root, monitor)) == (home.monitor != monitor)
   }
 
   claim every pane: Pane {
@@ -93,7 +93,7 @@ proof fn still_fits(
   }
 
   if monitor.name == refuge {
-    prove not is_among(first, was) and not is_among(first, now)
+    prove not is_among(first.name, was) and not is_among(first.name, now)
     collapse.foremost_stays(panes_of(root), was)
     collapse.foremost_stays(panes_of(root), now)
     prove every pane in less(panes_of(root), now) {
