@@ -1,9 +1,11 @@
 // Collapses panes into tabs, one at a time, from the least important up.
-part proofs/collapse, proofs/core
+part proofs/core
 
-import ./layout {
-  Axis, Group, Limits, Node, Pane, declares, has_distinct_names, is_among, largest, needed,
-  panes_of,
+import ./layout { Node, Pane, has_distinct_names, is_among, needed, panes_of }
+import ./regions { Screen }
+import ./removal {
+  fewer_need_no_more, keeps_limits, less, more_gone, needs_no_more, nothing_gone, remainder,
+  remaining_panes, same_panes_gone, what_remains, without,
 }
 
 // The tree of the panes that are visible, and the others in the order in which they collapsed.
@@ -30,30 +32,6 @@ pub spec fn Arrangement.keeps_panes_of(self, whole: Node) -> Bool {
 pub spec fn Arrangement.repeats_no_pane(self) -> Bool {
   @collapsed.all_distinct(tab => tab.name)
     and every tab in @collapsed { not shows(@root, tab.name) }
-}
-
-// Each pane in this tree has the limits that it has in the whole one.
-pub spec fn keeps_limits(node: Node, whole: Node) -> Bool {
-  every name: Text {
-    every width: Limits {
-      every height: Limits {
-        if declares(node, name, width, height) { declares(whole, name, width, height) }
-      }
-    }
-  }
-}
-
-// What's left of a node without these panes. A group goes with the last of its children. All else
-// keeps its place, its axis, its gap, its weight and its limits.
-pub spec fn remainder(node: Node, gone: [Pane]) -> Node? {
-  match node.content {
-    :pane(pane) => if is_among(pane.name, gone) { none } else { node }
-    :group(group) => {
-      children = group.children.filter_map(child => remainder(child, gone))
-      if children.is_empty() { return none }
-      Node { ..node, content: :group(Group { ..group, children }) }
-    }
-  }
 }
 
 // The visible tree is the declared one, less the collapsed panes.
@@ -151,7 +129,9 @@ fn Arrangement.next(self) -> Arrangement? {
   // On a tie, the pane that's later in the file collapses first.
   pane = try @root.panes().reversed().min_by(each => each.importance())
   if pane.priority is none { return none }
-  root = try without(@root, pane)
+  proof what_remains(@root, [pane])
+  root = try without(@root, each => each.name == pane.name)
+  prove root == remainder(@root, [pane])
   prove every whole: Node {
     if @is_what_remains_of(whole) { remainder(whole, @collapsed + [pane]) == root }
   } by {
@@ -172,73 +152,17 @@ pub fn most_important(node: Node) -> Pane {
   node.panes().max_by(pane => pane.importance()) else panic("a node has a pane")
 }
 
-// What's left once all but this pane have collapsed. Returns none if it isn't in this node.
-pub fn alone(node: Node, kept: Pane) -> Node? {
-  claim every gone: [Pane] {
-    if are_all_but(gone, kept, node) { result == remainder(node, gone) }
-  }
+// The smallest screen that a layout fits on once it has collapsed as far as it can. This goes
+// straight there, which is far quicker than working out each arrangement on the way.
+pub fn need_when_collapsed(root: Node) -> Screen {
+  proved require has_distinct_names(root)
+  claim core(root) is some(least)
+    and result.width == needed(least, :horizontal)
+    and result.height == needed(least, :vertical)
 
-  match node.content {
-    :pane(pane) => if pane.name == kept.name { node } else { none }
-    :group(group) => {
-      var children = List<Node>()
-      for index, child in group.children {
-        invariant every gone: [Pane] {
-          if are_all_but(gone, kept, node) {
-            children == group.children[..index].filter_map(each => remainder(each, gone))
-          }
-        }
-
-        if alone(child, kept) is some(rest) { children.push(rest) }
-      }
-
-      if children.is_empty() { return none }
-      Node { ..copy node, content: :group(Group { ..group, children }) }
-    }
-  }
-}
-
-pub spec fn remaining_panes(node: Node?) -> [Pane] {
-  if node is some(rest) { panes_of(rest) } else { [] }
-}
-
-pub spec fn needs_no_more(node: Node, than: Node) -> Bool {
-  every axis: Axis { needed(node, axis) <= needed(than, axis) }
-}
-
-// Removes a pane, and any group that it leaves empty. Returns none if nothing is left.
-fn without(node: Node, gone: Pane) -> Node? {
-  claim result == remainder(node, [gone])
-  claim remaining_panes(result) == panes_of(node).filter(pane => pane.name != gone.name)
-  claim if result is some(rest) { needs_no_more(rest, node) and keeps_limits(rest, node) }
-
-  match node.content {
-    :pane(pane) => if pane.name == gone.name { none } else { node }
-    :group(group) => {
-      var children = List<Node>()
-      for index, child in group.children {
-        invariant children.size <= index
-        invariant children == group.children[..index].filter_map(each => remainder(each, [gone]))
-        invariant children.flat_map(each => panes_of(each))
-          == group.children[..index]
-            .flat_map(each => panes_of(each))
-            .filter(pane => pane.name != gone.name)
-        invariant every axis: Axis {
-          children.sum(each => needed(each, axis))
-            <= group.children[..index].sum(each => needed(each, axis))
-        }
-
-        invariant every axis: Axis {
-          every kept in children {
-            needed(kept, axis) <= largest(group.children.map(each => needed(each, axis)))
-          }
-        }
-
-        if without(child, gone) is some(rest) { children.push(rest) }
-      }
-
-      if children.is_empty() { return none }
-      Node { ..copy node, content: :group(Group { ..group, children }) }
-    }
-  }
+  first = most_important(root)
+  least = without(root, pane => pane.priority is not none and pane.name != first.name)
+    else panic("the most important pane stays")
+  prove least == core(root)
+  regions.smallest_screen(least)
 }

@@ -1,3 +1,5 @@
+import ./generators { random_layout }
+import ./model { expected_smallest_screen }
 import ./parser { parse }
 
 // Each arrangement's visible panes, and then its collapsed ones in brackets.
@@ -21,4 +23,10 @@ test "on a tie the later pane collapses, and the last one stays" {
 test "an empty group goes, along with its minimum and its gap" {
   all = arrangements(parse(`row gap=9 { pane a column min-width=50 { pane b priority=1 } }`))
   expect all.map(each => each.root.extent(:horizontal).min) == [60, 1]
+}
+
+test "what a layout needs when collapsed is what the model's last stage needs" (seed: u32) {
+  root = parse(random_layout(seed))
+  need = need_when_collapsed(root)
+  expect (need.width, need.height) == expected_smallest_screen(root)
 }

@@ -1,8 +1,8 @@
 // Decides which monitor each pane goes to, and cuts a monitor's share out of the layout.
 part proofs/homes
 
-import ./collapse { nothing_gone, remainder, remaining_panes }
 import ./layout { Group, Node, Pane, has_distinct_names, is_among, panes_of }
+import ./removal { nothing_gone, remainder, remaining_panes }
 
 // The names of the monitors that panes can go to. `moved` gives the monitor for each pane that has
 // had to leave the main one.
@@ -64,7 +64,7 @@ pub fn Plugged.share(self, root: Node, monitor: Str) -> Node? {
 
   claim if has_distinct_names(root) { result == remainder(root, @others(root, monitor)) }
   claim if has_distinct_names(root) and result is some(rest) { has_distinct_names(rest) } by {
-    collapse.what_remains(root, @others(root, monitor))
+    removal.what_remains(root, @others(root, monitor))
   }
 
   claim if every home in @homes(root, @main) { home.monitor == monitor } { result == root } by {

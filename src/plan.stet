@@ -1,9 +1,10 @@
 // A compiled layout. A region's formulas are worked out when they're asked for, since a large
 // layout has far more of them than one monitor needs.
-import ./collapse { Arrangement, core, keeps_limits, shows }
+import ./collapse { Arrangement, core, shows }
 import ./fairness { keeps_fixed_sizes, rules_decide, rules_keep_fixed_sizes }
 import ./layout { Axis, Node, declares, has_distinct_names, needed, panes_of }
 import ./regions { Region, Screen }
+import ./removal { keeps_limits }
 import ./solver { Placement, Range, Span, are_in_order }
 import ./tabs { Tab }
 import ./windows { Frame, Window, are_tidy, fill, spans_of }

@@ -2,12 +2,13 @@
 // main one, whose panes may move.
 part proofs/spreading, proofs/moves
 
-import ./collapse { Arrangement, core, foremost, lasts, less, remainder, remaining_panes, shows }
+import ./collapse { Arrangement, core, foremost, lasts, shows }
 import ./desk { Desk, DeskMonitor, are_separate }
 import ./homes { Home, Plugged, each_pane_has_a_home, panes_on }
 import ./layout { Limits, Node, Pane, declares, has_distinct_names, is_among, needed, panes_of }
 import ./plan { Desktop, Plan }
 import ./regions { Screen }
+import ./removal { less, remainder, remaining_panes }
 import ./windows { Frame, are_tidy }
 
 // A monitor that's too small, and the smallest screen that its share would fit on.
@@ -106,7 +107,7 @@ fn last_misfit(root: Node, desk: Desk, plugged: Plugged) -> Misfit? {
 
     if not plugged.names.has(monitor.name) { continue }
     share = plugged.share(root, monitor.name) else continue
-    need = plan.compile(share).smallest_screen()
+    need = collapse.need_when_collapsed(share)
     if is_too_small(monitor.screen, need) { return Misfit { monitor, need } }
   }
 
@@ -174,8 +175,8 @@ pub fn moves(root: Node, desk: Desk, dropped: [Misfit]) -> Map<Text, Text> {
   plugged.moved
 }
 
-// If a share's most important pane has a priority, they all have, and can collapse into it. So its
-// need alone is the share's, which saves compiling the share again after each move.
+// A share that's too large gives up its most important pane, but only if all of its panes have a
+// priority, which they do if that one has.
 fn next_to_move(share: Node, main: DeskMonitor) -> Pane? {
   proved require has_distinct_names(share)
   claim if result is some(pane) {
@@ -187,9 +188,7 @@ fn next_to_move(share: Node, main: DeskMonitor) -> Pane? {
 
   pane = collapse.most_important(share)
   if pane.priority is none { return none }
-  proof collapse.only_the_foremost_lasts(share, pane)
-  need = regions.smallest_screen(collapse.alone(share, pane) else panic("it's in the share"))
-  if is_too_small(main.screen, need) { pane } else { none }
+  if is_too_small(main.screen, collapse.need_when_collapsed(share)) { pane } else { none }
 }
 
 // Each monitor's share, in the desk's order. If `dropped` and `moved` are what `too_small` and

@@ -1,15 +1,6 @@
 // Lemmas about what's left of a layout when no more of its panes can collapse.
 part of collapse
 
-// Of the node's panes, `gone` has all but this one.
-pub spec fn are_all_but(gone: [Pane], kept: Pane, node: Node) -> Bool {
-  every pane in panes_of(node) { is_among(pane.name, gone) == (pane.name != kept.name) }
-}
-
-pub spec fn less(panes: [Pane], gone: [Pane]) -> [Pane] {
-  panes.filter(pane => not is_among(pane.name, gone))
-}
-
 spec fn keeps_what_lasts(part: Node, whole: Node) -> Bool {
   has_distinct_names(part)
     and foremost(panes_of(part)) == foremost(panes_of(whole))
@@ -33,51 +24,6 @@ pub proof fn foremost_stays(panes: [Pane], gone: [Pane]) {
   if panes.size > 0 { foremost_stays(panes[..panes.size - 1], gone) }
 }
 
-// Taking panes out leaves the others, in order, and they need no more room than before.
-pub proof fn what_remains(node: Node, gone: [Pane]) {
-  claim remaining_panes(remainder(node, gone)) == less(panes_of(node), gone)
-  claim if remainder(node, gone) is some(rest) { needs_no_more(rest, node) }
-
-  if node.content is :group(group) {
-    prove every child in group.children { is_less(child, gone) } by { what_remains(child, gone) }
-    what_remains_of_each(group.children, gone)
-  }
-}
-
-spec fn is_less(node: Node, gone: [Pane]) -> Bool {
-  remaining_panes(remainder(node, gone)) == less(panes_of(node), gone)
-    and if remainder(node, gone) is some(rest) { needs_no_more(rest, node) } else { true }
-}
-
-proof fn what_remains_of_each(nodes: [Node], gone: [Pane]) {
-  require every node in nodes { is_less(node, gone) }
-
-  spec rest = nodes.filter_map(node => remainder(node, gone))
-  claim rest.flat_map(node => panes_of(node)) == less(nodes.flat_map(node => panes_of(node)), gone)
-  claim every axis: Axis {
-    rest.sum(node => needed(node, axis)) <= nodes.sum(node => needed(node, axis))
-  }
-
-  claim every axis: Axis {
-    every kept in rest {
-      needed(kept, axis) <= largest(nodes.map(node => needed(node, axis)))
-    }
-  }
-
-  if nodes.size > 0 { what_remains_of_each(nodes[..nodes.size - 1], gone) }
-}
-
-pub proof fn same_panes_gone(node: Node, a: [Pane], b: [Pane]) {
-  require every pane in panes_of(node) { is_among(pane.name, a) == is_among(pane.name, b) }
-  claim remainder(node, a) == remainder(node, b)
-
-  if node.content is :group(group) {
-    prove every child in group.children { remainder(child, a) == remainder(child, b) } by {
-      same_panes_gone(child, a, b)
-    }
-  }
-}
-
 pub proof fn core_has_what_lasts(node: Node) {
   require has_distinct_names(node)
   claim core(node) is not none
@@ -98,24 +44,8 @@ proof fn ends_at_the_core(last: Arrangement, whole: Node) {
   same_panes_gone(whole, last.collapsed, collapsible(panes))
 }
 
-// Of two parts of one layout, the one that has only some of the other's panes needs no more room.
-proof fn fewer_need_no_more(whole: Node, a: [Pane], b: [Pane]) {
-  require every pane in remaining_panes(remainder(whole, a)) {
-    remaining_panes(remainder(whole, b)).has(pane)
-  }
-
-  claim if remainder(whole, a) is some(fewer) {
-    remainder(whole, b) is some(more) and needs_no_more(fewer, more)
-  }
-
-  what_remains(whole, a)
-  what_remains(whole, b)
-  same_panes_gone(whole, a, b + a)
-  more_gone(whole, b, a)
-  if remainder(whole, b) is some(more) { what_remains(more, a) }
-}
-
-// The same goes for two parts' cores, if whatever lasts in one part lasts in the other.
+// Of two parts of one layout, one's core needs no more room than the other's, if whatever lasts in
+// it lasts in the other.
 pub proof fn core_needs_no_more(whole: Node, a: [Pane], b: [Pane]) {
   require has_distinct_names(whole)
   require every pane in less(panes_of(whole), a) {
@@ -143,9 +73,4 @@ pub proof fn core_needs_no_more(whole: Node, a: [Pane], b: [Pane]) {
       fewer_need_no_more(whole, a + from_first, b + from_second)
     }
   }
-}
-
-pub proof fn only_the_foremost_lasts(node: Node, first: Pane) {
-  require has_distinct_names(node), foremost(panes_of(node)) == first, first.priority is not none
-  claim are_all_but(collapsible(panes_of(node)), first, node)
 }

@@ -86,6 +86,6 @@ proof fn others_of_a_child(plugged: Plugged, child: Node, outer: Text, all: [Hom
 
   each_pane_has_a_home(plugged, child, outer)
   if go_by_name(all) {
-    collapse.same_panes_gone(child, panes_not_on(own, monitor), panes_not_on(all, monitor))
+    removal.same_panes_gone(child, panes_not_on(own, monitor), panes_not_on(all, monitor))
   }
 }

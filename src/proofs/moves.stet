@@ -32,7 +32,7 @@ proof fn panes_are_at_home(root: Node, plugged: Plugged, monitor: Text) {
     == panes_at(root, plugged, monitor)
 
   each_pane_has_a_home(plugged, root, plugged.main)
-  collapse.what_remains(root, plugged.others(root, monitor))
+  removal.what_remains(root, plugged.others(root, monitor))
 }
 
 proof fn unplugged_is_empty(root: Node, plugged: Plugged, monitor: Text) {
@@ -58,7 +58,7 @@ proof fn lasting_share_fits(root: Node, plugged: Plugged, main: DeskMonitor, fir
   spec others = plugged.others(root, main.name)
   panes_are_at_home(root, plugged, main.name)
   collapse.foremost_stays(panes_of(root), others)
-  collapse.nothing_gone(root)
+  removal.nothing_gone(root)
   prove less(panes_of(root), []) == panes_of(root)
   if foremost(panes) == first or foremost(panes)?.priority is none {
     collapse.core_needs_no_more(root, others, [])
@@ -102,7 +102,7 @@ proof fn still_fits(
 
     collapse.core_needs_no_more(root, now, was)
   } else {
-    collapse.same_panes_gone(root, was, now)
+    removal.same_panes_gone(root, was, now)
   }
 }
 

@@ -3,7 +3,7 @@ part of spreading
 
 proof fn has_just_its_panes(desktop: Desktop, arrangement: Arrangement, root: Node) {
   require desktop.shows(arrangement), arrangement.keeps_panes_of(root)
-  require collapse.keeps_limits(arrangement.root, root)
+  require removal.keeps_limits(arrangement.root, root)
   require every tab in desktop.tabs { declares(root, tab.pane.name, tab.width, tab.height) }
   claim every name: Text { desktop.has(name) == shows(root, name) }
   claim every tab in desktop.tabs {
