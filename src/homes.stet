@@ -1,122 +1,101 @@
 // Decides which monitor each pane goes to, and cuts a monitor's share out of the layout.
 part proofs/homes
 
-import ./layout { Group, Node, Pane, has_distinct_names, is_among, panes_of }
-import ./removal { nothing_gone, remainder, remaining_panes }
+import ./layout { Node, Pane, has_distinct_names, is_among, panes_of }
+import ./removal { less, nothing_gone, remainder, remaining_panes, what_remains, without }
 
-// The names of the monitors that panes can go to. `moved` gives the monitor for each pane that has
-// had to leave the main one.
-pub data Plugged { main: Text, names: Set<Text>, moved: Map<Text, Text> = Map() }
+// The names of the monitors that the `monitor=` lists can pick from.
+pub data Plugged { main: Text, names: Set<Text> }
 
-pub fn Plugged.after(self, take moved: Map<Text, Text>) -> Plugged {
-  Plugged { ..copy self, moved }
-}
+// The monitor that each pane goes to. That's the main one, unless `away` has another for its name.
+pub data Homes { main: Text, away: Map<Text, Text> = Map() }
 
-pub spec data Home { pane: Pane, monitor: Text }
+pub spec data Choice { pane: Pane, monitor: Text }
 
-// The monitor that a pane was moved to, or the first in the node's own list that's plugged in, or
-// else `outer`, which is where the groups around it send their panes.
-spec fn Plugged.home_of(self, node: Node, outer: Text) -> Text {
-  if node.content is :pane(pane) and @moved.has(pane.name) { return @moved[pane.name] }
+// The first monitor in the node's own list that's plugged in, or else `outer`, which is where the
+// groups around it send their panes.
+spec fn Plugged.choice(self, node: Node, outer: Text) -> Text {
   best = node.monitors.find_where(name => @names.has(name)) else return outer
   node.monitors[best]
 }
 
-// Where each of a node's panes goes, in the order of the file.
-pub spec fn Plugged.homes(self, node: Node, outer: Text) -> [Home] {
-  claim every home in result {
-    home.monitor == outer or @names.has(home.monitor) or @moved.get(home.pane.name) == home.monitor
-  }
+// Where the lists send each of a node's panes, in the order of the file.
+pub spec fn Plugged.choices(self, node: Node, outer: Text) -> [Choice] {
+  claim every choice in result { choice.monitor == outer or @names.has(choice.monitor) }
 
-  monitor = @home_of(node, outer)
+  monitor = @choice(node, outer)
   match node.content {
-    :pane(pane) => [Home { pane, monitor }]
-    :group(group) => group.children.flat_map(child => @homes(child, monitor))
+    :pane(pane) => [Choice { pane, monitor }]
+    :group(group) => group.children.flat_map(child => @choices(child, monitor))
   }
 }
 
-pub spec fn panes_on(homes: [Home], monitor: Str) -> [Pane] {
-  homes.filter(home => home.monitor == monitor).map(home => home.pane)
+pub fn Homes.of(self, pane: Pane) -> Str { @away.get(pane.name) else @main }
+
+pub spec fn Homes.panes_on(self, root: Node, monitor: Str) -> [Pane] {
+  panes_of(root).filter(pane => @of(pane) == monitor)
 }
 
-// Of the panes in `homes`, `gone` has just those that go to other monitors.
-pub spec fn are_the_others(gone: [Pane], homes: [Home], monitor: Str) -> Bool {
-  every home in homes { is_among(home.pane.name, gone) == (home.monitor != monitor) }
+pub spec fn Homes.panes_not_on(self, root: Node, monitor: Str) -> [Pane] {
+  panes_of(root).filter(pane => @of(pane) != monitor)
 }
 
-pub spec fn panes_not_on(homes: [Home], monitor: Str) -> [Pane] {
-  homes.filter(home => home.monitor != monitor).map(home => home.pane)
+// Sends each pane where the `monitor=` lists say.
+pub fn Plugged.homes(self, root: Node) -> Homes {
+  proved require has_distinct_names(root)
+  claim every choice in @choices(root, @main) { result.of(choice.pane) == choice.monitor }
+  claim every pane in panes_of(root) { result.of(pane) == @main or @names.has(result.of(pane)) }
+
+  proof each_pane_has_a_choice(self, root, @main)
+  var away = List<(Text, Text)>()
+  @list_away(root, @main, edit away)
+  Homes { main: @main, away: Map.of_pairs(away) }
 }
 
-// The panes that go to other monitors.
-pub spec fn Plugged.others(self, root: Node, monitor: Str) -> [Pane] {
-  panes_not_on(@homes(root, @main), monitor)
-}
+// Adds the name and the monitor of each of the node's panes that doesn't go to the main one.
+fn Plugged.list_away(self, node: Node, outer: Str, edit away: List<(Text, Text)>) {
+  claim away == old away + away_from(@main, @choices(node, outer))
 
-// The layout less the other monitors' panes. Returns none if no pane goes to this one.
-pub fn Plugged.share(self, root: Node, monitor: Str) -> Node? {
-  claim remaining_panes(result) == panes_on(@homes(root, @main), monitor)
-
-  // They're taken out just as collapsing would take them out.
-  claim every gone: [Pane] {
-    if are_the_others(gone, @homes(root, @main), monitor) { result == remainder(root, gone) }
-  }
-
-  claim if has_distinct_names(root) { result == remainder(root, @others(root, monitor)) }
-  claim if has_distinct_names(root) and result is some(rest) { has_distinct_names(rest) } by {
-    removal.what_remains(root, @others(root, monitor))
-  }
-
-  claim if every home in @homes(root, @main) { home.monitor == monitor } { result == root } by {
-    nothing_gone(root)
-  }
-
-  proof names_decide(self, root)
-  @share_in(root, monitor, @main)
-}
-
-fn Plugged.share_in(self, node: Node, monitor: Str, outer: Str) -> Node? {
-  claim remaining_panes(result) == panes_on(@homes(node, outer), monitor)
-  claim every gone: [Pane] {
-    if are_the_others(gone, @homes(node, outer), monitor) { result == remainder(node, gone) }
-  }
-
-  spec all = @homes(node, outer)
-  claim if go_by_name(all) { result == remainder(node, panes_not_on(all, monitor)) }
-
-  home = @choice(node, outer)
+  monitor = node.monitors.first_where(name => @names.has(name)) else outer
   match node.content {
-    :pane(_) => if home == monitor { node } else { none }
-    :group(group) => {
-      var children = List<Node>()
-      for index, child in group.children {
-        spec done = group.children[..index]
+    :pane(pane) => if monitor != @main { away.push((pane.name, monitor)) }
+    :group(group) => for index, child in group.children {
+      invariant away
+        == old away
+          + away_from(@main, group.children[..index].flat_map(each => @choices(each, monitor)))
 
-        invariant children.flat_map(each => panes_of(each))
-          == panes_on(done.flat_map(each => @homes(each, home)), monitor)
-        invariant every gone: [Pane] {
-          if are_the_others(gone, @homes(node, outer), monitor) {
-            children == done.filter_map(each => remainder(each, gone))
-          }
-        }
-
-        invariant if go_by_name(all) {
-          children == done.filter_map(each => remainder(each, panes_not_on(all, monitor)))
-        }
-
-        proof others_of_a_child(self, child, home, all, monitor)
-        if @share_in(child, monitor, home) is some(rest) { children.push(rest) }
-      }
-
-      if children.is_empty() { return none }
-      Node { ..copy node, content: :group(Group { ..group, children }) }
+      @list_away(child, monitor, edit away)
     }
   }
 }
 
-fn Plugged.choice(self, node: Node, outer: Str) -> Str {
-  claim result == @home_of(node, outer)
+// The layout less the other monitors' panes. Returns none if no pane goes to this one.
+pub fn Homes.share(self, root: Node, monitor: Str) -> Node? {
+  // They're taken out just as collapsing would take them out.
+  claim result == remainder(root, @panes_not_on(root, monitor))
+  claim remaining_panes(result) == @panes_on(root, monitor)
+  claim if has_distinct_names(root) and result is some(rest) { has_distinct_names(rest) }
+  claim if every pane in panes_of(root) { @of(pane) == monitor } { result == root } by {
+    prove @panes_not_on(root, monitor) == []
+    nothing_gone(root)
+  }
 
-  if node.content is :pane(pane) and @moved.get(pane.name) is some(monitor) { return monitor }
-  node.monitors.first_where(name => @names.has(name)) else outer
+  proof only_its_own_remain(self, root, monitor)
+  if monitor == @main { return without(root, pane => @of(pane) != monitor) }
+
+  // The other monitors' shares are cut again after each drop, and a set of just one's own panes is
+  // much quicker to look in than `away`.
+  own = @names_away_on(monitor)
+  without(root, pane => not own.has(pane.name))
+}
+
+fn Homes.names_away_on(self, monitor: Str) -> Set<Str> {
+  claim every name: Text { result.has(name) == (@away.get(name) == monitor) }
+
+  var names = Set<Str>()
+  for name, home in @away {
+    if home == monitor { names.add(name) }
+  }
+
+  names
 }

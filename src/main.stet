@@ -77,23 +77,21 @@ fn load_shares(file: cli.FileOrDash, words: [Text]) -> (Node, List<Share>) {
 
   given = parse_desk(words)
   root = copy load(file).arrangements[0].root
-  dropped = spreading.too_small(root, given)
-  for each in dropped {
+  spread = spreading.spread(root, given)
+  for each in spread.dropped {
     reason = "is too small for its panes, which need {each.need.text()}"
     io.print_error("panes: warning: {each.monitor.title()} {reason}")
   }
 
-  moved = spreading.moves(root, given, dropped)
-  for pane, name in moved {
+  for pane, name in spread.moved {
     reason = "doesn't fit {given.monitors[0].title()}"
     io.print_error("panes: warning: {pane} {reason}, and goes to {name}")
   }
 
-  shares = spreading.shares(root, given, dropped, moved) catch misfit {
-    fail misfit_failure(misfit.need, misfit.monitor.title())
+  match take spread.outcome {
+    :placed(shares) => (root, shares)
+    :refused(misfit) => fail misfit_failure(misfit.need, misfit.monitor.title())
   }
-
-  (root, shares)
 }
 
 // `print_one` is given the title and the solution of each monitor that has panes.

@@ -182,9 +182,8 @@ fn Parser.settings(edit self, owner: Str, is_allowed: fn(Setting) -> Bool) -> Se
       return settings
     }
 
-    allowed = Setting.all.filter(each => is_allowed(each))
-    setting = allowed.first_where(each => each.word == word) else {
-      known = allowed.map(each => each.word).join(", ")
+    setting = Setting.all.first_where(each => is_allowed(each) and each.word == word) else {
+      known = Setting.all.filter(each => is_allowed(each)).map(each => each.word).join(", ")
       fail @input.error_at(start, "a {owner} has no setting {word} (it has {known})")
     }
 

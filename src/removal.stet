@@ -39,12 +39,16 @@ pub spec fn keeps_limits(node: Node, whole: Node) -> Bool {
   }
 }
 
+// In a claim, `every gone: [Pane]` would only cover the lists that are short enough to fit in
+// memory.
+pub spec data Gone { panes: [Pane] }
+
 // Removes the panes that `is_gone` picks, and any group that they leave empty. Returns none if
 // nothing is left.
 pub fn without(node: Node, is_gone: fn(Pane) -> Bool) -> Node? {
-  claim every gone: [Pane] {
-    if every pane in panes_of(node) { is_among(pane.name, gone) == is_gone(pane) } {
-      result == remainder(node, gone)
+  claim every gone: Gone {
+    if every pane in panes_of(node) { is_among(pane.name, gone.panes) == is_gone(pane) } {
+      result == remainder(node, gone.panes)
     }
   }
 
@@ -55,9 +59,9 @@ pub fn without(node: Node, is_gone: fn(Pane) -> Bool) -> Node? {
     :group(group) => {
       var children = List<Node>()
       for index, child in group.children {
-        invariant every gone: [Pane] {
-          if every pane in panes_of(node) { is_among(pane.name, gone) == is_gone(pane) } {
-            children == group.children[..index].filter_map(each => remainder(each, gone))
+        invariant every gone: Gone {
+          if every pane in panes_of(node) { is_among(pane.name, gone.panes) == is_gone(pane) } {
+            children == group.children[..index].filter_map(each => remainder(each, gone.panes))
           }
         }
 

@@ -4,7 +4,7 @@ part proofs/spreading, proofs/moves
 
 import ./collapse { Arrangement, core, foremost, lasts, shows }
 import ./desk { Desk, DeskMonitor, are_separate }
-import ./homes { Home, Plugged, each_pane_has_a_home, panes_on }
+import ./homes { Homes, Plugged, each_pane_has_a_choice, only_its_own_remain }
 import ./layout { Limits, Node, Pane, declares, has_distinct_names, is_among, needed, panes_of }
 import ./plan { Desktop, Plan }
 import ./regions { Screen }
@@ -21,6 +21,18 @@ pub data Solution { plan: Plan, desktop: Desktop }
 
 // There's no solution for a monitor that's empty or dropped.
 pub data Share { monitor: DeskMonitor, solution: Solution? }
+
+// What came of spreading a layout over a desk.
+pub data Spread {
+  dropped: List<Misfit>,   // The monitors that were dropped, in order.
+  plugged: Plugged,        // The monitors that are left.
+  moved: Map<Text, Text>,  // The panes that left the main monitor, in order, and where to.
+  homes: Homes,            // Where every pane is in the end.
+  outcome: Outcome,
+}
+
+// Each monitor's share, in the desk's order, unless the main monitor is too small for its own.
+pub type Outcome = placed(List<Share>) | refused(Misfit)
 
 // The pane is on this monitor, as a window or as a tab.
 pub spec fn Share.has(self, name: Text) -> Bool {
@@ -53,60 +65,128 @@ spec fn can_hold(screen: Screen, share: Node?) -> Bool {
     and needed(least, :vertical) <= screen.height
 }
 
-spec fn holds_its_share(monitor: DeskMonitor, plugged: Plugged, root: Node) -> Bool {
+spec fn holds_its_share(monitor: DeskMonitor, homes: Homes, root: Node) -> Bool {
   opaque
-  can_hold(monitor.screen, remainder(root, plugged.others(root, monitor.name)))
+  can_hold(monitor.screen, remainder(root, homes.panes_not_on(root, monitor.name)))
 }
 
-// The monitors to treat as unplugged, in the order in which they're dropped.
-pub fn too_small(root: Node, desk: Desk) -> List<Misfit> {
-  proved require has_distinct_names(root)
-  claim every each in result { each.is_true() and desk.monitors[1..].has(each.monitor) }
-  claim every monitor in desk.monitors[1..] {
-    holds_its_share(monitor, plugged_in(desk, result), root)
-  } by {
-    unplugged_is_empty(root, plugged_in(desk, result), monitor.name)
-  }
-
-  var dropped = List<Misfit>()
-
-  // Each is looked at afresh. One that gains a pane may stop fitting, or it may start to, since the
-  // pane that had to stay can then collapse.
-  while last_misfit(root, desk, plugged_in(desk, dropped)) is some(misfit) { dropped.push(misfit) }
-
-  dropped
-}
-
-fn plugged_in(desk: Desk, dropped: [Misfit]) -> Plugged {
-  claim result.main == desk.monitors[0].name and result.moved.is_empty()
-  claim every name: Text {
-    result.names.has(name)
+// What's plugged in is the desk less the monitors that were dropped.
+spec fn is_desk_less(plugged: Plugged, desk: Desk, dropped: [Misfit]) -> Bool {
+  plugged.main == desk.monitors[0].name and every name: Text {
+    plugged.names.has(name)
       == ((any monitor in desk.monitors { monitor.name == name })
         and every misfit in dropped { misfit.monitor.name != name })
   }
+}
 
-  var names = Set.of(desk.monitors.map(monitor => monitor.name))
-  for misfit in dropped { names.swap_remove(misfit.monitor.name) }
-  Plugged { main: desk.monitors[0].name, names }
+spec fn are_on_desk(homes: Homes, root: Node, desk: Desk) -> Bool {
+  every pane in panes_of(root) {
+    any monitor in desk.monitors { homes.of(pane) == monitor.name }
+  }
+}
+
+// Each pane is on just the monitor that's its home, and so on exactly one.
+spec fn have_each_pane_once(all: [Share], homes: Homes, root: Node) -> Bool {
+  every pane in panes_of(root) {
+    (every share in all {
+      share.has(pane.name) == (homes.of(pane) == share.monitor.name)
+    }) and all.count(share => share.has(pane.name)) == 1
+  }
+}
+
+// Drops the monitors that are too small, moves the panes that the main one is too small for, and
+// then solves each monitor's share.
+pub fn spread(root: Node, desk: Desk) -> Spread {
+  proved require has_distinct_names(root)
+
+  spec main = desk.monitors[0]
+
+  // The main monitor is never dropped, and no pane moves if it holds its share.
+  claim every each in result.dropped { each.is_true() and desk.monitors[1..].has(each.monitor) }
+  claim if holds_its_share(main, result.plugged.homes(root), root) { result.moved.is_empty() }
+
+  // A pane's home is where it was moved to, or else what its lists pick from the monitors left.
+  claim is_desk_less(result.plugged, desk, result.dropped)
+  claim every choice in result.plugged.choices(root, main.name) {
+    result.homes.of(choice.pane) == (result.moved.get(choice.pane.name) else choice.monitor)
+  }
+
+  claim if result.outcome is :placed(shares) {
+    shares.map(share => share.monitor) == desk.monitors
+      and are_sound(shares)
+      and have_each_pane_once(shares, result.homes, root)
+  }
+
+  // Each share is solved as if it were a whole layout.
+  claim if result.outcome is :placed(shares) {
+    every share in shares {
+      share == solve(share.monitor, result.homes.share(root, share.monitor.name))
+    }
+  }
+
+  // A single monitor gets the whole layout, whatever its panes ask for.
+  claim if result.outcome is :placed(shares) and desk.monitors.size == 1 {
+    shares[0] == solve(main, root)
+  }
+
+  // It's only refused if the main monitor is too small for its share, and for the whole layout.
+  claim every monitor in desk.monitors[1..] { holds_its_share(monitor, result.homes, root) }
+  claim (result.outcome is :placed(_)) == holds_its_share(main, result.homes, root)
+  claim if can_hold(main.screen, root) { result.outcome is :placed(_) }
+
+  (dropped, plugged) = drop_monitors(root, desk)
+  var homes = plugged.homes(root)
+  proof each_pane_has_a_choice(plugged, root, main.name)
+  moved = move_off_main(root, desk, edit homes)
+  outcome = Outcome.placed(solve_shares(root, desk, homes)) catch misfit { :refused(misfit) }
+  Spread { dropped, plugged, moved, homes, outcome }
+}
+
+// A layout that can be placed on the main monitor alone can be placed on any desk that has it.
+pub proof fn more_monitors_refuse_nothing(root: Node, desk: Desk) {
+  require has_distinct_names(root)
+  claim if solve(desk.monitors[0], root) returns _ {
+    if spread(root, desk) returns answer { answer.outcome is :placed(_) }
+  }
+}
+
+// Returns the monitors that are dropped, in order, and those that are left.
+fn drop_monitors(root: Node, desk: Desk) -> (List<Misfit>, Plugged) {
+  proved require has_distinct_names(root)
+  claim every each in result.0 { each.is_true() and desk.monitors[1..].has(each.monitor) }
+  claim is_desk_less(result.1, desk, result.0)
+  claim every monitor in desk.monitors[1..] { holds_its_share(monitor, result.1.homes(root), root) }
+
+  names = Set.of(desk.monitors.map(monitor => monitor.name))
+  var dropped = List<Misfit>(), plugged = Plugged { main: desk.monitors[0].name, names }
+
+  // Each is looked at afresh. One that gains a pane may stop fitting, or it may start to, since the
+  // pane that had to stay can then collapse.
+  while last_misfit(root, desk, plugged) is some(misfit) {
+    invariant is_desk_less(plugged, desk, dropped)
+
+    plugged.names.swap_remove(misfit.monitor.name)
+    dropped.push(misfit)
+  }
+
+  (dropped, plugged)
 }
 
 // This leaves out the main monitor, which is never dropped.
 fn last_misfit(root: Node, desk: Desk, plugged: Plugged) -> Misfit? {
-  proved require has_distinct_names(root)
+  proved require has_distinct_names(root), plugged.main == desk.monitors[0].name
   claim if result is some(misfit) { misfit.is_true() and desk.monitors[1..].has(misfit.monitor) }
   claim every monitor in desk.monitors[1..] {
-    if result is none and plugged.names.has(monitor.name) {
-      holds_its_share(monitor, plugged, root)
-    }
+    if result is none { holds_its_share(monitor, plugged.homes(root), root) }
   }
 
+  homes = plugged.homes(root)
   for at, monitor in reverse desk.monitors[1..] {
-    invariant every later in desk.monitors[1..][at..] {
-      if plugged.names.has(later.name) { holds_its_share(later, plugged, root) }
-    }
+    invariant every later in desk.monitors[1..][at..] { holds_its_share(later, homes, root) }
 
+    proof only_its_own_remain(homes, root, monitor.name)
     if not plugged.names.has(monitor.name) { continue }
-    share = plugged.share(root, monitor.name) else continue
+    share = homes.share(root, monitor.name) else continue
     need = collapse.need_when_collapsed(share)
     if is_too_small(monitor.screen, need) { return Misfit { monitor, need } }
   }
@@ -118,145 +198,81 @@ fn is_too_small(screen: Screen, need: Screen) -> Bool {
   screen.width < need.width or screen.height < need.height
 }
 
-// The panes that leave the main monitor, in order, each with the monitor that it goes to. They join
-// the layout's most important pane, where they can always collapse, so that monitor still fits.
-pub fn moves(root: Node, desk: Desk, dropped: [Misfit]) -> Map<Text, Text> {
-  proved require has_distinct_names(root)
-  claim every _, name in result {
-    any monitor in desk.monitors { monitor.name == name }
-  }
+// Moves panes off the main monitor until it holds the rest, and returns those moves. They join the
+// layout's most important pane, where they can always collapse, so that monitor still fits.
+fn move_off_main(root: Node, desk: Desk, edit homes: Homes) -> Map<Text, Text> {
+  proved require has_distinct_names(root), are_on_desk(homes, root, desk)
+  claim are_on_desk(homes, root, desk) and are_just_moves(result, old homes, homes, root)
 
-  // If the main monitor could hold the whole layout, it then holds its share.
+  // Nothing moves if the main monitor holds its share already.
+  claim if holds_its_share(desk.monitors[0], old homes, root) { result.is_empty() }
+
+  // If it could hold the whole layout, it then holds its share.
   claim if can_hold(desk.monitors[0].screen, root) {
-    holds_its_share(desk.monitors[0], plugged_in(desk, dropped).after(result), root)
+    holds_its_share(desk.monitors[0], homes, root)
+  } by {
+    lasting_share_fits(root, homes, desk.monitors[0])
   }
-
-  // Nothing moves if it holds its share already.
-  claim if holds_its_share(desk.monitors[0], plugged_in(desk, dropped), root) { result.is_empty() }
 
   // No move makes another monitor too small.
   claim every monitor in desk.monitors[1..] {
-    if holds_its_share(monitor, plugged_in(desk, dropped), root) {
-      holds_its_share(monitor, plugged_in(desk, dropped).after(result), root)
-    }
-  }
-
-  var plugged = plugged_in(desk, dropped)
-  spec before = plugged
-  (main, first) = (desk.monitors[0], collapse.most_important(root))
-  refuge = desk.monitors.first_where(
-    monitor => plugged.share(root, monitor.name) is some(share) and share.panes().has(first)
-  ) else panic("every pane goes to a monitor")
-  prove before.homes(root, main.name).has(Home { pane: first, monitor: refuge.name })
-  proof lasting_share_fits(root, before, main, first)
-  prove identical(before, before.after(before.moved))
-  if refuge.name == main.name { return plugged.moved }
-  while plugged.share(root, main.name) is some(share) and next_to_move(share, main) is some(pane) {
-    invariant plugged.main == before.main and identical(plugged.names, before.names)
-    invariant every _, name in plugged.moved { name == refuge.name }
-    invariant are_from_main(plugged.moved, before, root)
-    invariant if holds_its_share(main, before, root) { identical(plugged, before) }
-
-    proof is_from_main(root, before, plugged, pane)
-    plugged.moved[pane.name] = refuge.name
-  }
-
-  proof lasting_share_fits(root, plugged, main, first)
-  proof panes_are_at_home(root, plugged, main.name)
-  prove holds_its_share(main, plugged, root)
-    or foremost(panes_at(root, plugged, main.name))?.priority is none
-  prove every monitor in desk.monitors[1..] {
-    if holds_its_share(monitor, before, root) { holds_its_share(monitor, plugged, root) }
+    if holds_its_share(monitor, old homes, root) { holds_its_share(monitor, homes, root) }
   } by {
-    still_fits(root, before, plugged, first, refuge.name, monitor)
+    still_fits(root, old homes, homes, desk.monitors[0].name, monitor)
   }
 
-  prove identical(plugged, before.after(plugged.moved))
-  plugged.moved
+  (main, first) = (desk.monitors[0], collapse.most_important(root))
+  refuge = "{homes.of(first)}"
+  var moved = Map<Text, Text>()
+  if refuge == main.name { return moved }
+  while next_to_move(root, main, homes) is some(pane) {
+    invariant are_just_moves(moved, old homes, homes, root)
+    invariant only_join_the_foremost(old homes, homes, root, main.name)
+    invariant if holds_its_share(main, old homes, root) {
+      moved.is_empty() and identical(homes, old homes)
+    }
+
+    homes.away[pane.name] = refuge
+    moved[pane.name] = refuge
+  }
+
+  moved
 }
 
-// A share that's too large gives up its most important pane, but only if all of its panes have a
-// priority, which they do if that one has.
-fn next_to_move(share: Node, main: DeskMonitor) -> Pane? {
-  proved require has_distinct_names(share)
-  claim if result is some(pane) {
-    pane == foremost(panes_of(share)) and pane.priority is not none
-  }
+// If the main monitor is too small for its share, the share's most important pane moves. But that
+// has to have a priority, and so then do all the others.
+fn next_to_move(root: Node, main: DeskMonitor, homes: Homes) -> Pane? {
+  proved require has_distinct_names(root)
 
-  claim (result is none)
-    == (foremost(panes_of(share))?.priority is none or can_hold(main.screen, share))
+  spec first = foremost(homes.panes_on(root, main.name))
+  claim if result is some(pane) { pane == first and pane.priority is not none }
+  claim (result is none) == (first?.priority is none or holds_its_share(main, homes, root))
 
+  share = try homes.share(root, main.name)
   pane = collapse.most_important(share)
   if pane.priority is none { return none }
   if is_too_small(main.screen, collapse.need_when_collapsed(share)) { pane } else { none }
 }
 
-// Each monitor's share, in the desk's order. If `dropped` and `moved` are what `too_small` and
-// `moves` returned, only the main monitor can fail.
-pub fn shares(root: Node, desk: Desk, dropped: [Misfit], moved: Map<Text, Text>) -> List<Share>
-    fails Misfit {
-  proved require has_distinct_names(root)
-  proved require every _, name in moved {
-    any monitor in desk.monitors { monitor.name == name }
-  }
-
+// Each monitor's share, in the desk's order.
+fn solve_shares(root: Node, desk: Desk, homes: Homes) -> List<Share> fails Misfit {
+  proved require has_distinct_names(root), are_on_desk(homes, root, desk)
+  claim succeeds == every monitor in desk.monitors { holds_its_share(monitor, homes, root) }
   claim if succeeds {
-    result.map(share => share.monitor) == desk.monitors and are_sound(result)
+    result.map(share => share.monitor) == desk.monitors
+      and are_sound(result)
+      and have_each_pane_once(result, homes, root)
   }
 
-  // Each pane is on just the monitor that it goes to, and so on exactly one.
-  claim if succeeds {
-    every home in plugged_in(desk, dropped).after(moved).homes(root, desk.monitors[0].name) {
-      every share in result {
-        share.has(home.pane.name) == (share.monitor.name == home.monitor)
-      }
-    }
-  }
-
-  claim if succeeds {
-    every pane in panes_of(root) { result.count(share => share.has(pane.name)) == 1 }
-  }
-
-  // Each share is solved as if it were a whole layout.
   claim if succeeds {
     every share in result {
-      share == solve(
-        share.monitor,
-        plugged_in(desk, dropped).after(moved).share(root, share.monitor.name),
-      )
+      share == solve(share.monitor, homes.share(root, share.monitor.name))
     }
   }
 
-  // It only fails if some monitor is too small for its share.
-  claim succeeds == every monitor in desk.monitors {
-    holds_its_share(monitor, plugged_in(desk, dropped).after(moved), root)
-  }
-
-  // A single monitor gets the whole layout, whatever its panes ask for.
-  claim if succeeds and desk.monitors.size == 1 { result[0] == solve(desk.monitors[0], root) }
-
-  plugged = plugged_in(desk, dropped).after(moved)
-  all = desk.monitors.map(monitor => solve(monitor, plugged.share(root, monitor.name)))
-  spec homes = plugged.homes(root, plugged.main)
-  proof each_pane_has_a_home(plugged, root, plugged.main)
-
-  proof each_is_at_home(all, homes, panes_of(root))
+  all = desk.monitors.map(monitor => solve(monitor, homes.share(root, monitor.name)))
+  proof each_is_at_home(all, homes, root)
   all
-}
-
-// A layout that can be placed on the main monitor alone can be placed on any desk that has it,
-// since each monitor holds its share, which is all that `shares` needs.
-pub proof fn more_monitors_refuse_nothing(root: Node, desk: Desk) {
-  require has_distinct_names(root)
-  claim if solve(desk.monitors[0], root) returns _ {
-    if too_small(root, desk) returns dropped {
-      if moves(root, desk, dropped) returns moved {
-        if plugged_in(desk, dropped) returns plugged {
-          every monitor in desk.monitors { holds_its_share(monitor, plugged.after(moved), root) }
-        }
-      }
-    }
-  }
 }
 
 fn solve(monitor: DeskMonitor, share: Node?) -> Share fails Misfit {

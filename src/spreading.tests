@@ -3,16 +3,13 @@ import ./parser { parse }
 // Each dropped monitor and its need, each move, and then each monitor's panes or the main one's
 // need.
 fn outcome(layout: Str, monitors: Str) -> List<Text> {
-  (root, given) = (parse(layout), desk.parse(monitors.words().map(word => "{word}")))
-  dropped = too_small(root, given)
-  moved = moves(root, given, dropped)
-  steps = dropped.map(each => "drop {each.monitor.name} {each.need.text()}")
-    + moved.map((pane, name) => "move {pane} {name}")
-  all = shares(root, given, dropped, moved) catch misfit {
-    return steps + ["{misfit.monitor.name} needs {misfit.need.text()}"]
+  answer = spread(parse(layout), desk.parse(monitors.words().map(word => "{word}")))
+  steps = answer.dropped.map(each => "drop {each.monitor.name} {each.need.text()}")
+    + answer.moved.map((pane, name) => "move {pane} {name}")
+  match answer.outcome {
+    :placed(shares) => steps + shares.map(share => "{share.monitor.name}:{contents(share)}")
+    :refused(misfit) => steps + ["{misfit.monitor.name} needs {misfit.need.text()}"]
   }
-
-  steps + all.map(share => "{share.monitor.name}:{contents(share)}")
 }
 
 fn contents(share: Share) -> Text {

@@ -1,98 +1,56 @@
-// Lemmas for the proof that a layout that fits the main monitor is placed on any desk.
+// Terms and lemmas for the proof that a layout that fits the main monitor is placed on any desk.
 part of spreading
 
-// Each moved pane was on the main monitor, and has a priority.
-spec fn are_from_main(moved: Map<Text, Text>, before: Plugged, root: Node) -> Bool {
-  every name, _ in moved {
-    any home in before.homes(root, before.main) {
-      home.pane.name == name and home.monitor == before.main and home.pane.priority is not none
-    }
+// The homes differ by just these moves.
+spec fn are_just_moves(moved: Map<Text, Text>, before: Homes, after: Homes, root: Node) -> Bool {
+  every pane in panes_of(root) {
+    after.of(pane) == (moved.get(pane.name) else before.of(pane))
   }
 }
 
-spec fn panes_at(root: Node, plugged: Plugged, monitor: Text) -> [Pane] {
-  less(panes_of(root), plugged.others(root, monitor))
-}
-
-proof fn panes_are_at_home(root: Node, plugged: Plugged, monitor: Text) {
-  require has_distinct_names(root)
-
-  spec homes = plugged.homes(root, plugged.main)
-  claim homes.map(home => home.pane) == panes_of(root)
-    and homes.all_distinct(home => home.pane.name)
-  claim every home in homes {
-    is_among(home.pane.name, plugged.others(root, monitor)) == (home.monitor != monitor)
+// Each pane that has moved was on the main monitor, has a priority, and is now with the layout's
+// most important pane.
+spec fn only_join_the_foremost(before: Homes, after: Homes, root: Node, main: Text) -> Bool {
+  foremost(panes_of(root)) is some(first) and every pane in panes_of(root) {
+    after.of(pane) == before.of(pane)
+      or (before.of(pane) == main
+        and pane.priority is not none
+        and after.of(pane) == before.of(first))
   }
-
-  claim every pane: Pane {
-    panes_at(root, plugged, monitor).has(pane) == homes.has(Home { pane, monitor })
-  }
-
-  claim remaining_panes(remainder(root, plugged.others(root, monitor)))
-    == panes_at(root, plugged, monitor)
-
-  each_pane_has_a_home(plugged, root, plugged.main)
-  removal.what_remains(root, plugged.others(root, monitor))
-}
-
-proof fn unplugged_is_empty(root: Node, plugged: Plugged, monitor: Text) {
-  require has_distinct_names(root), plugged.moved.is_empty()
-  claim if monitor != plugged.main and not plugged.names.has(monitor) {
-    remainder(root, plugged.others(root, monitor)) is none
-  }
-
-  panes_are_at_home(root, plugged, monitor)
 }
 
 // A share needs no more than the whole layout, if its most important pane lasts there too.
-proof fn lasting_share_fits(root: Node, plugged: Plugged, main: DeskMonitor, first: Pane) {
-  require has_distinct_names(root), foremost(panes_of(root)) == first
+proof fn lasting_share_fits(root: Node, homes: Homes, main: DeskMonitor) {
+  require has_distinct_names(root)
 
-  spec panes = panes_at(root, plugged, main.name)
+  spec panes = homes.panes_on(root, main.name)
   claim if can_hold(main.screen, root)
-      and (plugged.homes(root, plugged.main).has(Home { pane: first, monitor: main.name })
-        or foremost(panes)?.priority is none) {
-    holds_its_share(main, plugged, root)
+      and foremost(panes_of(root)) is some(first)
+      and (homes.of(first) == main.name or foremost(panes)?.priority is none) {
+    holds_its_share(main, homes, root)
   }
 
-  spec others = plugged.others(root, main.name)
-  panes_are_at_home(root, plugged, main.name)
+  spec others = homes.panes_not_on(root, main.name)
+  only_its_own_remain(homes, root, main.name)
   collapse.foremost_stays(panes_of(root), others)
   removal.nothing_gone(root)
   prove less(panes_of(root), []) == panes_of(root)
-  if foremost(panes) == first or foremost(panes)?.priority is none {
+  if foremost(panes) == foremost(panes_of(root)) or foremost(panes)?.priority is none {
     collapse.core_needs_no_more(root, others, [])
   }
 }
 
 // The moved panes can all collapse on their new monitor, and no other gains or loses any.
-proof fn still_fits(
-  root: Node,
-  before: Plugged,
-  after: Plugged,
-  first: Pane,
-  refuge: Text,
-  monitor: DeskMonitor,
-) {
-  require has_distinct_names(root), foremost(panes_of(root)) == first
-  require before.moved.is_empty(), before.main == after.main, identical(before.names, after.names)
-  require before.homes(root, before.main).has(Home { pane: first, monitor: refuge })
-  require are_from_main(after.moved, before, root), every _, name in after.moved { name == refuge }
-  require monitor.name != before.main
+proof fn still_fits(root: Node, before: Homes, after: Homes, main: Text, monitor: DeskMonitor) {
+  require has_distinct_names(root), only_join_the_foremost(before, after, root, main)
+  require monitor.name != main
   claim if holds_its_share(monitor, before, root) { holds_its_share(monitor, after, root) }
 
-  spec was = before.others(root, monitor.name)
-  spec now = after.others(root, monitor.name)
-  homes.only_the_moved_move(before, after, root, before.main)
-  panes_are_at_home(root, before, monitor.name)
-  panes_are_at_home(root, after, monitor.name)
-  prove every home in before.homes(root, before.main) {
-    if after.moved.has(home.pane.name) {
-      home.monitor == before.main and home.pane.priority is not none
-    }
-  }
-
-  if monitor.name == refuge {
+  spec was = before.panes_not_on(root, monitor.name)
+  spec now = after.panes_not_on(root, monitor.name)
+  only_its_own_remain(before, root, monitor.name)
+  only_its_own_remain(after, root, monitor.name)
+  if foremost(panes_of(root)) is some(first) and before.of(first) == monitor.name {
     prove not is_among(first.name, was) and not is_among(first.name, now)
     collapse.foremost_stays(panes_of(root), was)
     collapse.foremost_stays(panes_of(root), now)
@@ -104,13 +62,4 @@ proof fn still_fits(
   } else {
     removal.same_panes_gone(root, was, now)
   }
-}
-
-proof fn is_from_main(root: Node, before: Plugged, after: Plugged, pane: Pane) {
-  require before.moved.is_empty(), before.main == after.main, identical(before.names, after.names)
-  require every _, name in after.moved { name != before.main }
-  require panes_on(after.homes(root, after.main), after.main).has(pane)
-  claim before.homes(root, before.main).has(Home { pane, monitor: before.main })
-
-  homes.only_the_moved_move(before, after, root, before.main)
 }

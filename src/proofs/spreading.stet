@@ -27,21 +27,12 @@ proof fn declared_is_shown(node: Node, name: Text, width: Limits, height: Limits
   }
 }
 
-proof fn each_is_at_home(all: [Share], homes: [Home], panes: [Pane]) {
+proof fn each_is_at_home(all: [Share], homes: Homes, root: Node) {
   require are_separate(all.map(share => share.monitor))
-  require homes.map(home => home.pane) == panes, panes.all_distinct(pane => pane.name)
-  require every share in all { share.has_just(panes_on(homes, share.monitor.name)) }
-  require every home in homes {
-    any share in all { share.monitor.name == home.monitor }
+  require every share in all { share.has_just(homes.panes_on(root, share.monitor.name)) }
+  require every pane in panes_of(root) {
+    any share in all { homes.of(pane) == share.monitor.name }
   }
 
-  claim every home in homes {
-    every share in all {
-      share.has(home.pane.name) == (share.monitor.name == home.monitor)
-    }
-  }
-
-  claim every pane in panes { all.count(share => share.has(pane.name)) == 1 }
-
-  prove homes.all_distinct(home => home.pane.name)
+  claim have_each_pane_once(all, homes, root)
 }
