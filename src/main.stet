@@ -2,6 +2,7 @@
 import cli
 import io
 import system
+import ./collapse
 import ./desk { Desk }
 import ./drawing
 import ./layout { Node, has_distinct_names, max_pixels }
@@ -37,23 +38,26 @@ type Failure =
   | read_failed(Text)
   | write_failed(Text)
 
-fn load(file: cli.FileOrDash) -> Plan {
+// Reads a layout that some screen can hold, and warns of its overruled maximums.
+fn load(file: cli.FileOrDash) -> Node {
+  claim if succeeds { has_distinct_names(result) }
+
   bytes = io.reader_or_stdin(file.path()).read_all() catch e { fail Failure.read_failed("{e}") }
   text = bytes.utf8() else fail Failure.bad_layout("{file.text()}: the file isn't UTF-8")
   root = parser.parse(text) catch e {
     fail Failure.bad_layout("{file.text()}:{e.line}:{e.column}: {e.message}")
   }
 
-  compiled = plan.compile(root)
-  if compiled.regions.is_empty() {
-    needs = "it needs {compiled.smallest_screen().text()}"
+  need = collapse.need_when_collapsed(root)
+  if need.width > max_pixels or need.height > max_pixels {
+    needs = "it needs {need.text()}"
     fail Failure.bad_layout("{file.text()}: {needs}, and no screen is over {max_pixels} pixels")
   }
 
   // These come last, so that a layout that's refused gets its error alone.
   for warning in warnings.about(root) { io.print_error("panes: warning: {warning}") }
 
-  compiled
+  root
 }
 
 fn parse_monitor(text: Str) -> Monitor {
@@ -76,7 +80,7 @@ fn load_shares(file: cli.FileOrDash, words: [Text]) -> (Node, List<Share>) {
   claim if succeeds { has_distinct_names(result.0) and are_sound(result.1) }
 
   given = parse_desk(words)
-  root = copy load(file).arrangements[0].root
+  root = load(file)
   spread = spreading.spread(root, given)
   for each in spread.dropped {
     reason = "is too small for its panes, which need {each.need.text()}"
@@ -129,8 +133,8 @@ fn run(command: Command) {
   {
     match command {
       :table(file, words) if words.is_empty() => {
-        compiled = load(file)
-        print_table(compiled.arrangements[0].root, compiled)
+        whole = load(file)
+        print_table(whole, plan.compile(whole))
       }
       :table(file, words) => {
         (whole, shares) = load_shares(file, words)
@@ -145,7 +149,7 @@ fn run(command: Command) {
       }
       :draw(file, words) => {
         monitors = words.map(word => parse_monitor(word))
-        print_drawings(load(file), monitors)
+        print_drawings(plan.compile(load(file)), monitors)
       }
       :place(file, words) => {
         (whole, shares) = load_shares(file, words)

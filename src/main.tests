@@ -83,6 +83,19 @@ test "a bad layout exits with 1, and a file that can't be read with 2" with scen
   })
 }
 
+test "a layout is refused just when it needs more than the largest screen" with scenarios {
+  with_tool(() => {
+    (group, size, need) =
+      each(("row", "width", "2147483648x1"), ("column", "height", "1x2147483648"))
+    layout = "{group} \{ pane a {size}=2147483646 pane b pane c PRIORITY }"
+    expect run_command("table -", input: layout.replace("PRIORITY", "priority=1")).exit_code == 0
+    expect run_command("table -", input: layout.replace("PRIORITY", "")) == CommandResult {
+      exit_code: 1,
+      stderr: "panes: -: it needs {need}, and no screen is over 2147483647 pixels\n",
+    }
+  })
+}
+
 test "a reader that goes away ends the tool with 141" with scenarios {
   with_tool(() => {
     process = start_command("table notes")

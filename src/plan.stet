@@ -30,7 +30,7 @@ pub spec fn fits(arrangement: Arrangement, screen: Screen) -> Bool {
 }
 
 pub fn compile(root: Node) -> Plan {
-  claim result.arrangements.size > 0 and result.arrangements[0].root == root
+  claim result.arrangements.size > 0 and result.root() == root
   claim every index, each in result.arrangements {
     each.collapsed.size == index and each.respects_priorities() and each.keeps_panes_of(root)
   }
@@ -88,6 +88,9 @@ pub fn Plan.smallest_screen(self) -> Screen {
   regions.smallest_screen(@arrangements[@arrangements.size - 1].root)
 }
 
+// The layout that was compiled, with every pane visible.
+fn Plan.root(self) -> read Node { @arrangements[0].root }
+
 pub fn Plan.arrangement(self, region: Region) -> read Arrangement {
   @arrangements[region.arrangement]
 }
@@ -134,9 +137,7 @@ pub fn Plan.tabs(self, region: Region) -> List<Tab> {
   // Each collapsed pane is a tab of a visible one, and has the limits that were declared.
   claim result.map(tab => tab.pane) == @arrangements[region.arrangement].collapsed
   claim every tab in result { shows(@arrangements[region.arrangement].root, tab.host) }
-  claim every tab in result {
-    declares(@arrangements[0].root, tab.pane.name, tab.width, tab.height)
-  }
+  claim every tab in result { declares(@root(), tab.pane.name, tab.width, tab.height) }
 
   claim every tab in result { tab.has_the_right_host(@largest_windows(region)) }
 
@@ -145,7 +146,7 @@ pub fn Plan.tabs(self, region: Region) -> List<Tab> {
     follow_table(@largest_windows(region), @ranges(region, axis), axis, region.screens(axis).last)
   }
 
-  tabs.place(@arrangements[0].root, @arrangement(region).collapsed, @largest_windows(region))
+  tabs.place(@root(), @arrangement(region).collapsed, @largest_windows(region))
 }
 
 // The windows on a region's largest screen. This solves for that size alone, since finding all of
