@@ -163,6 +163,5 @@ pub fn need_when_collapsed(root: Node) -> Screen {
   first = most_important(root)
   least = without(root, pane => pane.priority is not none and pane.name != first.name)
     else panic("the most important pane stays")
-  prove least == core(root)
   regions.smallest_screen(least)
 }

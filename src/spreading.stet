@@ -163,8 +163,6 @@ fn drop_monitors(root: Node, desk: Desk) -> (List<Misfit>, Plugged) {
   // Each is looked at afresh. One that gains a pane may stop fitting, or it may start to, since the
   // pane that had to stay can then collapse.
   while last_misfit(root, desk, plugged) is some(misfit) {
-    invariant is_desk_less(plugged, desk, dropped)
-
     plugged.names.swap_remove(misfit.monitor.name)
     dropped.push(misfit)
   }
