@@ -127,7 +127,9 @@ fn Arrangement.next(self) -> Arrangement? {
   }
 
   // On a tie, the pane that's later in the file collapses first.
-  pane = try @root.panes().reversed().min_by(each => each.importance())
+  var last_first = @root.panes()
+  last_first.reverse()
+  pane = try last_first.min_by(each => each.importance())
   if pane.priority is none { return none }
   proof what_remains(@root, [pane])
   root = try without(@root, each => each.name == pane.name)

@@ -45,7 +45,7 @@ fn Settings.monitors(self) -> List<Text> {
   if @values.get(:monitor) is some(:monitor_list(names)) { names } else { [] }
 }
 
-fn Settings.wish(self) -> Wish? {
+fn Settings.wish(self) -> read Wish? {
   if @values.get(:host) is some(:pane_name(wish)) { wish } else { none }
 }
 
