@@ -136,6 +136,9 @@ pub fn spread(root: Node, desk: Desk) -> Spread {
 
   (dropped, plugged) = drop_monitors(root, desk)
   var homes = plugged.homes(root)
+
+  // The lists' choices are for just the layout's panes, which are the ones that the moves are
+  // about.
   proof each_pane_has_a_choice(plugged, root, main.name)
   moved = move_off_main(root, desk, edit homes)
   outcome = Outcome.placed(solve_shares(root, desk, homes)) catch misfit { :refused(misfit) }
